@@ -71,9 +71,17 @@ pub fn Grid.has_crease(self, fold: Fold) -> Bool { fold.depth < @span(fold.edge)
 
 // Every crease can be folded from either side, so each is listed twice.
 pub fn Grid.folds(self) -> List<Fold> {
+  claim every fold: Fold { result.has(fold) == @has_crease(fold) }
+
   var folds = List<Fold>()
   for edge in Edge.all {
-    for depth in 1..@span(edge) { folds.push(Fold { edge, depth }) }
+    invariant every fold in folds { @has_crease(fold) }
+
+    for depth in 1..@span(edge) {
+      invariant every fold in folds { @has_crease(fold) }
+
+      folds.push(Fold { edge, depth })
+    }
   }
 
   folds

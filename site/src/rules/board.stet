@@ -1,0 +1,91 @@
+// All that both players can see, and the moves that it allows. No secret is kept in a Board.
+import ./grid { Edge, Fold, Grid, Square }
+import ./menu { Filling }
+import ./sheet { Sheet }
+import ./stack { Tile }
+
+// A parcel of this many squares, or fewer, is too small to fold.
+pub const parcel_area = 4
+
+pub type Player = guest | cook
+pub type Move = lay(Filling, Square) | fold(Fold)
+
+pub data Board {
+  sheet: Sheet,
+  // The tiles that are still in the bowls.
+  supply: List<Tile>,
+  mover: Player,
+  // The edge that's out of bounds on this turn, and the one that will be on the next.
+  oil: Edge,
+  next_oil: Edge,
+}
+
+pub fn Player.other(self) -> Player {
+  if self == :guest { :cook } else { :guest }
+}
+
+pub fn is_too_small(grid: Grid) -> Bool { grid.area() <= parcel_area }
+
+pub fn Board.is_finished(self) -> Bool { is_too_small(@sheet.grid) }
+
+pub fn Board.stock(self, filling: Filling) -> Int { @supply.count(tile => tile.filling == filling) }
+
+pub fn Board.is_oily(self, square: Square) -> Bool { @sheet.grid.distance(@oil, square) == 0 }
+
+pub fn Board.is_open(self, square: Square) -> Bool {
+  @sheet.grid.has(square) and @sheet.is_bare(square) and not @is_oily(square)
+}
+
+pub fn Board.allows(self, move: Move) -> Bool {
+  if @is_finished() { return false }
+  match move {
+    :lay(filling, square) => @is_open(square) and @supply.any(tile => tile.filling == filling)
+    :fold(fold) => @sheet.grid.has_crease(fold) and fold.edge != @oil
+  }
+}
+
+pub fn Board.legal_folds(self) -> List<Fold> {
+  claim every fold: Fold { result.has(fold) == @allows(:fold(fold)) }
+
+  // There's always a legal move, wherever the oil is and even if the bowls are empty.
+  claim result.is_empty() == @is_finished()
+
+  @sheet.grid.folds().filter(fold => @allows(:fold(fold)))
+}
+
+// Makes a move. The oil then moves as was foretold, and `warning` is where it will go after that.
+pub fn Board.play(edit self, move: Move, warning: Edge) {
+  require @allows(move)
+  claim @oil == old @next_oil and @next_oil == warning
+  claim @mover != old @mover
+  claim if move is :fold(fold) { @sheet == (old @sheet).folded(fold) }
+
+  // Every move uses up a tile or some dough, so a duel can't go on forever.
+  claim @supply.size + @sheet.grid.area() < old (@supply.size + @sheet.grid.area())
+
+  match move {
+    :lay(filling, square) => {
+      position = @supply.find_where(tile => tile.filling == filling) else panic("an empty bowl")
+      @sheet.lay(square, @supply.remove(position))
+    }
+    :fold(fold) => @sheet = @sheet.folded(fold)
+  }
+
+  @oil = @next_oil
+  @next_oil = warning
+  @mover = @mover.other()
+}
+
+// Nobody can lift the oily edge, or lay a tile anywhere along it.
+pub proof fn nobody_is_burned(board: Board, move: Move) {
+  require board.allows(move)
+  claim if move is :fold(fold) { fold.edge != board.oil }
+  claim if move is :lay(_, square) {
+    match board.oil {
+      :top => square.row > 0
+      :right => square.column < board.sheet.grid.width - 1
+      :bottom => square.row < board.sheet.grid.height - 1
+      :left => square.column > 0
+    }
+  }
+}
