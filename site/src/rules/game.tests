@@ -1,0 +1,87 @@
+import ./drawn { at, flat_sheet }
+import ./grid { Fold }
+import ./menu { Filling }
+
+// Sets up a duel on a flat sheet, with the guest to move and the oil along the top and then the
+// bottom.
+pub fn staged(rows: [Str], guest_hand: List<Order>, cook_hand: List<Order>) -> Game {
+  supply: List<Tile> = [Tile { id: 0, filling: :egg }]
+  board = Board { sheet: flat_sheet(rows), supply, mover: :guest, oil: :top, next_oil: :bottom }
+  Game {
+    spectacle: Spectacle { board },
+    guest: Seat { hand: guest_hand },
+    cook: Seat { hand: cook_hand },
+    deck: [Order { recipe: :eclipse, price: 4 }],
+    rng: random.new(0),
+  }
+}
+
+// Plays a duel to its end at random, laying about two tiles for each fold.
+pub fn random_duel(seed: Int) -> Game {
+  var game = Game(seed), rng = random.stream(seed, 1)
+  while not game.spectacle.board.is_finished() {
+    board = copy game.spectacle.board
+    lay = Move.lay(
+      Filling.all[rng.below(6)],
+      board.sheet.grid.squares()[rng.below(board.sheet.grid.area())],
+    )
+    if rng.chance(0.9) and game.play(lay) { continue }
+    fold = rng.choice(board.legal_folds()) else panic("there's no legal fold")
+    expect game.play(:fold(fold))
+  }
+
+  game
+}
+
+const classic = Order { recipe: :classic, price: 6 }
+const hidden_sun = Order { recipe: :hidden_sun, price: 8 }
+const forodhani = Order { recipe: :forodhani, price: 4 }
+
+fn served(game: Game) -> List<(Player, Recipe)> {
+  game.spectacle.dishes().map(dish => (dish.owner, dish.recipe))
+}
+
+test "the direction of a fold decides which order it fills" {
+  var rightward = staged(["e..m", "...."], [classic], [hidden_sun])
+  var leftward = copy rightward
+  expect rightward.play(:fold(Fold { edge: :left, depth: 2 }))
+  expect leftward.play(:fold(Fold { edge: :right, depth: 2 }))
+  expect served(rightward) == [(:guest, :classic)]
+  expect served(leftward) == [(:cook, :hidden_sun)]
+}
+
+test "one fold can fill orders for both players, each only once, and they draw while the deck lasts" {
+  var game = staged(["e..m", ".bc.", ".em."], [classic], [forodhani])
+  expect game.play(:fold(Fold { edge: :left, depth: 2 }))
+  expect served(game) == [(:guest, :classic), (:cook, :forodhani)]
+  expect game.guest.filled == [classic] and game.cook.filled == [forodhani]
+  expect game.guest.hand.map(order => order.recipe) == [:eclipse] and game.cook.hand.is_empty()
+}
+
+test "laying a tile over a buried one fills no order" {
+  var game = staged(["m...", "...."], [classic], [])
+  expect game.play(:fold(Fold { edge: :left, depth: 1 }))
+  expect game.play(:lay(:egg, at(0, 0)))
+  expect served(game).is_empty()
+}
+
+test "the deal is fair, and the first fold can't make anything touch" (seed: u32) {
+  game = Game(seed)
+  sheet = game.spectacle.board.sheet
+  expect game.guest.hand.map(order => order.price).sorted() == [4, 6, 8]
+  expect game.cook.hand.map(order => order.price).sorted() == [4, 6, 8]
+  expect sheet.grid.squares().sum(square => sheet.tiles(square).size) == 12
+  expect sheet.grid.folds().all(fold => sheet.touches(fold).is_empty())
+}
+
+test "a duel neither loses nor repeats an order, a tile or a square of dough" (seed: u32) {
+  game = random_duel(seed)
+  orders = game.deck + game.guest.hand + game.guest.filled + game.cook.hand + game.cook.filled
+  expect orders.map(order => Int(order.recipe)).sorted() == List.filled_by(18, i => i)
+
+  board = game.spectacle.board
+  layers = board.sheet.grid.squares().flat_map(square => board.sheet.layers(square).list())
+  tiles = layers.filter_map(layer => layer.as_tile()) + board.supply
+  expect tiles.map(tile => tile.id).sorted() == List.filled_by(30, i => i)
+  expect layers.count(layer => layer is :dough) == 49
+}

@@ -1,0 +1,38 @@
+// One player's secrets: the orders in their hand, and what each customer has offered.
+import ./menu { Recipe }
+import ./sheet { Touch }
+
+// Prices are even, so that half of one is a whole number of coins.
+pub const prices = [4, 6, 8]
+
+pub data Order { key recipe: Recipe, price: Int }
+pub data Seat { hand: List<Order> = [], filled: List<Order> = [] }
+
+pub fn makes(touch: Touch, recipe: Recipe) -> Bool {
+  claim result == (touch.upper.filling == recipe.upper and touch.lower.filling == recipe.lower)
+
+  (touch.upper.filling, touch.lower.filling) == (recipe.upper, recipe.lower)
+}
+
+pub fn Order.is_met_by(self, touches: [Touch]) -> Bool {
+  touches.any(touch => makes(touch, @recipe))
+}
+
+// The touch that would fill this order. If several would, it's the first in reading order.
+pub fn Order.find_touch(self, touches: [Touch]) -> Touch? {
+  claim (result is not none) == @is_met_by(touches)
+
+  touches.first_where(touch => makes(touch, @recipe))
+}
+
+pub fn Seat.fill(edit self, touches: [Touch]) {
+  claim @filled == old @filled + (old @hand).filter(order => order.is_met_by(touches))
+  claim @hand == (old @hand).filter(order => not order.is_met_by(touches))
+
+  @filled.extend(@hand.filter(order => order.is_met_by(touches)))
+  @hand.retain(order => not order.is_met_by(touches))
+}
+
+pub fn Seat.price_of(self, recipe: Recipe) -> Int? {
+  (@hand + @filled).first_where(order => order.recipe == recipe)?.price
+}
