@@ -33,6 +33,8 @@ pub fn random_duel(seed: Int) -> Game {
   game
 }
 
+pub fn undealt(game: Game) -> List<Order> { game.deck }
+
 const classic = Order { recipe: :classic, price: 6 }
 const hidden_sun = Order { recipe: :hidden_sun, price: 8 }
 const forodhani = Order { recipe: :forodhani, price: 4 }
