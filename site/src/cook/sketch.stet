@@ -35,7 +35,7 @@ pub type Sketch {
   pub readonly wishes: List<Wish> = [],
   // The cook's coins less the guest's, if the parcel were sliced now.
   pub readonly lead: Int = 0,
-  next_oil: Edge,
+  pub readonly next_oil: Edge,
   stock: List<Int>,
   deck: List<Order>,
   // For each square, the position of its heap in `heaps`.

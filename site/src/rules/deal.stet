@@ -8,8 +8,8 @@ import ./sheet { Sheet }
 import ./stack { Tile }
 
 // How many tiles of each filling start on the sheet, and how many in its bowl.
-const scattered_each = 2
-const bowl_size = 3
+const scattered_each = 1
+const bowl_size = 4
 
 pub fn opening_board(edit rng: Rng) -> Board {
   kinds = Filling.all.size

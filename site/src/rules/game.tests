@@ -72,7 +72,7 @@ test "the deal is fair, and the first fold can't make anything touch" (seed: u32
   sheet = game.spectacle.board.sheet
   expect game.guest.hand.map(order => order.price).sorted() == [4, 6, 8]
   expect game.cook.hand.map(order => order.price).sorted() == [4, 6, 8]
-  expect sheet.grid.squares().sum(square => sheet.tiles(square).size) == 12
+  expect sheet.grid.squares().sum(square => sheet.tiles(square).size) == 6
   expect sheet.grid.folds().all(fold => sheet.touches(fold).is_empty())
 }
 
@@ -85,5 +85,5 @@ test "a duel neither loses nor repeats an order, a tile or a square of dough" (s
   layers = board.sheet.grid.squares().flat_map(square => board.sheet.layers(square).list())
   tiles = layers.filter_map(layer => layer.as_tile()) + board.supply
   expect tiles.map(tile => tile.id).sorted() == List.filled_by(30, i => i)
-  expect layers.count(layer => layer is :dough) == 49
+  expect layers.count(layer => layer is :dough) == 64
 }

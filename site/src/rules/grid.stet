@@ -1,7 +1,7 @@
 // The geometry of a fold: which squares are lifted, and where they come down.
 
 // The sheet starts with this many squares along each side.
-pub const full_side = 7
+pub const full_side = 8
 
 pub type Side = Int where 1 <= it <= full_side
 pub type Edge = top | right | bottom | left

@@ -54,7 +54,7 @@ fn swing(edit specks: List<Speck>, fold: Fold, size: Grid) {
 data Round { lays: [(u8, Filling); 5], edge: Edge, depth: u8 }
 
 test "any run of folds matches swinging the layers through space" (rounds: [Round; 8]) {
-  var real = Sheet(Grid { width: 7, height: 7 })
+  var real = Sheet(Grid { width: 8, height: 8 })
   var specks = real.grid.squares().map(s => Speck { layer: :dough, x: s.column, y: s.row, z: 0 })
   for round in rounds {
     for (place, filling) in round.lays {
