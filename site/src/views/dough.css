@@ -1,0 +1,40 @@
+.piece { position: relative; }
+
+.face {
+  position: absolute;
+  inset: 0;
+  container-type: size;
+  background: var(--dough);
+  box-shadow: inset 0 0 0 1px rgb(140 79 43 / 0.3);
+}
+.dark-square { background-color: #e9c78e; }
+
+/* A square that has been folded shows the side that was on the griddle. */
+.toasted {
+  --scorch: linear-gradient(#cf9a58, #cf9a58);
+  background-image: var(--scorch), var(--scorch), var(--scorch), var(--scorch);
+  background-position: 12% 14%, 84% 26%, 28% 86%, 76% 72%;
+  background-size: 18% 6%, 6% 6%, 12% 6%, 6% 6%;
+  background-repeat: no-repeat;
+}
+
+.filling { position: absolute; inset: 12%; --food: 100%; }
+.buried { opacity: 0.8; }
+.buried::after {
+  content: "";
+  position: absolute;
+  inset: 0;
+  background: linear-gradient(transparent 70%, var(--dough) 0) 0 0 / 100% 8.333%;
+}
+
+.depth {
+  position: absolute;
+  right: 4%;
+  bottom: 4%;
+  padding: 0 0.25em;
+  background: var(--night);
+  color: var(--dough);
+  font-size: clamp(9px, 20cqw, 14px);
+  font-weight: 700;
+  line-height: 1.2;
+}

@@ -1,0 +1,33 @@
+// The sheet as it looks from above.
+import ../rules/grid { Square }
+import ../rules/sheet { Sheet }
+import ../words
+import ./pixels { Food }
+
+pub view Dough(sheet: Sheet) {
+  <div class="dough squares" style.--columns={sheet.grid.width} aria-hidden="true">
+    for square in sheet.grid.squares() key words.square_name(square) {
+      <div class="piece" data-square={words.square_name(square)}>
+        <Face sheet={sheet} square={square}/>
+      </div>
+    }
+  </div>
+}
+
+// A square shows its highest filling, since that's the one that a fold would touch.
+view Face(sheet: Sheet, square: Square) {
+  tiles = sheet.tiles(square)
+
+  <div
+    class="face"
+    class.dark-square={(square.column + square.row) % 2 == 1}
+    class.toasted={sheet.layers(square).count(layer => layer is :dough) > 1}
+  >
+    if tiles.last() is some(highest) {
+      <div class="filling" class.buried={sheet.is_bare(square)}>
+        <Food filling={highest.filling}/>
+      </div>
+    }
+    if tiles.size > 1 { <span class="depth">{tiles.size}</span> }
+  </div>
+}

@@ -1,0 +1,21 @@
+// The griddle, with the sheet in the middle of it.
+import ../duel
+import ../rules/grid { Grid }
+import ./dough { Dough }
+
+// A square's width, as a percentage of the griddle's. The view closes in as the parcel shrinks.
+fn square_size(grid: Grid) -> F64 { 78.0 / F64(max(max(grid.width, grid.height), 4)) }
+
+pub view Griddle() {
+  grid = duel.board.sheet.grid
+
+  <section class="griddle" aria-label="The griddle">
+    <div
+      class="sheet"
+      style.width="{square_size(grid) * F64(grid.width)}%"
+      style.height="{square_size(grid) * F64(grid.height)}%"
+    >
+      <Dough sheet={duel.board.sheet}/>
+    </div>
+  </section>
+}

@@ -1,0 +1,19 @@
+// How the page names things.
+import ./rules/grid { Square }
+import ./rules/sheet { Sheet }
+
+// Squares are named as on a map, with a letter for the column.
+pub fn square_name(square: Square) -> Text { "{Char("ABCDEFGH"[square.column])}{square.row + 1}" }
+
+pub fn square_label(sheet: Sheet, square: Square) -> Text {
+  fillings = sheet.tiles(square).reversed().map(tile => "{tile.filling.name}").join(" on ")
+  contents = if fillings.is_empty() {
+    "dough"
+  } else if sheet.is_bare(square) {
+    "dough over {fillings}"
+  } else {
+    fillings
+  }
+
+  "{square_name(square)}: {contents}"
+}
