@@ -15,6 +15,7 @@
 
   --panel: #2a1d47;
   --faint: #c3b2dc;
+  --banner: 156px;
   --radius: 0px;
   --font-size: 14px;
   --font-sans: ui-monospace, "SF Mono", Menlo, Consolas, "DejaVu Sans Mono", monospace;
@@ -28,10 +29,11 @@
   );
 }
 
-body { background: var(--night); color: var(--white); }
+body, .page { background: var(--night); color: var(--white); }
 svg { display: block; shape-rendering: crispEdges; }
 h1, h2, h3, p, ul, ol { margin: 0; }
 
+.lettering { height: var(--lettering, 15px); width: auto; max-width: 100%; }
 .food { width: var(--food, 24px); height: var(--food, 24px); flex: none; }
 
 /* Anything that has one child for each square of the sheet. */

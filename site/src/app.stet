@@ -1,8 +1,9 @@
+import ./views/banner { Banner }
 import ./views/griddle { Griddle }
 
 view Page() {
   <div class="page dark">
-    <h1>"The Last Fold"</h1>
+    <Banner/>
     <main class="stall">
       <div class="middle"><Griddle/></div>
     </main>

@@ -1,0 +1,45 @@
+.banner {
+  position: relative;
+  display: grid;
+  grid-template-columns: 1fr auto 1fr;
+  align-items: center;
+  gap: 0 20px;
+  height: calc(var(--banner) + 8px);
+  padding: 0 20px;
+  border-bottom: 8px solid var(--cocoa);
+}
+
+h1 {
+  --lettering: 20px;
+  position: relative;
+  justify-self: end;
+  margin-right: clamp(0px, 50vw - 430px, 240px);
+  padding: 10px 12px;
+  border: 4px solid var(--cocoa);
+  background: var(--night);
+  clip-path: var(--notched);
+}
+
+.host { position: relative; align-self: end; width: 128px; }
+
+.bubble {
+  position: relative;
+  justify-self: start;
+  max-width: 460px;
+  padding: 8px 14px 10px;
+  background: var(--white);
+  color: var(--night);
+  line-height: 1.35;
+  box-shadow: 0 0 0 3px var(--night);
+}
+.bubble::before {
+  content: "";
+  position: absolute;
+  top: 50%;
+  left: -6px;
+  width: 6px;
+  height: 6px;
+  background: var(--white);
+  box-shadow: 0 6px var(--white), -6px 6px var(--white);
+}
+.bubble strong { color: #b3261f; font-size: 11px; letter-spacing: 0.1em; text-transform: uppercase; }
