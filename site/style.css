@@ -45,4 +45,22 @@ h1, h2, h3, p, ul, ol { margin: 0; }
   grid-auto-rows: minmax(0, 1fr);
 }
 
-.middle { width: min(100%, 560px); margin: auto; }
+.stall {
+  --griddle: clamp(440px, 100dvh - var(--banner) - 68px, 780px);
+  display: grid;
+  grid-template-columns: minmax(230px, 310px) minmax(0, var(--griddle)) minmax(230px, 310px);
+  justify-content: center;
+  gap: 22px;
+  padding: 12px 16px;
+}
+.wing { display: flex; flex-direction: column; gap: 12px; }
+.middle { display: grid; align-content: start; gap: 6px; }
+
+.stall h2 {
+  margin-bottom: 6px;
+  color: var(--gold);
+  font-size: 12px;
+  line-height: 28px;
+  letter-spacing: 0.12em;
+  text-transform: uppercase;
+}

@@ -1,4 +1,6 @@
-import test_tabs { css, open_tab }
+import test_tabs { css, open_tab, wait }
+import ./rules/drawn { at }
+import ./visit { open_duel, prompt, saved_log }
 
 with test_tabs
 
@@ -8,4 +10,47 @@ test "the duel opens on a full sheet, with one of each filling" {
   for name in ["egg", "mince", "onion", "chili", "banana", "chocolate"] {
     expect tab.count(css(".griddle [data-filling={name}]")) == 1
   }
+}
+
+test "the guest lays a tile, the oil moves as foretold, and the cook replies" {
+  tab = open_duel()
+  expect tab.texts(css(".forecast span")) == ["Oil: right", "Next turn: left"]
+  tab.click("chili, 4 left")
+  expect prompt(tab) == "Lay the chili"
+  tab.click("D5: dough")
+  expect tab.is_visible("D5: chili") and tab.is_disabled("chili, 3 left")
+  expect prompt(tab) == "She’s thinking…"
+  expect tab.attribute(css(".strip.spitting"), "data-edge") == "left"
+  expect tab.attribute(css(".strip.simmering"), "data-edge") == "top"
+  wait(6s)
+  expect prompt(tab) == "Your turn: lay or fold" and saved_log(tab).moves.size == 2
+}
+
+test "a tile can't go in the oil or on another tile, and can be put back" {
+  tab = open_duel()
+  tab.click("egg, 4 left")
+  tab.click("H3: dough")
+  tab.click("E5: banana")
+  expect prompt(tab) == "Lay the egg"
+  tab.click("egg, 4 left")
+  tab.click("A1: dough")
+  expect prompt(tab) == "Your turn: lay or fold" and saved_log(tab).moves.is_empty()
+}
+
+test "a reload while she's thinking keeps the duel, and she moves just once" {
+  tab = open_duel()
+  tab.click("egg, 4 left")
+  tab.click("A1: dough")
+  tab.reload()
+  expect tab.is_visible("A1: egg")
+  wait(30s)
+  expect saved_log(tab).moves.size == 2
+}
+
+test "a damaged save is followed while it's legal, or else replaced" {
+  tab = open_duel([:lay(:egg, at(1, 1)), :lay(:egg, at(1, 2)), :lay(:egg, at(99, -4))])
+  expect tab.is_visible("egg, 2 left") and prompt(tab) == "Your turn: lay or fold"
+  tab.store(:local, "duel", "burnt")
+  tab.reload()
+  expect tab.is_visible("egg, 4 left")
 }

@@ -1,5 +1,64 @@
-// The duel that's being played.
+// The duel that's being played: whose turn it is, and the move that's under way.
+import storage
+import worker
+import ./cook/mind
+import ./logbook { Logbook }
+import ./rules/board { Move }
 import ./rules/game { Game }
+import ./rules/grid { Fold }
 
-pub var current = Game(Random.below(1_000_000_000))
+// The cook shows the preview of her fold before she makes it, as the guest has to.
+pub type Motion = still | announcing(Fold) | folding(Fold)
+
+const pondering_time = 1400ms
+const announcing_time = 2600ms
+
+// This matches --folding-time in style.css.
+const folding_time = 800ms
+
+live saved = storage.slot<Logbook?>("duel", none)
+
+var opening = @saved.value else Logbook { seed: new_seed() }
+pub var current = @opening.replay()
+pub var motion = Motion.still
+
 pub live board = @current.spectacle.board
+pub live is_guests_turn = @board.mover == :guest and @motion is :still and not @board.is_finished()
+
+fn new_seed() -> Int { Random.below(1_000_000_000) }
+
+pub action play(move: Move) {
+  skip if running
+
+  if @is_guests_turn and @board.allows(move) { await perform(move) }
+}
+
+task cooks_turn {
+  run while @board.mover == :cook and not @board.is_finished()
+
+  outlook = @current.outlook(:cook)
+  effort = if @opening.is_gentle { mind.gentle } else { mind.royal }
+  seed = new_seed()
+  chosen = await worker.run(() => mind.choose(outlook, effort, seed))
+
+  // If a worker can't be started, she thinks on the page's own thread.
+  move = chosen else mind.choose(outlook, effort, seed)
+  await sleep(pondering_time)
+  if move is :fold(fold) {
+    @motion = :announcing(fold)
+    await sleep(announcing_time)
+  }
+
+  await perform(move)
+}
+
+fn perform(move: Move) {
+  if move is :fold(fold) {
+    @motion = :folding(fold)
+    await sleep(folding_time)
+  }
+
+  @motion = :still
+  if not @current.play(move) { panic("a move stopped being legal while it was under way") }
+  @saved.set(Logbook { ..@opening, moves: @current.spectacle.turns.map(turn => turn.move) })
+}

@@ -9,4 +9,5 @@
   clip-path: var(--notched);
 }
 
+.overlay { position: absolute; inset: 0; }
 .sheet { position: absolute; inset: 0; margin: auto; }

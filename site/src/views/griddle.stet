@@ -2,6 +2,8 @@
 import ../duel
 import ../rules/grid { Grid }
 import ./dough { Dough }
+import ./oil { Oil }
+import ./squares { Squares }
 
 // A square's width, as a percentage of the griddle's. The view closes in as the parcel shrinks.
 fn square_size(grid: Grid) -> F64 { 78.0 / F64(max(max(grid.width, grid.height), 4)) }
@@ -16,6 +18,7 @@ pub view Griddle() {
       style.height="{square_size(grid) * F64(grid.height)}%"
     >
       <Dough sheet={duel.board.sheet}/>
+      <div class="overlay"><Oil/><Squares/></div>
     </div>
   </section>
 }

@@ -1,0 +1,17 @@
+// What's kept in the browser, so that a reload doesn't lose the duel.
+import json { Json }
+import ./rules/board { Move }
+import ./rules/game { Game }
+
+pub data Logbook { seed: Int, is_gentle: Bool = false, moves: List<Move> = [] }
+pub Logbook is Json
+
+// A logbook that has been damaged is followed as far as its moves are legal.
+pub fn Logbook.replay(self) -> Game {
+  var game = Game(@seed)
+  for move in @moves {
+    if not game.play(move) { break }
+  }
+
+  game
+}
