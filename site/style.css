@@ -64,3 +64,15 @@ h1, h2, h3, p, ul, ol { margin: 0; }
   letter-spacing: 0.12em;
   text-transform: uppercase;
 }
+
+button:not(.plain) {
+  min-height: 38px;
+  border: 0;
+  background: var(--plum);
+  color: var(--white);
+  font-weight: 700;
+  box-shadow: inset 0 -4px rgb(0 0 0 / 0.28);
+  cursor: pointer;
+}
+button.primary { background: var(--gold); color: var(--night); }
+button:not(.plain):hover { filter: brightness(1.12); }

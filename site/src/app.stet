@@ -1,5 +1,7 @@
+import ./aim
 import ./views/banner { Banner }
 import ./views/bowls { Bowls }
+import ./views/fold_card { FoldCard }
 import ./views/griddle { Griddle }
 import ./views/turn_bar { TurnBar }
 
@@ -14,6 +16,8 @@ view Stall() {
   <main class="stall">
     <div class="wing"><Bowls/></div>
     <div class="middle"><TurnBar/><Griddle/></div>
-    <div class="wing"></div>
+    <div class="wing">
+      if aim.previewed is some(fold) { <FoldCard fold={fold}/> }
+    </div>
   </main>
 }

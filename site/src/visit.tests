@@ -3,6 +3,7 @@ import json
 import test_tabs { BrowserTab, css, open_tab, wait }
 import ./logbook { Logbook }
 import ./rules/board { Move }
+import ./rules/grid { Fold, Square }
 
 // Opens the page on a known deal, after these moves.
 pub fn open_duel(moves: List<Move> = []) -> BrowserTab {
@@ -17,3 +18,26 @@ pub fn saved_log(tab: BrowserTab) -> Logbook {
 }
 
 pub fn prompt(tab: BrowserTab) -> Text { tab.texts(css(".prompt")).join("") }
+
+// A whole duel on that deal, worked out by hand. The sheet starts like this:
+//
+//       A B C D E F G H      The guest holds Monsoon (chili onto banana) for 8, Spice Island
+//     1 . . c . . . . .      (chili onto chocolate) for 6 and Cocoa Custard (egg onto chocolate)
+//     5 . . o . b . . .      for 4, and will draw Pili Pili Fire (chili onto mince) for 8.
+//     6 . e . . . . . .
+//     7 . . p . m . . .      The cook holds Midnight Dhow (chocolate onto banana) for 6.
+pub const script: List<Move> = [
+  :lay(:chili, Square { column: 3, row: 4 }),
+  :lay(:banana, Square { column: 5, row: 0 }),
+  // This serves Monsoon and Midnight Dhow.
+  :fold(Fold { edge: :left, depth: 4 }),
+  // This turns Midnight Dhow over.
+  :fold(Fold { edge: :top, depth: 4 }),
+  // This overhangs. It serves Pili Pili Fire, and turns Midnight Dhow back.
+  :fold(Fold { edge: :right, depth: 3 }),
+  // This turns Monsoon over.
+  :fold(Fold { edge: :top, depth: 2 }),
+  :fold(Fold { edge: :left, depth: 1 }),
+]
+
+pub fn open_script(moves_made: Int) -> BrowserTab { open_duel(script[..moves_made].list()) }

@@ -1,5 +1,5 @@
 // How the page names things.
-import ./rules/grid { Square }
+import ./rules/grid { Fold, Square }
 import ./rules/sheet { Sheet }
 
 // Squares are named as on a map, with a letter for the column.
@@ -16,4 +16,14 @@ pub fn square_label(sheet: Sheet, square: Square) -> Text {
   }
 
   "{square_name(square)}: {contents}"
+}
+
+pub fn fold_name(fold: Fold) -> Text {
+  lines = if fold.edge.is_sideways() {
+    fold.depth.with_noun("column", "columns")
+  } else {
+    fold.depth.with_noun("row", "rows")
+  }
+
+  "{lines} from the {fold.edge.name}"
 }

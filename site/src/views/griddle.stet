@@ -1,7 +1,10 @@
 // The griddle, with the sheet in the middle of it.
+import ../aim
 import ../duel
 import ../rules/grid { Grid }
+import ./creases { Creases }
 import ./dough { Dough }
+import ./marks { Marks }
 import ./oil { Oil }
 import ./squares { Squares }
 
@@ -18,7 +21,12 @@ pub view Griddle() {
       style.height="{square_size(grid) * F64(grid.height)}%"
     >
       <Dough sheet={duel.board.sheet}/>
-      <div class="overlay"><Oil/><Squares/></div>
+      <div class="overlay">
+        <Oil/>
+        <Squares/>
+        if aim.previewed is some(fold) { <Marks fold={fold}/> }
+        <Creases/>
+      </div>
     </div>
   </section>
 }

@@ -1,0 +1,93 @@
+import test_tabs { BrowserTab, becomes_true, css, wait }
+import ./rules/board { Move }
+import ./rules/grid { Fold }
+import ./visit { open_script, prompt, saved_log, script }
+import ./words
+
+with test_tabs
+
+fn touches(tab: BrowserTab) -> List<Text> { tab.texts(css(".meeting b")) }
+
+test "the preview lists each touch, and the fold then makes those and no others" {
+  tab = open_script(2)
+  tab.click("Fold 4 columns from the left")
+  expect touches(tab) == ["chocolate onto banana", "chili onto banana"]
+  expect tab.texts(css(".meeting p span")) == ["She may hold Midnight Dhow", "Your Monsoon, for 8!"]
+  expect tab.texts(css(".leaves")) == ["Leaves 4 × 8."]
+  tab.click("Fold it!")
+  wait(1s)
+  expect tab.count(css(".square")) == 32
+  expect tab.is_visible("B1: dough over chocolate on banana")
+  expect tab.is_visible("A5: dough over chili on banana")
+  expect tab.count(css(".square[aria-label*=' on ']")) == 2
+  expect tab.attribute(css("[data-square=A5] .buried svg"), "data-filling") == "chili"
+}
+
+test "the preview marks the very square where each filling lands" {
+  tab = open_script(2)
+  tab.click("Fold 4 columns from the left")
+  expect tab.attribute(css(".met .fills .upper svg"), "data-filling") == "chili"
+  expect tab.attribute(css(".met .fills .lower svg"), "data-filling") == "banana"
+  expect tab.count(css(".met")) == 2 and tab.count(css(".carried")) == 3
+  for (selector, label) in [
+    (".met:has(.fills)", "E5: banana"),
+    (".carried:has([data-filling=egg])", "G6: dough"),
+  ] {
+    (mark, square) = (tab.bounding_box(css(selector)), tab.bounding_box(label))
+    expect (mark.x - square.x).abs() < 1.0 and (mark.y - square.y).abs() < 1.0
+  }
+}
+
+test "folding the same crease the other way reverses each touch" {
+  tab = open_script(2)
+  tab.click("Fold 4 columns from the right")
+  expect touches(tab) == ["banana onto chocolate", "banana onto chili"]
+}
+
+test "the preview tells of dishes that will turn over, and of the last fold" {
+  tab = open_script(4)
+  tab.click("Fold 3 columns from the right")
+  expect touches(tab) == ["onion onto chili", "chili onto mince"]
+  expect tab.texts(css(".turning")) == ["Her Midnight Dhow turns right way up."]
+  tab.click("Fold 1 row from the top")
+  expect tab.is_visible("No fillings will touch.")
+  expect tab.texts(css(".turning")) == ["Your Monsoon turns upside down."]
+
+  late = open_script(6)
+  late.click("Fold 1 column from the left")
+  expect late.texts(css(".leaves")) == ["Leaves 2 × 2. This is the last fold!"]
+}
+
+test "hovering previews a fold, and leaving goes back to the chosen one" {
+  tab = open_script(2)
+  tab.click("Fold 4 columns from the left")
+  tab.hover("Fold 2 rows from the bottom")
+  expect tab.texts(css(".fold-name")) == ["Folding 2 rows from the bottom"]
+  tab.hover(css("h1"))
+  expect tab.texts(css(".fold-name")) == ["Folding 4 columns from the left"]
+  tab.click("Cancel")
+  expect tab.count(css(".marks")) == 0 and saved_log(tab).moves.size == 2
+}
+
+test "a second press on an arrow folds, and nothing can be done while the flap is in the air" {
+  tab = open_script(2)
+  tab.double_click("Fold 4 columns from the left")
+  expect tab.is_disabled("egg, 4 left") and tab.count(css(".arrow:enabled")) == 0
+  wait(1s)
+  expect saved_log(tab).moves == script[..3]
+}
+
+test "the oily edge can't be lifted" {
+  tab = open_script(2)
+  expect tab.count(css(".arrow.from-top:disabled")) == 7 and tab.count(css(".arrow:disabled")) == 7
+}
+
+test "the cook's fold is previewed before she makes it" {
+  tab = open_script(5)
+  expect becomes_true(3s, () => prompt(tab) == "She’s about to fold")
+  named = tab.texts(css(".fold-name"))
+  expect not tab.is_visible("Fold it!")
+  wait(4s)
+  :fold(fold) = saved_log(tab).moves[5] else panic("she didn't fold")
+  expect named == ["Folding {words.fold_name(fold)}"]
+}
