@@ -16,6 +16,7 @@
   --panel: #2a1d47;
   --faint: #c3b2dc;
   --banner: 156px;
+  --folding-time: 800ms;
   --radius: 0px;
   --font-size: 14px;
   --font-sans: ui-monospace, "SF Mono", Menlo, Consolas, "DejaVu Sans Mono", monospace;

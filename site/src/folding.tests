@@ -72,6 +72,7 @@ test "hovering previews a fold, and leaving goes back to the chosen one" {
 test "a second press on an arrow folds, and nothing can be done while the flap is in the air" {
   tab = open_script(2)
   tab.double_click("Fold 4 columns from the left")
+  expect tab.count(css(".flying")) == 32
   expect tab.is_disabled("egg, 4 left") and tab.count(css(".arrow:enabled")) == 0
   wait(1s)
   expect saved_log(tab).moves == script[..3]

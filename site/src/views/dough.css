@@ -38,3 +38,21 @@
   font-weight: 700;
   line-height: 1.2;
 }
+
+.dough { perspective: 1400px; }
+.flying { --reach: calc(var(--to-crease) * 100%); z-index: 1; transform-style: preserve-3d; }
+.flying .face { backface-visibility: hidden; }
+.flying .face:last-child { transform: rotate3d(var(--axis), 180deg); }
+.from-left { --axis: 0, 1, 0; transform-origin: var(--reach) 50%; }
+.from-right { --axis: 0, -1, 0; transform-origin: calc(100% - var(--reach)) 50%; }
+.from-top { --axis: -1, 0, 0; transform-origin: 50% var(--reach); }
+.from-bottom { --axis: 1, 0, 0; transform-origin: 50% calc(100% - var(--reach)); }
+
+@media (prefers-reduced-motion: no-preference) {
+  .flying { animation: swing var(--folding-time) ease-in-out forwards; }
+}
+
+@keyframes swing {
+  from { transform: rotate3d(var(--axis), 0deg); }
+  to { transform: rotate3d(var(--axis), 180deg); }
+}

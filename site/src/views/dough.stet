@@ -1,16 +1,32 @@
 // The sheet as it looks from above.
-import ../rules/grid { Square }
+import ../rules/grid { Fold, Square }
 import ../rules/sheet { Sheet }
 import ../words
 import ./pixels { Food }
 
-pub view Dough(sheet: Sheet) {
+pub view Dough(sheet: Sheet, in_flight: Fold?) {
   <div class="dough squares" style.--columns={sheet.grid.width} aria-hidden="true">
     for square in sheet.grid.squares() key words.square_name(square) {
-      <div class="piece" data-square={words.square_name(square)}>
-        <Face sheet={sheet} square={square}/>
-      </div>
+      if in_flight is some(fold) and sheet.grid.is_lifted(fold, square) {
+        <FlyingPiece sheet={sheet} square={square} fold={fold}/>
+      } else {
+        <div class="piece" data-square={words.square_name(square)}>
+          <Face sheet={sheet} square={square}/>
+        </div>
+      }
     }
+  </div>
+}
+
+// Each square of the flap swings around the crease. Its back is drawn from the folded sheet, so
+// nothing jumps when that sheet takes this one's place.
+view FlyingPiece(sheet: Sheet, square: Square, fold: Fold) {
+  <div
+    class="piece flying from-{fold.edge.name}"
+    style.--to-crease={fold.depth - sheet.grid.distance(fold.edge, square)}
+  >
+    <Face sheet={sheet} square={square}/>
+    <Face sheet={sheet.folded(fold)} square={sheet.grid.destination(fold, square)}/>
   </div>
 }
 

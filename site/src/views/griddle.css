@@ -11,3 +11,10 @@
 
 .overlay { position: absolute; inset: 0; }
 .sheet { position: absolute; inset: 0; margin: auto; }
+
+@media (prefers-reduced-motion: no-preference) {
+  .folding { animation: recenter var(--folding-time) ease-in-out forwards; }
+  .folding .overlay { opacity: 0; }
+}
+
+@keyframes recenter { to { transform: scale(var(--zoom)) translate(var(--slide)); } }

@@ -1,7 +1,7 @@
 // The griddle, with the sheet in the middle of it.
 import ../aim
 import ../duel
-import ../rules/grid { Grid }
+import ../rules/grid { Fold, Grid }
 import ./creases { Creases }
 import ./dough { Dough }
 import ./marks { Marks }
@@ -11,16 +11,35 @@ import ./squares { Squares }
 // A square's width, as a percentage of the griddle's. The view closes in as the parcel shrinks.
 fn square_size(grid: Grid) -> F64 { 78.0 / F64(max(max(grid.width, grid.height), 4)) }
 
+// How far the sheet has to slide, as a percentage of its size, for the folded sheet to be centered.
+fn recentering(grid: Grid, fold: Fold) -> (F64, F64) {
+  middle = F64(fold.depth) + F64(grid.folded(fold).span(fold.edge)) / 2.0
+  shift = 100.0 * middle / F64(grid.span(fold.edge)) - 50.0
+  match fold.edge {
+    :top => (0.0, -shift)
+    :right => (shift, 0.0)
+    :bottom => (0.0, shift)
+    :left => (-shift, 0.0)
+  }
+}
+
 pub view Griddle() {
+  in_flight = if duel.motion is :folding(fold) { some(fold) } else { none }
   grid = duel.board.sheet.grid
+
+  (across, down) = in_flight.map(fold => recentering(grid, fold)) else (0.0, 0.0)
+  zoom = in_flight.map(fold => square_size(grid.folded(fold)) / square_size(grid)) else 1.0
 
   <section class="griddle" aria-label="The griddle">
     <div
       class="sheet"
+      class.folding={in_flight is not none}
+      style.--slide="{across}%, {down}%"
+      style.--zoom={zoom}
       style.width="{square_size(grid) * F64(grid.width)}%"
       style.height="{square_size(grid) * F64(grid.height)}%"
     >
-      <Dough sheet={duel.board.sheet}/>
+      <Dough sheet={duel.board.sheet} in_flight={in_flight}/>
       <div class="overlay">
         <Oil/>
         <Squares/>
