@@ -1,8 +1,10 @@
 import ./aim
 import ./views/banner { Banner }
 import ./views/bowls { Bowls }
+import ./views/dishes { Dishes }
 import ./views/fold_card { FoldCard }
 import ./views/griddle { Griddle }
+import ./views/orders { Orders }
 import ./views/turn_bar { TurnBar }
 
 view Page() {
@@ -14,10 +16,11 @@ view Page() {
 
 view Stall() {
   <main class="stall">
-    <div class="wing"><Bowls/></div>
+    <div class="wing"><Orders/><Bowls/></div>
     <div class="middle"><TurnBar/><Griddle/></div>
     <div class="wing">
       if aim.previewed is some(fold) { <FoldCard fold={fold}/> }
+      <Dishes/>
     </div>
   </main>
 }

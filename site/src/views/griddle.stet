@@ -3,6 +3,7 @@ import ../aim
 import ../duel
 import ../rules/grid { Fold, Grid }
 import ./creases { Creases }
+import ./dishes { Flags }
 import ./dough { Dough }
 import ./marks { Marks }
 import ./oil { Oil }
@@ -42,6 +43,7 @@ pub view Griddle() {
       <Dough sheet={duel.board.sheet} in_flight={in_flight}/>
       <div class="overlay">
         <Oil/>
+        <Flags/>
         <Squares/>
         if aim.previewed is some(fold) { <Marks fold={fold}/> }
         <Creases/>

@@ -2,6 +2,7 @@
 import ../aim
 import ../duel
 import ../rules/grid { Square }
+import ../rules/plans
 import ../words
 import ./pixels { Food }
 
@@ -13,12 +14,28 @@ pub view Squares() {
   </div>
 }
 
+fn is_promising(square: Square) -> Bool {
+  filling = aim.held else return false
+  duel.board.is_open(square)
+    and duel.current.guest.hand.any(
+      order => plans.lines_up(duel.board.sheet, filling, square, order.recipe)
+    )
+}
+
+fn was_just_laid(square: Square) -> Bool {
+  turn = duel.current.spectacle.turns.last() else return false
+  turn.move is :lay(_, laid_on) and laid_on == square
+}
+
 view SquareButton(square: Square) {
   is_open = duel.board.is_open(square)
 
   <button
     class="plain square"
     class.closed={aim.held is not none and not is_open}
+    class.promising={is_promising(square)}
+    class.just-laid={was_just_laid(square)}
+    aria-description={if is_promising(square) { "lines up an order" } else { none }}
     id="square-{square.column}-{square.row}"
     aria-label={words.square_label(duel.board.sheet, square)}
     on.click={aim.lay_on(square)}

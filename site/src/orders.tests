@@ -1,0 +1,48 @@
+import test_tabs { css }
+import ./visit { open_script }
+
+with test_tabs
+
+test "the tickets show the guest's orders, and nothing shows the cook's" {
+  tab = open_script(0)
+  expect tab.texts(css(".ticket b")) == ["Monsoon", "Spice Island", "Cocoa Custard"]
+  expect tab.texts(css(".ticket p span"))
+    == ["chili onto banana", "chili onto chocolate", "egg onto chocolate"]
+  expect tab.texts(css(".ticket .price")) == ["8 coins", "6 coins", "4 coins"]
+  expect tab.attribute(css(".ticket:first-child .recipe > :first-child"), "data-filling") == "chili"
+  expect tab.is_visible("No dishes yet.")
+  for title in ["Hidden Sun", "Midnight Dhow", "Sambusa"] {
+    expect not tab.screen().contains(title)
+  }
+}
+
+test "holding a filling marks the squares that would line up an order" {
+  tab = open_script(0)
+  tab.click("egg, 4 left")
+
+  // These are an odd distance from the chocolate on C1. So is H1, but it's in the oil.
+  for name in ["B1", "D1", "F1", "C2", "C4", "C6", "C8"] {
+    expect tab.count(css(".promising[aria-label^={name}]")) == 1
+  }
+
+  expect tab.count(css(".promising")) == 7
+}
+
+test "an order that's one fold away offers that fold" {
+  tab = open_script(2)
+  expect tab.texts(css(".ready b")) == ["Monsoon"]
+  expect tab.attribute(css(".just-laid"), "aria-label") == "F1: banana"
+  tab.click("Ready: show Monsoon")
+  expect tab.texts(css(".fold-name")) == ["Folding 4 columns from the left"]
+}
+
+test "served dishes are listed and flagged, and only the guest's show a price" {
+  tab = open_script(6)
+  expect tab.texts(css(".dish"))
+    == ["Monsoon yours, upside down 4", "Midnight Dhow hers ?", "Pili Pili Fire yours 8"]
+  expect tab.texts(css(".ticket b")) == ["Spice Island", "Cocoa Custard", "Morning Ferry"]
+  expect tab.count(css(".flags .flag")) == 3
+  expect tab.count(css("[data-flags=C2] .owned-by-guest.overturned")) == 1
+  expect tab.count(css("[data-flags=C2] .owned-by-cook:not(.overturned)")) == 1
+  expect tab.count(css("[data-flags=C1] .owned-by-guest:not(.overturned)")) == 1
+}

@@ -1,0 +1,53 @@
+// The dishes that have been served so far.
+import ../duel
+import ../rules/preview { PlacedDish }
+import ../rules/slice
+import ../words
+
+live placed = preview.placed_dishes(duel.current.spectacle)
+
+// The cook's prices stay secret until the parcel is sliced.
+fn worth(item: PlacedDish) -> Text {
+  price = duel.current.guest.price_of(item.dish.recipe) else return "?"
+  "{slice.payment(price, item.is_upright)}"
+}
+
+fn condition(item: PlacedDish) -> Text {
+  whose = if item.dish.owner == :guest { "yours" } else { "hers" }
+  if item.is_upright { "{whose}" } else { "{whose}, upside down" }
+}
+
+pub view Dishes() {
+  <section class="dishes">
+    <h2>"Sealed inside"</h2>
+    if @placed.is_empty() { <p class="none-yet">"No dishes yet."</p> }
+    <ul>
+      for item in @placed key item.dish.recipe {
+        <li class="dish">
+          <Flag item={item}/>
+          <span>"{item.dish.recipe.title} " <small>"{condition(item)} "</small></span>
+          <b>{worth(item)}</b>
+        </li>
+      }
+    </ul>
+  </section>
+}
+
+// A flag stands on the sheet over each dish.
+pub view Flags() {
+  grid = duel.board.sheet.grid
+
+  <div class="flags squares" style.--columns={grid.width} aria-hidden="true">
+    for square in grid.squares() key words.square_name(square) {
+      <div data-flags={words.square_name(square)}>
+        for item in @placed key item.dish.recipe {
+          if item.square == square { <Flag item={item}/> }
+        }
+      </div>
+    }
+  </div>
+}
+
+view Flag(item: PlacedDish) {
+  <i class="flag owned-by-{item.dish.owner.name}" class.overturned={not item.is_upright}></i>
+}

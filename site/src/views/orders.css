@@ -1,0 +1,50 @@
+ul { display: grid; gap: 8px; padding: 0; list-style: none; }
+
+.ticket {
+  position: relative;
+  display: flex;
+  align-items: center;
+  gap: 10px;
+  margin: 0;
+  padding: 4px 10px;
+  border-left: 6px solid var(--green);
+  background: var(--white);
+  color: var(--night);
+  line-height: 1.25;
+}
+.ready { background: #b9f2cf; }
+.ticket p { flex: 1; display: grid; }
+.ticket p span { font-size: 12px; }
+
+.recipe { --food: 36px; display: grid; }
+.recipe > :global(:first-child) { position: relative; margin-bottom: calc(var(--food) / -3); }
+
+.price {
+  display: grid;
+  place-content: center;
+  flex: none;
+  width: 29px;
+  height: 29px;
+  background: var(--gold);
+  clip-path: var(--notched);
+}
+
+/* The button covers the ticket, so a press anywhere on it shows the fold. */
+.show, .show:hover { position: absolute; inset: 0; background: none; cursor: pointer; }
+.show span {
+  position: absolute;
+  top: -4px;
+  right: -4px;
+  padding: 0 6px;
+  background: #17794a;
+  color: var(--white);
+  font-size: 11px;
+  font-weight: 700;
+  line-height: 18px;
+}
+
+@media (prefers-reduced-motion: no-preference) {
+  .ticket { animation: arrive 400ms steps(5); }
+}
+
+@keyframes arrive { from { opacity: 0; translate: 0 -16px; } }

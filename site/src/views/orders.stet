@@ -1,0 +1,42 @@
+// The guest's hand.
+import ../aim
+import ../duel
+import ../rules/plans
+import ../rules/seat { Order }
+import ./pixels { Food, Lettering }
+
+pub view Orders() {
+  <section class="orders">
+    <h2>"Your secret orders"</h2>
+    <ul>
+      for order in duel.current.guest.hand { <Ticket order={order}/> }
+    </ul>
+    if duel.current.guest.hand.is_empty() { <p>"The crowd has nothing left to order."</p> }
+  </section>
+}
+
+view Ticket(order: Order) {
+  recipe = order.recipe
+  fold = if duel.is_guests_turn {
+    plans.legal_folds_making(duel.board, recipe).first()
+  } else {
+    none
+  }
+
+  <li class="ticket" class.ready={fold is not none}>
+    <span class="recipe"><Food filling={recipe.upper}/><Food filling={recipe.lower}/></span>
+    <p><b>{recipe.title}</b><span>"{recipe.upper.name} onto {recipe.lower.name}"</span></p>
+    <span class="price">
+      <Lettering text="{order.price}" ink={:night}/><span class="sr-only">" coins"</span>
+    </span>
+    if fold is some(ready) {
+      <button
+        class="plain show"
+        aria-label="Ready: show {recipe.title}"
+        on.click={aim.choose(ready)}
+      >
+        <span>"Ready: show"</span>
+      </button>
+    }
+  </li>
+}
