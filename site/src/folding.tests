@@ -49,6 +49,9 @@ test "the preview tells of dishes that will turn over, and of the last fold" {
   tab.click("Fold 3 columns from the right")
   expect touches(tab) == ["onion onto chili", "chili onto mince"]
   expect tab.texts(css(".turning")) == ["Her Midnight Dhow turns right way up."]
+  expect tab.attribute(css(".griddle [data-square=B4] .lowest svg"), "data-filling") == "chocolate"
+  expect tab.attribute(css(".miniature [data-square=C4] .filling svg"), "data-filling")
+    == "chocolate"
   tab.click("Fold 1 row from the top")
   expect tab.is_visible("No fillings will touch.")
   expect tab.texts(css(".turning")) == ["Your Monsoon turns upside down."]

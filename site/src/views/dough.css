@@ -27,16 +27,13 @@
   background: linear-gradient(transparent 70%, var(--dough) 0) 0 0 / 100% 8.333%;
 }
 
-.depth {
+.lowest {
+  --food: 100%;
   position: absolute;
-  right: 4%;
-  bottom: 4%;
-  padding: 0 0.25em;
-  background: var(--night);
-  color: var(--dough);
-  font-size: clamp(9px, 20cqw, 14px);
-  font-weight: 700;
-  line-height: 1.2;
+  inset: 60% 3% 3% 60%;
+  padding: 1px;
+  background: var(--white);
+  box-shadow: 0 0 0 1px var(--night);
 }
 
 .dough { perspective: 1400px; }

@@ -30,7 +30,8 @@ view FlyingPiece(sheet: Sheet, square: Square, fold: Fold) {
   </div>
 }
 
-// A square shows its highest filling, since that's the one that a fold would touch.
+// A square shows its highest filling, since that's the one that a fold would touch. Its lowest is
+// in the corner, since that one would come to the top if the square were turned over.
 view Face(sheet: Sheet, square: Square) {
   tiles = sheet.tiles(square)
 
@@ -44,6 +45,8 @@ view Face(sheet: Sheet, square: Square) {
         <Food filling={highest.filling}/>
       </div>
     }
-    if tiles.size > 1 { <span class="depth">{tiles.size}</span> }
+    if tiles.size > 1 {
+      <span class="lowest"><Food filling={tiles[0].filling}/></span>
+    }
   </div>
 }

@@ -9,5 +9,8 @@
 .good { color: #7ee6a9; }
 .leaves strong { color: var(--gold); }
 
+.aftermath { display: flex; align-items: center; gap: 12px; }
+.miniature { position: relative; flex: none; }
+
 .buttons { display: flex; align-items: center; gap: 8px; min-height: 38px; color: var(--faint); }
 .buttons .primary { flex: 1; }

@@ -4,7 +4,9 @@ import ../duel
 import ../rules/board { is_too_small }
 import ../rules/grid { Fold }
 import ../rules/preview { PlacedDish, Verdict }
+import ../rules/sheet { Sheet }
 import ../words
+import ./dough { Dough }
 import ./marks { Pair }
 
 fn explain(verdict: Verdict) -> Text {
@@ -23,7 +25,6 @@ fn describe_turn(placed: PlacedDish) -> Text {
 
 pub view FoldCard(fold: Fold) {
   meetings = preview.meetings(duel.current.outlook(:guest), fold)
-  after = duel.board.sheet.grid.folded(fold)
 
   <section class="fold-card">
     <h2>"What will touch"</h2>
@@ -46,13 +47,30 @@ pub view FoldCard(fold: Fold) {
             {describe_turn(placed)}
           </p>
         }
-        <p class="leaves">
-          "Leaves {after.width} × {after.height}."
-          if is_too_small(after) { <strong>" This is the last fold!"</strong> }
-        </p>
+        <Aftermath sheet={duel.board.sheet.folded(fold)}/>
       </div>
     </div>
   </section>
+}
+
+// A small picture of the folded sheet. It shows an overhang that wouldn't fit on the griddle.
+view Aftermath(sheet: Sheet) {
+  grid = sheet.grid
+  size = min(28, 128 / max(grid.width, grid.height))
+
+  <div class="aftermath">
+    <div
+      class="miniature"
+      style.width="{grid.width * size}px"
+      style.height="{grid.height * size}px"
+    >
+      <Dough sheet={sheet} in_flight={none}/>
+    </div>
+    <p class="leaves">
+      "Leaves {grid.width} × {grid.height}."
+      if is_too_small(grid) { <strong>" This is the last fold!"</strong> }
+    </p>
+  </div>
 }
 
 view Buttons() {

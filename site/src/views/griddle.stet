@@ -43,9 +43,9 @@ pub view Griddle() {
       <Dough sheet={duel.board.sheet} in_flight={in_flight}/>
       <div class="overlay">
         <Oil/>
-        <Flags/>
         <Squares/>
         if aim.previewed is some(fold) { <Marks fold={fold}/> }
+        <Flags/>
         <Creases/>
       </div>
     </div>

@@ -1,6 +1,6 @@
 .marks, .flap, .landing { position: absolute; inset: 0; pointer-events: none; }
-.flap { background: rgb(27 18 48 / 0.38); }
-.landing { background: rgb(255 250 240 / 0.28); box-shadow: 0 0 0 3px var(--white), 0 0 0 5px var(--night); }
+.flap { background: repeating-linear-gradient(45deg, rgb(170 90 20 / 0.3) 0 6px, rgb(170 90 20 / 0.42) 0 12px); }
+.landing { background: rgb(255 250 240 / 0.12); box-shadow: 0 0 0 3px var(--white), 0 0 0 5px var(--night); }
 
 /* The flap is on one side of the crease, and where it lands is on the other. */
 .from-left .flap, .from-right .landing { left: calc(var(--crease) - var(--flap)); width: var(--flap); }

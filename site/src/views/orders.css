@@ -26,6 +26,8 @@ ul { display: grid; gap: 8px; padding: 0; list-style: none; }
   width: 29px;
   height: 29px;
   background: var(--gold);
+  font-size: 18px;
+  font-weight: 700;
   clip-path: var(--notched);
 }
 

@@ -3,7 +3,7 @@ import ../aim
 import ../duel
 import ../rules/plans
 import ../rules/seat { Order }
-import ./pixels { Food, Lettering }
+import ./pixels { Food }
 
 pub view Orders() {
   <section class="orders">
@@ -27,7 +27,7 @@ view Ticket(order: Order) {
     <span class="recipe"><Food filling={recipe.upper}/><Food filling={recipe.lower}/></span>
     <p><b>{recipe.title}</b><span>"{recipe.upper.name} onto {recipe.lower.name}"</span></p>
     <span class="price">
-      <Lettering text="{order.price}" ink={:night}/><span class="sr-only">" coins"</span>
+      {order.price}<span class="sr-only">" coins"</span>
     </span>
     if fold is some(ready) {
       <button
