@@ -10,7 +10,8 @@ import ./rules/grid { Fold }
 // The cook shows the preview of her fold before she makes it, as the guest has to.
 pub type Motion = still | announcing(Fold) | folding(Fold)
 
-const pondering_time = 1400ms
+// She waits long enough for the guest to read what she has just said.
+const pondering_time = 2s
 const announcing_time = 2600ms
 
 // This matches --folding-time in style.css.
@@ -24,6 +25,9 @@ pub var motion = Motion.still
 
 pub live board = @current.spectacle.board
 pub live is_guests_turn = @board.mover == :guest and @motion is :still and not @board.is_finished()
+
+pub live was_dish_served =
+  @current.spectacle.turns.last() is some(turn) and not turn.served.is_empty()
 
 fn new_seed() -> Int { Random.below(1_000_000_000) }
 

@@ -1,0 +1,19 @@
+import test_tabs { css }
+import ./logbook { Logbook }
+import ./visit { open_script, script }
+
+fn said_after(moves_made: Int) -> Text {
+  on_last_turn(Logbook { seed: 5, moves: script[..moves_made].list() }.replay().outlook(:cook)).text
+}
+
+expect said_after(0).starts_with("Karibu!")
+expect said_after(1).starts_with("Do I smell ")
+expect said_after(2).starts_with("A little banana")
+expect said_after(3).starts_with("Monsoon for you, and Midnight Dhow for me.")
+
+test "she praises the guest's dish, and the crowd cheers it" with test_tabs {
+  tab = open_script(5)
+  expect tab.texts(css(".speech")) == ["Pili Pili Fire, under my very nose. Listen to that crowd!"]
+  expect tab.attribute(css(".portrait"), "data-mood") == "impressed"
+  expect tab.count(css(".cheering")) == 1
+}
