@@ -1,6 +1,8 @@
 import ./aim
+import ./duel
 import ./views/banner { Banner }
 import ./views/bowls { Bowls }
+import ./views/coronation { Coronation }
 import ./views/dishes { Dishes }
 import ./views/fold_card { FoldCard }
 import ./views/griddle { Griddle }
@@ -10,7 +12,7 @@ import ./views/turn_bar { TurnBar }
 view Page() {
   <div class="page dark">
     <Banner/>
-    <Stall/>
+    if duel.board.is_finished() { <Coronation/> } else { <Stall/> }
   </div>
 }
 

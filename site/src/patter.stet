@@ -4,6 +4,7 @@ import ./cook/hunch
 import ./rules/board { Player }
 import ./rules/game { Outlook, Turn }
 import ./rules/menu { Filling }
+import ./rules/slice { Finding }
 
 pub data Remark { text: Text, mood: Mood = :warm }
 
@@ -100,4 +101,21 @@ fn boast(dishes: Str, is_own_fold: Bool, round: Int) -> Text {
     "And that makes my {dishes}. I’ll save you the crisp corner.",
     "My {dishes}, just as ordered. Courage, there’s dough left yet.",
   ])
+}
+
+pub fn on_reading(announced: Finding?) -> Text {
+  finding = announced else return "And what lies beneath?"
+  whose = if finding.dish.owner == :guest { "Your" } else { "My" }
+  verdict = if finding.is_upright { "the right way up" } else { "upside down, so half price" }
+  "{whose} {finding.dish.recipe.title}, {verdict}: {finding.coins()} coins!"
+}
+
+pub fn on_crowning(winner: Player?) -> Text {
+  match winner {
+    some(:guest) =>
+      "Hongera! The crown is yours, and I am proud to lose it so. I’ll want it back tomorrow."
+    some(:cook) =>
+      "The crown stays with me tonight, but the first bite is yours. Karibu tena: come again!"
+    none => "Level, to the last coin! Somebody run and fetch my spare crown."
+  }
 }

@@ -19,6 +19,7 @@ h1 {
   background: var(--night);
   clip-path: var(--notched);
 }
+.ceremonial h1 { grid-column: 1 / -1; justify-self: center; margin: 0; }
 
 .host { position: relative; align-self: end; width: 128px; }
 

@@ -1,0 +1,88 @@
+import test_tabs { BrowserTab, css, wait }
+import ./art/sprite { Ink }
+import ./rules/drawn { at }
+import ./rules/grid { Fold }
+import ./visit { open_duel, open_script, script }
+
+with test_tabs
+
+fn score(tab: BrowserTab) -> List<Text> { tab.texts(css(".takings")) }
+
+test "the parcel is cut, and scored from the top down, before anyone is crowned" {
+  tab = open_script(6)
+  tab.double_click("Fold 1 column from the left")
+  wait(1s)
+  var seen = List<Text>()
+  for _ in 0..100 {
+    heading = tab.texts(css("h2"))[0]
+    seen.push_unique("{heading}: {score(tab).join(" to ").replace(" coins", "")}")
+    expect tab.count(css(".crown")) == 0 or heading == "Long may you reign"
+    wait(250ms)
+  }
+
+  expect seen == [
+    "All rise: 0 to 0", "The knife: 0 to 0", "Layer 1 of 5: 0 to 0", "Layer 2 of 5: 0 to 0",
+    "Layer 2 of 5: 4 to 0", "Layer 3 of 5: 4 to 0", "Layer 4 of 5: 4 to 0", "Layer 4 of 5: 12 to 0",
+    "Layer 5 of 5: 12 to 0", "Layer 5 of 5: 12 to 6", "Long may you reign: 12 to 6",
+  ]
+}
+
+test "skipping gives the same result, with every dish accounted for" {
+  tab = open_script(7)
+  wait(6s)
+  expect tab.texts(css(".speech")) == ["“Your Monsoon, upside down, so half price: 4 coins!”"]
+  expect tab.count(css(".morsel")) == 2
+  tab.click("Skip to the crown")
+  wait(1m)
+  expect score(tab) == ["12 coins", "6 coins"]
+  expect tab.texts(css(".guest li")) == ["Monsoon upside down: half of 8 4", "Pili Pili Fire 8"]
+  expect tab.texts(css(".cook li")) == ["Midnight Dhow 6"]
+  expect tab.texts(css(".cook .unfilled")) == ["Still in hand: Hidden Sun, Sambusa, Mtori"]
+  expect tab.count(css(".guest .crown")) == 1 and tab.count(css(".cook .crown")) == 0
+}
+
+test "the slice draws each filling where it lies, in eight colors" {
+  tab = open_script(7)
+  tab.click("Skip to the crown")
+  drawn = [
+    ("egg", 6, 22), ("chili", 36, 22), ("mince", 36, 30), ("banana", 96, 6), ("chili", 96, 14),
+    ("onion", 96, 22), ("chocolate", 96, 30), ("banana", 96, 38),
+  ]
+  expect tab.count(css(".morsel")) == drawn.size
+  for (name, x, y) in drawn {
+    expect tab.count(css(".morsel[data-filling={name}] > [transform='translate({x} {y})']")) == 1
+  }
+
+  expect tab.attribute(css(".rosette[transform='translate(111 38)'] > rect"), "fill")
+    == Ink.red.color
+  inked = Ink.all.sum(ink => tab.count(css(".platter [fill='{ink.color}']")))
+  expect Ink.all.size == 8 and inked == tab.count(css(".platter path, .platter rect"))
+}
+
+test "the cook keeps her crown when she takes more" {
+  // She adds Hidden Sun for 8 to her 6. The guest adds Pili Pili Fire for 8 to an overturned
+  // Monsoon.
+  tab = open_duel(
+    script[..3].list() + [
+      :lay(:egg, at(0, 1)),
+      :fold(Fold { edge: :bottom, depth: 4 }),
+      :fold(Fold { edge: :right, depth: 2 }),
+      :fold(Fold { edge: :bottom, depth: 1 }),
+      :fold(Fold { edge: :bottom, depth: 1 }),
+    ]
+  )
+  tab.click("Skip to the crown")
+  expect score(tab) == ["12 coins", "14 coins"] and tab.texts(css("h2")) == ["Mama Zuhura reigns"]
+  expect tab.count(css(".guest .crown")) == 0 and tab.count(css(".cook .crown")) == 1
+}
+
+test "a tie crowns both" {
+  tab = open_duel([
+    :fold(Fold { edge: :left, depth: 4 }),
+    :fold(Fold { edge: :top, depth: 4 }),
+    :fold(Fold { edge: :left, depth: 2 }),
+    :fold(Fold { edge: :top, depth: 2 }),
+  ])
+  wait(1m)
+  expect score(tab) == ["0 coins", "0 coins"] and tab.count(css(".crown")) == 2
+}
