@@ -31,6 +31,7 @@
 }
 
 body, .page { background: var(--night); color: var(--white); }
+.page { min-height: 100dvh; }
 svg { display: block; shape-rendering: crispEdges; }
 h1, h2, h3, p, ul, ol { margin: 0; }
 
@@ -55,6 +56,8 @@ h1, h2, h3, p, ul, ol { margin: 0; }
   padding: 12px 16px;
 }
 .wing { display: flex; flex-direction: column; gap: 12px; }
+.tools { display: flex; gap: 6px; margin-top: auto; }
+.tools button { flex: auto; padding-inline: 8px; }
 .middle { display: grid; align-content: start; gap: 6px; }
 
 .stall h2 {
@@ -77,3 +80,7 @@ button:not(.plain) {
 }
 button.primary { background: var(--gold); color: var(--night); }
 button:not(.plain):hover { filter: brightness(1.12); }
+
+dialog { border: 4px solid var(--cocoa); background: var(--panel); color: var(--white); --lettering: 20px; }
+dialog::backdrop { background: rgb(27 18 48 / 0.75); }
+.muted { color: var(--faint); }

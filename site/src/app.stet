@@ -2,6 +2,7 @@ import ./aim
 import ./duel
 import ./views/banner { Banner }
 import ./views/bowls { Bowls }
+import ./views/challenge { Challenge, NewDuelButton }
 import ./views/coronation { Coronation }
 import ./views/dishes { Dishes }
 import ./views/fold_card { FoldCard }
@@ -13,12 +14,17 @@ view Page() {
   <div class="page dark">
     <Banner/>
     if duel.board.is_finished() { <Coronation/> } else { <Stall/> }
+    <Challenge/>
   </div>
 }
 
 view Stall() {
   <main class="stall">
-    <div class="wing"><Orders/><Bowls/></div>
+    <div class="wing">
+      <Orders/>
+      <Bowls/>
+      <div class="tools"><NewDuelButton/></div>
+    </div>
     <div class="middle"><TurnBar/><Griddle/></div>
     <div class="wing">
       if aim.previewed is some(fold) { <FoldCard fold={fold}/> }

@@ -60,3 +60,9 @@ fn read_layer() {
 }
 
 pub fn crown() { @rite = :crowned }
+
+pub fn reset() {
+  @rite = :presenting
+  @layers_read = 0
+  @dishes_read = 0
+}

@@ -2,10 +2,11 @@
 import storage
 import worker
 import ./cook/mind
-import ./logbook { Logbook }
+import ./logbook { Logbook, Tally }
 import ./rules/board { Move }
 import ./rules/game { Game }
 import ./rules/grid { Fold }
+import ./rules/slice { CrossSection }
 
 // The cook shows the preview of her fold before she makes it, as the guest has to.
 pub type Motion = still | announcing(Fold) | folding(Fold)
@@ -18,6 +19,8 @@ const announcing_time = 2600ms
 const folding_time = 800ms
 
 live saved = storage.slot<Logbook?>("duel", none)
+live saved_tally = storage.slot("tally", Tally {})
+pub live tally = @saved_tally.value
 
 var opening = @saved.value else Logbook { seed: new_seed() }
 pub var current = @opening.replay()
@@ -30,6 +33,14 @@ pub live was_dish_served =
   @current.spectacle.turns.last() is some(turn) and not turn.served.is_empty()
 
 fn new_seed() -> Int { Random.below(1_000_000_000) }
+
+pub fn begin(is_gentle: Bool) {
+  play.stop()
+  @opening = Logbook { seed: new_seed(), is_gentle }
+  @current = @opening.replay()
+  @motion = :still
+  @saved.set(@opening)
+}
 
 pub action play(move: Move) {
   skip if running
@@ -65,4 +76,8 @@ fn perform(move: Move) {
   @motion = :still
   if not @current.play(move) { panic("a move stopped being legal while it was under way") }
   @saved.set(Logbook { ..@opening, moves: @current.spectacle.turns.map(turn => turn.move) })
+  if @board.is_finished() {
+    winner = CrossSection(@current).winner()
+    @saved_tally.change(it => it.count(winner))
+  }
 }

@@ -1,6 +1,6 @@
 // What's kept in the browser, so that a reload doesn't lose the duel.
 import json { Json }
-import ./rules/board { Move }
+import ./rules/board { Move, Player }
 import ./rules/game { Game }
 
 pub data Logbook { seed: Int, is_gentle: Bool = false, moves: List<Move> = [] }
@@ -14,4 +14,16 @@ pub fn Logbook.replay(self) -> Game {
   }
 
   game
+}
+
+// How the guest's finished duels have ended.
+pub data Tally { won: u32 = 0, lost: u32 = 0, tied: u32 = 0 }
+pub Tally is Json
+
+pub fn Tally.count(edit self, winner: Player?) {
+  match winner {
+    some(:guest) => @won += 1
+    some(:cook) => @lost += 1
+    none => @tied += 1
+  }
 }

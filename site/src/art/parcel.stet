@@ -75,7 +75,7 @@ pub const knife = painted(9, 44, (x, y) => {
   }
 
   edge = min(8, (44 - y) / 2)
-  if x > edge { '.' } else if y < 14 { 'y' } else if x == 0 or x == edge { 'k' } else { 'w' }
+  if x > edge { '.' } else if y < 14 { 'r' } else if x == 0 or x == edge { 'k' } else { 'w' }
 })
 
 // One layer of a filling as the knife leaves it.

@@ -4,6 +4,7 @@ import ../ceremony
 import ../duel
 import ../rules/board { Player }
 import ../rules/slice
+import ./challenge { NewDuelButton }
 import ./pixels { Food, Lettering, Portrait }
 import ./platter { Platter }
 
@@ -28,6 +29,8 @@ pub view Coronation() {
       <p class="speech" aria-live="polite">"“{ceremony.speech}”"</p>
       if ceremony.rite != :crowned {
         <button autofocus on.click={ceremony.crown()}>"Skip to the crown"</button>
+      } else {
+        <NewDuelButton class="primary" autofocus/>
       }
     </div>
     <Claimant player={:guest} name="You"/>
