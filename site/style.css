@@ -83,4 +83,6 @@ button:not(.plain):hover { filter: brightness(1.12); }
 
 dialog { border: 4px solid var(--cocoa); background: var(--panel); color: var(--white); --lettering: 20px; }
 dialog::backdrop { background: rgb(27 18 48 / 0.75); }
+.toast { border: 0; border-left: 6px solid var(--gold); background: var(--plum); color: var(--white); }
+.toast button { box-shadow: none; }
 .muted { color: var(--faint); }

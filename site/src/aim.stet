@@ -1,5 +1,7 @@
 // The move that the guest is getting ready to make.
+import widgets/toasts
 import ./duel
+import ./rules/gestures
 import ./rules/grid { Fold, Square }
 import ./rules/menu { Filling }
 
@@ -8,6 +10,14 @@ pub var held: Filling? = none
 // A fold is previewed while the pointer is over its arrow, and stays once it has been chosen.
 pub var chosen: Fold? = none
 var glanced: Fold? = none
+
+// The pointer is down on a square, and `fold` is what it suggests, even if that isn't allowed.
+data Drag { pointer: Int, fold: Fold? = none }
+
+var drag: Drag? = none
+
+// A drag ends with a click on the square where it began, which has to be ignored.
+var was_pulled = false
 
 pub live previewed: Fold? = match duel.motion {
   :announcing(fold) | :folding(fold) => fold
@@ -22,9 +32,17 @@ pub fn pick(filling: Filling) {
   if not was_held { @held = filling }
 }
 
-pub fn lay_on(square: Square) {
-  filling = @held else return
-  if not duel.board.is_open(square) { return }
+fn advise(text: Str) { toasts.show(text, duration: 3s) }
+
+fn warn_of_oil() {
+  advise("Too hot! The {duel.board.oil.name} edge is spitting oil.")
+}
+
+pub fn press(square: Square, is_by_key: Bool) {
+  if not duel.is_guests_turn or (@was_pulled and not is_by_key) { return }
+  filling = @held else return advise("Pick a filling first, or drag the dough to fold it.")
+  if duel.board.is_oily(square) { return warn_of_oil() }
+  if not duel.board.is_open(square) { return advise("A tile has to go on dough.") }
   clear()
   duel.play(:lay(filling, square))
 }
@@ -43,6 +61,26 @@ pub fn choose(fold: Fold) {
   @chosen = fold
 }
 
+pub fn grab(pointer: Int) {
+  @was_pulled = false
+  if duel.is_guests_turn { @drag = Drag { pointer } }
+}
+
+// The pointer is now this many squares from the middle of the one that it grabbed.
+pub fn pull(pointer: Int, square: Square, across: F64, down: F64) {
+  if @drag?.pointer != pointer or not (@was_pulled or gestures.is_pull(across, down)) { return }
+  fold = gestures.pulled(duel.board.sheet.grid, square, across, down)
+  clear()
+  if fold is some(suggested) { choose(suggested) }
+  @drag = Drag { pointer, fold }
+  @was_pulled = true
+}
+
+pub fn let_go() {
+  if @drag?.fold?.edge == duel.board.oil { warn_of_oil() }
+  @drag = none
+}
+
 // This is the only way for the guest to fold, so the fold that's made is always the one on show.
 pub fn make_fold() {
   fold = @previewed else return
@@ -53,6 +91,7 @@ pub fn make_fold() {
 
 pub fn clear() {
   @held = none
+  @drag = none
   @chosen = none
   @glanced = none
 }

@@ -1,3 +1,4 @@
+import widgets/toasts
 import ./aim
 import ./duel
 import ./views/banner { Banner }
@@ -15,6 +16,7 @@ view Page() {
     <Banner/>
     if duel.board.is_finished() { <Coronation/> } else { <Stall/> }
     <Challenge/>
+    <toasts.ToastList/>
   </div>
 }
 

@@ -30,10 +30,13 @@ test "a tile can't go in the oil or on another tile, and can be put back" {
   tab = open_duel()
   tab.click("egg, 4 left")
   tab.click("H3: dough")
+  expect tab.is_visible("Too hot! The right edge is spitting oil.")
   tab.click("E5: banana")
+  expect tab.is_visible("A tile has to go on dough.")
   expect prompt(tab) == "Lay the egg"
   tab.click("egg, 4 left")
   tab.click("A1: dough")
+  expect tab.is_visible("Pick a filling first, or drag the dough to fold it.")
   expect prompt(tab) == "Your turn: lay or fold" and saved_log(tab).moves.is_empty()
 }
 

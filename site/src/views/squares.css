@@ -3,9 +3,11 @@
   min-width: 0;
   min-height: 0;
   background: none;
-  cursor: pointer;
+  cursor: grab;
+  touch-action: pinch-zoom;
 }
 .square:focus-visible { outline: 3px solid var(--plum); outline-offset: -3px; }
+.square:has(.held) { cursor: pointer; }
 .square.closed { cursor: not-allowed; }
 
 .held { --food: 100%; position: absolute; inset: 12%; opacity: 0; }

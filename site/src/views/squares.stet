@@ -38,7 +38,16 @@ view SquareButton(square: Square) {
     aria-description={if is_promising(square) { "lines up an order" } else { none }}
     id="square-{square.column}-{square.row}"
     aria-label={words.square_label(duel.board.sheet, square)}
-    on.click={aim.lay_on(square)}
+    on.click={aim.press(square, event.click_count == 0)}
+    on.pointerdown={if event.button == 0 { aim.grab(event.id) }}
+    on.pointermove={aim.pull(
+      event.id,
+      square,
+      event.x / event.width - 0.5,
+      event.y / event.height - 0.5,
+    )}
+    on.pointerup={aim.let_go()}
+    on.pointercancel={aim.let_go()}
   >
     if aim.held is some(filling) and is_open { <span class="held"><Food filling={filling}/></span> }
   </button>
