@@ -15,6 +15,7 @@ var glanced: Fold? = none
 data Drag { pointer: Int, fold: Fold? = none }
 
 var drag: Drag? = none
+pub live is_dragging = @drag is not none
 
 // A drag ends with a click on the square where it began, which has to be ignored.
 var was_pulled = false
@@ -34,7 +35,7 @@ pub fn pick(filling: Filling) {
 
 fn advise(text: Str) { toasts.show(text, duration: 3s) }
 
-fn warn_of_oil() {
+pub fn warn_of_oil() {
   advise("Too hot! The {duel.board.oil.name} edge is spitting oil.")
 }
 

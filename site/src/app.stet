@@ -1,6 +1,7 @@
 import widgets/toasts
 import ./aim
 import ./duel
+import ./keys
 import ./views/banner { Banner }
 import ./views/bowls { Bowls }
 import ./views/challenge { Challenge, NewDuelButton }
@@ -12,7 +13,7 @@ import ./views/orders { Orders }
 import ./views/turn_bar { TurnBar }
 
 view Page() {
-  <div class="page dark">
+  <div class="page dark" on.keydown={keys.press(event)}>
     <Banner/>
     if duel.board.is_finished() { <Coronation/> } else { <Stall/> }
     <Challenge/>

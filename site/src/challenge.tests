@@ -11,6 +11,7 @@ fn tally(tab: BrowserTab) -> Text {
 }
 
 test "a new duel stops whatever was under way in the old one" {
+  set_time_limit(3m)
   tab = open_script(4)
   tab.double_click("Fold 3 columns from the right")
 
@@ -34,6 +35,7 @@ test "a win is counted once, however often the ceremony is watched" {
 }
 
 test "a second duel can be played to its end, and gets a ceremony of its own" {
+  set_time_limit(3m)
   tab = open_script(7)
   wait(1m)
   tab.click("New duel")

@@ -1,5 +1,5 @@
-// Turns a drag across the sheet into the fold that it suggests.
-import ./grid { Edge, Fold, Grid, Square }
+// Turns a drag or an arrow key into the fold that it suggests.
+import ./grid { Edge, Fold, Grid, Side, Square }
 
 // A pull has to go this many squares from the middle of where it began.
 const slack = 0.8
@@ -22,6 +22,18 @@ pub fn pulled(grid: Grid, square: Square, across: F64, down: F64) -> Fold? {
   // The crease is halfway between the two ends of the pull.
   crease = F64(grid.distance(edge, square)) + 0.5 + max(across.abs(), down.abs()) / 2.0
   Fold { edge, depth: crease.round().to_int_clamped(1, deepest) }
+}
+
+// A push from the fold's own edge deepens it, and one from the opposite edge takes a step back.
+pub fn pushed(chosen: Fold?, edge: Edge) -> Fold? {
+  match chosen {
+    some(fold) if fold.edge == edge => Fold { edge, depth: Side.of(fold.depth + 1) else fold.depth }
+    some(fold) if fold.edge == edge.opposite() => Fold {
+      ..fold,
+      depth: try Side.of(fold.depth - 1),
+    }
+    else => Fold { edge, depth: 1 }
+  }
 }
 
 test "pulling a square onto its mirror image gives the fold that takes it there" (grid: Grid) {

@@ -1,6 +1,7 @@
 // A clear button over each square of the sheet.
 import ../aim
 import ../duel
+import ../keys
 import ../rules/grid { Square }
 import ../rules/plans
 import ../words
@@ -27,6 +28,10 @@ fn was_just_laid(square: Square) -> Bool {
   turn.move is :lay(_, laid_on) and laid_on == square
 }
 
+fn follow(event: PointerEvent, square: Square) {
+  aim.pull(event.id, square, event.x / event.width - 0.5, event.y / event.height - 0.5)
+}
+
 view SquareButton(square: Square) {
   is_open = duel.board.is_open(square)
 
@@ -38,14 +43,11 @@ view SquareButton(square: Square) {
     aria-description={if is_promising(square) { "lines up an order" } else { none }}
     id="square-{square.column}-{square.row}"
     aria-label={words.square_label(duel.board.sheet, square)}
+    tabindex={if square == keys.cursor { 0 } else { -1 }}
+    on.focus={keys.follow_focus(square)}
     on.click={aim.press(square, event.click_count == 0)}
     on.pointerdown={if event.button == 0 { aim.grab(event.id) }}
-    on.pointermove={aim.pull(
-      event.id,
-      square,
-      event.x / event.width - 0.5,
-      event.y / event.height - 0.5,
-    )}
+    on.pointermove={if aim.is_dragging { follow(event, square) }}
     on.pointerup={aim.let_go()}
     on.pointercancel={aim.let_go()}
   >

@@ -1,0 +1,62 @@
+// Plays the whole duel from the keyboard.
+import widgets/shortcuts { Command }
+import ./aim
+import ./duel
+import ./rules/gestures
+import ./rules/grid { Edge, Square }
+import ./rules/menu { Filling }
+
+// An arrow key pushes away from an edge: the right arrow, from the left one.
+pub type Action = pick(Filling) | push_from(Edge) | fold | cancel
+
+pub const commands: List<Command<Action>> = [
+  Command { id: :push_from(:left), label: "Fold or move right", keys: "right" },
+  Command { id: :push_from(:right), label: "Fold or move left", keys: "left" },
+  Command { id: :push_from(:top), label: "Fold or move down", keys: "down" },
+  Command { id: :push_from(:bottom), label: "Fold or move up", keys: "up" },
+  Command { id: :fold, label: "Make the previewed fold", keys: "f" },
+  Command { id: :cancel, label: "Think again", keys: "escape" },
+  Command { id: :pick(:egg), label: "Pick up egg", keys: "1" },
+  Command { id: :pick(:mince), label: "Pick up mince", keys: "2" },
+  Command { id: :pick(:onion), label: "Pick up onion", keys: "3" },
+  Command { id: :pick(:chili), label: "Pick up chili", keys: "4" },
+  Command { id: :pick(:banana), label: "Pick up banana", keys: "5" },
+  Command { id: :pick(:chocolate), label: "Pick up chocolate", keys: "6" },
+]
+
+var listener = shortcuts.Listener()
+var last_focused = Square { column: 3, row: 3 }
+
+// This is the one square that Tab stops at. The sheet may have shrunk since it had the focus.
+pub live cursor = Square {
+  column: min(@last_focused.column, duel.board.sheet.grid.width - 1),
+  row: min(@last_focused.row, duel.board.sheet.grid.height - 1),
+}
+
+pub fn follow_focus(square: Square) { @last_focused = square }
+
+pub fn press(event: KeyEvent) {
+  if not duel.is_guests_turn { return }
+  match @listener.press(event, commands) else return {
+    :pick(filling) => {
+      aim.pick(filling)
+      focus(@cursor)
+    }
+    :push_from(edge) => if aim.held is none { push_fold(edge) } else { push_cursor(edge) }
+    :fold => aim.make_fold()
+    :cancel => aim.clear()
+  }
+}
+
+fn focus(square: Square) { Window.focus("square-{square.column}-{square.row}") }
+
+fn push_cursor(edge: Edge) {
+  grid = duel.board.sheet.grid
+  next = grid.slide(@cursor, edge, grid.distance(edge, @cursor) + 1)
+  focus(if grid.has(next) { next } else { @cursor })
+}
+
+fn push_fold(edge: Edge) {
+  fold = gestures.pushed(aim.chosen, edge) else return aim.clear()
+  if fold.edge == duel.board.oil { aim.warn_of_oil() } else { aim.choose(fold) }
+}

@@ -1,0 +1,34 @@
+import test_tabs { BrowserTab, css, wait }
+import ./visit { open_script, saved_log, script }
+
+with test_tabs
+
+fn press_all(tab: BrowserTab, names: Str) {
+  for name in names.split(' ') { tab.press(name) }
+}
+
+test "a tile can be laid from the keyboard" {
+  tab = open_script(0)
+  press_all(tab, "4 down down up enter")
+  expect saved_log(tab).moves == script[..1]
+}
+
+test "the arrow keys deepen a fold and take it back, and F makes it just once" {
+  tab = open_script(2)
+  press_all(tab, "f left left")
+  expect tab.texts(css(".fold-name")) == ["Folding 2 columns from the right"]
+  press_all(tab, "escape f down")
+  expect tab.count(css(".fold-name")) == 0
+  expect tab.is_visible("Too hot! The top edge is spitting oil.")
+  press_all(tab, "right right right right right left f f right f")
+  wait(1s)
+  expect saved_log(tab).moves == script[..3]
+}
+
+test "the guest's keys do nothing on the cook's turn" {
+  tab = open_script(5)
+  wait(3s)
+  press_all(tab, "f escape 1 enter")
+  wait(1s)
+  expect saved_log(tab).moves.size == 5 and tab.count(css(".fold-name")) == 1
+}
