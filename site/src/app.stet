@@ -1,4 +1,5 @@
 import widgets/toasts
+import widgets/tooltips
 import ./aim
 import ./duel
 import ./keys
@@ -9,6 +10,7 @@ import ./views/coronation { Coronation }
 import ./views/dishes { Dishes }
 import ./views/fold_card { FoldCard }
 import ./views/griddle { Griddle }
+import ./views/help { HelpButton, Primer }
 import ./views/orders { Orders }
 import ./views/turn_bar { TurnBar }
 
@@ -17,6 +19,7 @@ view Page() {
     <Banner/>
     if duel.board.is_finished() { <Coronation/> } else { <Stall/> }
     <Challenge/>
+    <tooltips.Tooltips/>
     <toasts.ToastList/>
   </div>
 }
@@ -26,11 +29,11 @@ view Stall() {
     <div class="wing">
       <Orders/>
       <Bowls/>
-      <div class="tools"><NewDuelButton/></div>
+      <div class="tools"><NewDuelButton/><HelpButton/></div>
     </div>
     <div class="middle"><TurnBar/><Griddle/></div>
     <div class="wing">
-      if aim.previewed is some(fold) { <FoldCard fold={fold}/> }
+      if aim.previewed is some(fold) { <FoldCard fold={fold}/> } else { <Primer/> }
       <Dishes/>
     </div>
   </main>

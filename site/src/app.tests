@@ -57,3 +57,16 @@ test "a damaged save is followed while it's legal, or else replaced" {
   tab.reload()
   expect tab.is_visible("egg, 4 left")
 }
+
+test "the help has the rules, every recipe and the keys, and its arrow keys don't fold" {
+  tab = open_duel()
+  tab.click("Help")
+  expect tab.has_text(css("dialog"), "At 4 squares or fewer")
+  tab.click("Recipes")
+  recipes = tab.texts(css(".recipes li"))
+  expect recipes.size == 18 and recipes[0] == "Zanzibar Classic egg onto mince"
+  tab.press("right")
+  expect tab.is_visible("Make the previewed fold")
+  tab.click("Close")
+  expect tab.is_visible("How to cook")
+}

@@ -1,4 +1,4 @@
-import test_tabs { css }
+import test_tabs { css, wait }
 import ./visit { open_script }
 
 with test_tabs
@@ -45,4 +45,11 @@ test "served dishes are listed and flagged, and only the guest's show a price" {
   expect tab.count(css("[data-flags=C2] .owned-by-guest.overturned")) == 1
   expect tab.count(css("[data-flags=C2] .owned-by-cook:not(.overturned)")) == 1
   expect tab.count(css("[data-flags=C1] .owned-by-guest:not(.overturned)")) == 1
+}
+
+test "resting on a thick square lists its fillings from the top down" {
+  tab = open_script(4)
+  tab.hover("B4: dough over banana on chocolate")
+  wait(1s)
+  expect tab.texts(css("[role=tooltip]")) == ["B4: dough over banana on chocolate"]
 }

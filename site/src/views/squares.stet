@@ -35,6 +35,8 @@ fn follow(event: PointerEvent, square: Square) {
 view SquareButton(square: Square) {
   is_open = duel.board.is_open(square)
 
+  label = words.square_label(duel.board.sheet, square)
+
   <button
     class="plain square"
     class.closed={aim.held is not none and not is_open}
@@ -42,7 +44,8 @@ view SquareButton(square: Square) {
     class.just-laid={was_just_laid(square)}
     aria-description={if is_promising(square) { "lines up an order" } else { none }}
     id="square-{square.column}-{square.row}"
-    aria-label={words.square_label(duel.board.sheet, square)}
+    aria-label={label}
+    data-tip={if duel.board.sheet.tiles(square).size > 1 { label } else { none }}
     tabindex={if square == keys.cursor { 0 } else { -1 }}
     on.focus={keys.follow_focus(square)}
     on.click={aim.press(square, event.click_count == 0)}
