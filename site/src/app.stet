@@ -1,6 +1,7 @@
 import widgets/toasts
 import widgets/tooltips
 import ./aim
+import ./band
 import ./duel
 import ./keys
 import ./views/banner { Banner }
@@ -12,10 +13,16 @@ import ./views/fold_card { FoldCard }
 import ./views/griddle { Griddle }
 import ./views/help { HelpButton, Primer }
 import ./views/orders { Orders }
+import ./views/sound_button { SoundButton }
 import ./views/turn_bar { TurnBar }
 
 view Page() {
-  <div class="page dark" on.keydown={keys.press(event)}>
+  <div
+    class="page dark"
+    on.click={band.wake()}
+    on.keyup={band.wake()}
+    on.keydown={keys.press(event)}
+  >
     <Banner/>
     if duel.board.is_finished() { <Coronation/> } else { <Stall/> }
     <Challenge/>
@@ -29,7 +36,7 @@ view Stall() {
     <div class="wing">
       <Orders/>
       <Bowls/>
-      <div class="tools"><NewDuelButton/><HelpButton/></div>
+      <div class="tools"><NewDuelButton/><HelpButton/><SoundButton/></div>
     </div>
     <div class="middle"><TurnBar/><Griddle/></div>
     <div class="wing">

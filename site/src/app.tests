@@ -70,3 +70,11 @@ test "the help has the rules, every recipe and the keys, and its arrow keys don'
   tab.click("Close")
   expect tab.is_visible("How to cook")
 }
+
+test "the sound stays off once it has been turned off" {
+  tab = open_duel()
+  expect tab.attribute("Sound", "aria-pressed") == "true"
+  tab.click("Sound")
+  tab.reload()
+  expect tab.attribute("Sound", "aria-pressed") == "false"
+}

@@ -1,4 +1,5 @@
 // The order of service, from the last fold to the crowning.
+import ./band
 import ./duel
 import ./patter
 import ./rules/board { Player }
@@ -43,6 +44,7 @@ task officiate {
 
   await sleep(2s)
   @rite = :cutting
+  band.play(:procession)
   await sleep(2s)
   @rite = :reading
   while @layers_read < @section.layers { await read_layer() }
@@ -52,14 +54,19 @@ task officiate {
 
 fn read_layer() {
   @layers_read += 1
+  band.play(:layer)
   await sleep(700ms)
   while @section.findings.get(@dishes_read)?.layer == @layers_read {
+    band.salute(@section.findings[@dishes_read].dish.owner)
     @dishes_read += 1
     await sleep(2s)
   }
 }
 
-pub fn crown() { @rite = :crowned }
+pub fn crown() {
+  @rite = :crowned
+  band.play(:fanfare)
+}
 
 pub fn reset() {
   @rite = :presenting

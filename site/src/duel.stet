@@ -1,6 +1,7 @@
 // The duel that's being played: whose turn it is, and the move that's under way.
 import storage
 import worker
+import ./band
 import ./cook/mind
 import ./logbook { Logbook, Tally }
 import ./rules/board { Move }
@@ -70,11 +71,18 @@ task cooks_turn {
 fn perform(move: Move) {
   if move is :fold(fold) {
     @motion = :folding(fold)
+    band.play(:fold)
     await sleep(folding_time)
   }
 
   @motion = :still
   if not @current.play(move) { panic("a move stopped being legal while it was under way") }
+  if move is :lay(_, _) { band.play(:tile) }
+  if @current.spectacle.turns.last()?.served.first() is some(dish) { band.salute(dish.owner) }
+  save()
+}
+
+fn save() {
   @saved.set(Logbook { ..@opening, moves: @current.spectacle.turns.map(turn => turn.move) })
   if @board.is_finished() {
     winner = CrossSection(@current).winner()

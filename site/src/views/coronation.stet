@@ -7,6 +7,7 @@ import ../rules/slice
 import ./challenge { NewDuelButton }
 import ./pixels { Food, Lettering, Portrait }
 import ./platter { Platter }
+import ./sound_button
 
 fn heading() -> Text {
   match ceremony.rite {
@@ -27,11 +28,14 @@ pub view Coronation() {
       <h2><Lettering text={heading()}/></h2>
       <Platter/>
       <p class="speech" aria-live="polite">"“{ceremony.speech}”"</p>
-      if ceremony.rite != :crowned {
-        <button autofocus on.click={ceremony.crown()}>"Skip to the crown"</button>
-      } else {
-        <NewDuelButton class="primary" autofocus/>
-      }
+      <div class="row">
+        if ceremony.rite != :crowned {
+          <button autofocus on.click={ceremony.crown()}>"Skip to the crown"</button>
+        } else {
+          <NewDuelButton class="primary" autofocus/>
+        }
+        <sound_button.SoundButton/>
+      </div>
     </div>
     <Claimant player={:guest} name="You"/>
     <Claimant player={:cook} name="Mama Zuhura"/>
