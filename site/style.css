@@ -86,3 +86,19 @@ dialog::backdrop { background: rgb(27 18 48 / 0.75); }
 .toast { border: 0; border-left: 6px solid var(--gold); background: var(--plum); color: var(--white); }
 .toast button { box-shadow: none; }
 .muted { color: var(--faint); }
+
+/* On a narrow screen the wings dissolve, and their parts go above and below the griddle. */
+@media (max-width: 960px) {
+  :root { --banner: 116px; }
+  .stall { display: flex; flex-direction: column; gap: 8px; max-width: 620px; margin: auto; padding: 10px 8px; }
+  .wing { display: contents; }
+  .orders { order: -2; }
+  .middle { order: -1; }
+  .primer, .tools { order: 1; }
+  :is(.orders, .bowls, .fold-card) h2 { position: absolute; clip-path: inset(50%); }
+}
+
+/* A phone has room under the griddle for the bowls or for the preview, but not for both. */
+@media (max-width: 600px) {
+  .stall:has(.fold-card) .bowls { order: 1; }
+}

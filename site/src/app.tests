@@ -1,6 +1,6 @@
 import test_tabs { css, open_tab, wait }
 import ./rules/drawn { at }
-import ./visit { open_duel, prompt, saved_log }
+import ./visit { open_duel, open_script, prompt, saved_log }
 
 with test_tabs
 
@@ -77,4 +77,21 @@ test "the sound stays off once it has been turned off" {
   tab.click("Sound")
   tab.reload()
   expect tab.attribute("Sound", "aria-pressed") == "false"
+}
+
+test "on a phone everything fits, and a fold takes two taps" {
+  tab = open_script(2)
+  tab.resize(360, 740)
+  tab.tap("Fold 4 columns from the left")
+  expect not tab.overflows_horizontally(css("html"))
+  button = tab.bounding_box("Fold it!")
+  expect button.y + button.height <= 740.0
+  tab.tap("Fold it!")
+  wait(1s)
+  expect saved_log(tab).moves.size == 3
+
+  ending = open_script(7)
+  ending.resize(360, 740)
+  ending.click("Skip to the crown")
+  expect not ending.overflows_horizontally(css("html"))
 }

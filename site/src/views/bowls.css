@@ -17,3 +17,9 @@ div { display: grid; grid-template-columns: repeat(3, 1fr); gap: 6px; }
 
 .plate { padding: 4px; background: var(--dough); clip-path: var(--notched); }
 .stock { position: absolute; top: 2px; right: 5px; font-weight: 700; }
+
+@media (max-width: 960px) {
+  div { grid-template-columns: repeat(6, minmax(0, 1fr)); gap: 3px; }
+  .bowl { --food: 24px; font-size: 10px; }
+  .stock { right: 3px; }
+}

@@ -32,3 +32,13 @@ small, .unfilled { display: block; color: var(--faint); font-size: 11px; }
 
 @keyframes appear { from { opacity: 0; } }
 @keyframes descend { from { translate: 0 -12px; } }
+
+@media (max-width: 960px) {
+  .coronation { grid-template: "dais dais" "guest cook" / 1fr 1fr; gap: 14px 8px; max-width: 620px; margin: auto; padding: 14px 8px; }
+  .dais { gap: 10px; }
+  h2 { --lettering: 15px; }
+  .speech { min-height: 4.2em; font-size: 13px; }
+  .claimant :global(.portrait) { height: 82px; }
+  .takings { --lettering: 25px; padding: 10px 0; }
+  .pairing { flex-direction: column; }
+}

@@ -25,3 +25,8 @@ i { width: 16px; height: 16px; }
   33% { background-position: 17px 14px, 25px 20px, 0 0; }
   66% { background-position: 9px 20px, 2px 33px, 0 0; }
 }
+
+@container (max-width: 480px) {
+  .forecast { flex-direction: column; gap: 2px; font-size: 11px; line-height: 12px; }
+  i { width: 12px; height: 12px; }
+}
