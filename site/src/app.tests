@@ -71,8 +71,16 @@ test "the help has the rules, every recipe and the keys, and its arrow keys don'
   expect tab.is_visible("How to cook")
 }
 
+test "the band can play through the last fold and the ceremony" {
+  tab = open_script(6)
+  tab.click("Sound")
+  tab.double_click("Fold 1 column from the left")
+  wait(30s)
+  expect tab.is_visible("Long may you reign")
+}
+
 test "the sound stays off once it has been turned off" {
-  tab = open_duel()
+  tab = open_tab("/")
   expect tab.attribute("Sound", "aria-pressed") == "true"
   tab.click("Sound")
   tab.reload()

@@ -30,7 +30,7 @@ pub live is_on = @setting.value
 var audio: AudioContext? = none
 
 pub fn wake() {
-  if @audio is none and window.supports("AudioContext") { @audio = AudioContext() }
+  if @is_on and @audio is none and window.supports("AudioContext") { @audio = AudioContext() }
 }
 
 pub fn toggle() { @setting.set(not @is_on) }

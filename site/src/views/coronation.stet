@@ -7,7 +7,7 @@ import ../rules/slice
 import ./challenge { NewDuelButton }
 import ./pixels { Food, Lettering, Portrait }
 import ./platter { Platter }
-import ./sound_button
+import ./sound_button { SoundButton }
 
 fn heading() -> Text {
   match ceremony.rite {
@@ -34,7 +34,7 @@ pub view Coronation() {
         } else {
           <NewDuelButton class="primary" autofocus/>
         }
-        <sound_button.SoundButton/>
+        <SoundButton/>
       </div>
     </div>
     <Claimant player={:guest} name="You"/>
