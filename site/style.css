@@ -50,14 +50,14 @@ h1, h2, h3, p, ul, ol { margin: 0; }
 .stall {
   --griddle: clamp(440px, 100dvh - var(--banner) - 68px, 780px);
   display: grid;
-  grid-template-columns: minmax(230px, 310px) minmax(0, var(--griddle)) minmax(230px, 310px);
+  grid-template-columns: minmax(230px, 310px) min(var(--griddle), 100% - 504px) minmax(230px, 310px);
   justify-content: center;
   gap: 22px;
   padding: 12px 16px;
 }
 .wing { display: flex; flex-direction: column; gap: 12px; }
 .tools { display: flex; gap: 6px; margin-top: auto; }
-.tools button { flex: auto; padding-inline: 8px; }
+.tools > button { flex: auto; padding-inline: 8px; }
 .middle { display: grid; align-content: start; gap: 6px; }
 
 .stall h2 {
@@ -78,13 +78,16 @@ button:not(.plain) {
   box-shadow: inset 0 -4px rgb(0 0 0 / 0.28);
   cursor: pointer;
 }
-button.primary { background: var(--gold); color: var(--night); }
+button.primary, button[role="tab"][aria-selected="true"] { background: var(--gold); color: var(--night); }
 button:not(.plain):hover { filter: brightness(1.12); }
 
 dialog { border: 4px solid var(--cocoa); background: var(--panel); color: var(--white); --lettering: 20px; }
 dialog::backdrop { background: rgb(27 18 48 / 0.75); }
 .toast { border: 0; border-left: 6px solid var(--gold); background: var(--plum); color: var(--white); }
 .toast button { box-shadow: none; }
+[role="tablist"] { gap: 6px; border: 0; }
+[role="tab"] { padding-inline: 16px; }
+[role="tooltip"] { pointer-events: none; }
 .muted { color: var(--faint); }
 
 /* On a narrow screen the wings dissolve, and their parts go above and below the griddle. */

@@ -19,7 +19,7 @@ import ./views/turn_bar { TurnBar }
 view Page() {
   <div
     class="page dark"
-    on.click={band.wake()}
+    on.pointerup={band.wake()}
     on.keyup={band.wake()}
     on.keydown={keys.press(event)}
   >

@@ -64,8 +64,8 @@ fn read_layer() {
 }
 
 pub fn crown() {
-  @rite = :crowned
   band.play(:fanfare)
+  @rite = :crowned
 }
 
 pub fn reset() {

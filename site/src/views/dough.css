@@ -19,12 +19,16 @@
 }
 
 .filling { position: absolute; inset: 12%; --food: 100%; }
-.buried { opacity: 0.8; }
 .buried::after {
   content: "";
   position: absolute;
   inset: 0;
-  background: linear-gradient(transparent 70%, var(--dough) 0) 0 0 / 100% 8.333%;
+  background: linear-gradient(transparent 76%, var(--dough) 0) 0 0 / 100% 8.333%;
+}
+
+/* Stripes would wash out a filling this small. */
+@container (max-width: 30px) {
+  .buried::after { content: none; }
 }
 
 .lowest {

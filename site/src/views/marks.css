@@ -1,5 +1,5 @@
 .marks, .flap, .landing { position: absolute; inset: 0; pointer-events: none; }
-.flap { background: repeating-linear-gradient(45deg, rgb(170 90 20 / 0.3) 0 6px, rgb(170 90 20 / 0.42) 0 12px); }
+.flap { background: repeating-linear-gradient(45deg, #f0d9bd 0 6px, #e3c39f 0 12px); mix-blend-mode: multiply; }
 .landing { background: rgb(255 250 240 / 0.12); box-shadow: 0 0 0 3px var(--white), 0 0 0 5px var(--night); }
 
 /* The flap is on one side of the crease, and where it lands is on the other. */
