@@ -63,9 +63,12 @@ fn read_layer() {
   }
 }
 
-pub fn crown() {
+pub fn crown() { @rite = :crowned }
+
+task sound_fanfare {
+  run while @rite == :crowned
+
   band.play(:fanfare)
-  @rite = :crowned
 }
 
 pub fn reset() {

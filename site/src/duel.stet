@@ -52,6 +52,7 @@ pub action play(move: Move) {
 task cooks_turn {
   run while @board.mover == :cook and not @board.is_finished()
 
+  began = Clock.monotonic()
   outlook = @current.outlook(:cook)
   effort = if @opening.is_gentle { mind.gentle } else { mind.royal }
   seed = new_seed()
@@ -59,7 +60,7 @@ task cooks_turn {
 
   // If a worker can't be started, she thinks on the page's own thread.
   move = chosen else mind.choose(outlook, effort, seed)
-  await sleep(pondering_time)
+  await sleep(max(pondering_time - (Clock.monotonic() - began), 0s))
   if move is :fold(fold) {
     @motion = :announcing(fold)
     await sleep(announcing_time)
