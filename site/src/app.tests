@@ -103,3 +103,9 @@ test "on a phone everything fits, and a fold takes two taps" {
   ending.click("Skip to the crown")
   expect not ending.overflows_horizontally(css("html"))
 }
+
+test "clicking and reloading at random never breaks the page" {
+  set_time_limit(3m)
+  tab = open_script(each(0, 4, 7))
+  expect tab.run_random_steps(40) succeeds
+}

@@ -44,6 +44,10 @@ pub fn Game.play(edit self, move: Move) -> Bool {
   spec foretold = touches_of(old @spectacle.board, move)
   claim result == (old @spectacle.board).allows(move)
   claim if not result { identical(self, old self) }
+  claim if result and move is :fold(fold) {
+    @spectacle.board.sheet == (old @spectacle.board.sheet).folded(fold)
+  }
+
   claim if result { @spectacle.board.oil == old @spectacle.board.next_oil }
   claim if result {
     @guest.filled

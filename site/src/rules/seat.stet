@@ -1,5 +1,5 @@
 // One player's secrets: the orders in their hand, and what each customer has offered.
-import ./menu { Recipe }
+import ./menu { Recipe, recipe_for }
 import ./sheet { Touch }
 
 // Prices are even, so that half of one is a whole number of coins.
@@ -9,12 +9,14 @@ pub data Order { key recipe: Recipe, price: Int }
 pub data Seat { hand: List<Order> = [], filled: List<Order> = [] }
 
 pub fn makes(touch: Touch, recipe: Recipe) -> Bool {
-  claim result == (touch.upper.filling == recipe.upper and touch.lower.filling == recipe.lower)
-
-  (touch.upper.filling, touch.lower.filling) == (recipe.upper, recipe.lower)
+  touch.upper.filling == recipe.upper and touch.lower.filling == recipe.lower
 }
 
 pub fn Order.is_met_by(self, touches: [Touch]) -> Bool {
+  claim result == any touch in touches {
+    recipe_for(touch.upper.filling, touch.lower.filling) == @recipe
+  }
+
   touches.any(touch => makes(touch, @recipe))
 }
 
