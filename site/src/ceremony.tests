@@ -1,4 +1,5 @@
 import test_tabs { BrowserTab, css, wait }
+import ./art/lettering
 import ./art/sprite { Ink }
 import ./rules/drawn { at }
 import ./rules/grid { Fold }
@@ -55,6 +56,8 @@ test "the slice draws each filling where it lies, in eight colors" {
 
   expect tab.attribute(css(".rosette[transform='translate(111 38)'] > rect"), "fill")
     == Ink.red.color
+  expect tab.attribute(css(".rosette[transform='translate(111 14)'] > g > path"), "d")
+    == lettering.write("4", :white).patches[0].path
   inked = Ink.all.sum(ink => tab.count(css(".platter [fill='{ink.color}']")))
   expect Ink.all.size == 8 and inked == tab.count(css(".platter path, .platter rect"))
 }

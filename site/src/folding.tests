@@ -1,7 +1,8 @@
 import test_tabs { BrowserTab, becomes_true, css, wait }
 import ./rules/board { Move }
 import ./rules/grid { Fold }
-import ./visit { open_script, prompt, saved_log, script }
+import ./rules/drawn { at }
+import ./visit { open_duel, open_script, prompt, saved_log, script }
 import ./words
 
 with test_tabs
@@ -94,4 +95,29 @@ test "the cook's fold is previewed before she makes it" {
   wait(4s)
   :fold(fold) = saved_log(tab).moves[5] else panic("she didn't fold")
   expect named == ["Folding {words.fold_name(fold)}"]
+}
+
+fn expect_to_cover(tab: BrowserTab, selector: Str, first_square: Str, last_square: Str) {
+  drawn = tab.bounding_box(css(selector))
+  first = tab.bounding_box(css(".square[aria-label^={first_square}]"))
+  last = tab.bounding_box(css(".square[aria-label^={last_square}]"))
+  expect (drawn.x - first.x).abs() < 1.0 and (drawn.y - first.y).abs() < 1.0
+  expect (drawn.x + drawn.width - last.x - last.width).abs() < 1.0
+  expect (drawn.y + drawn.height - last.y - last.height).abs() < 1.0
+}
+
+test "on a sheet that isn't square, the flap, its landing, its arrow and the oil are all in place" {
+  tab = open_duel(script[..3].list() + [:lay(:egg, at(0, 1))])
+  expect_to_cover(tab, ".strip.spitting", "A1", "A8")
+  expect_to_cover(tab, ".strip.simmering", "A8", "D8")
+
+  tab.click("Fold 1 column from the right")
+  expect_to_cover(tab, ".flap", "D1", "D8")
+  expect_to_cover(tab, ".landing", "C1", "C8")
+
+  tab.click("Fold 3 rows from the top")
+  expect_to_cover(tab, ".flap", "A1", "D3")
+  expect_to_cover(tab, ".landing", "A4", "D6")
+  arrow = tab.bounding_box("Fold 3 rows from the top")
+  expect (arrow.y + arrow.height / 2.0 - tab.bounding_box("A4: dough").y).abs() < 1.0
 }
