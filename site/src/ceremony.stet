@@ -8,6 +8,7 @@ import ./rules/slice { CrossSection }
 pub type Rite = presenting | cutting | reading | crowned
 
 pub var rite = Rite.presenting
+var is_skipped = false
 var layers_read = 0
 var dishes_read = 0
 
@@ -40,7 +41,7 @@ pub fn is_crowned(player: Player) -> Bool {
 }
 
 task officiate {
-  run while duel.board.is_finished() and @rite != :crowned
+  run while duel.board.is_finished() and not @is_skipped
 
   await sleep(2s)
   @rite = :cutting
@@ -63,16 +64,19 @@ fn read_layer() {
   }
 }
 
-pub fn crown() { @rite = :crowned }
-
-task sound_fanfare {
-  run while @rite == :crowned
-
+fn crown() {
+  @rite = :crowned
   band.play(:fanfare)
+}
+
+pub fn skip_ahead() {
+  @is_skipped = true
+  crown()
 }
 
 pub fn reset() {
   @rite = :presenting
+  @is_skipped = false
   @layers_read = 0
   @dishes_read = 0
 }

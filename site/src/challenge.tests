@@ -37,7 +37,8 @@ test "a win is counted once, however often the ceremony is watched" {
 test "a second duel can be played to its end, and gets a ceremony of its own" {
   set_time_limit(3m)
   tab = open_script(7)
-  wait(1m)
+  wait(8s)
+  tab.click("Skip to the crown")
   tab.click("New duel")
   tab.click("Gently, please")
   expect saved_log(tab).is_gentle

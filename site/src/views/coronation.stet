@@ -30,7 +30,7 @@ pub view Coronation() {
       <p class="speech" aria-live="polite">"“{ceremony.speech}”"</p>
       <div class="row">
         if ceremony.rite != :crowned {
-          <button autofocus on.click={ceremony.crown()}>"Skip to the crown"</button>
+          <button autofocus on.click={ceremony.skip_ahead()}>"Skip to the crown"</button>
         } else {
           <NewDuelButton class="primary" autofocus/>
         }
