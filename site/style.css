@@ -78,12 +78,25 @@ button:not(.plain) {
   box-shadow: inset 0 -4px rgb(0 0 0 / 0.28);
   cursor: pointer;
 }
-button.primary, button[role="tab"][aria-selected="true"] { background: var(--gold); color: var(--night); }
+button.primary, button[role="tab"][aria-selected="true"] {
+  background: var(--gold);
+  color: var(--night);
+}
 button:not(.plain):hover { filter: brightness(1.12); }
 
-dialog { border: 4px solid var(--cocoa); background: var(--panel); color: var(--white); --lettering: 20px; }
+dialog {
+  border: 4px solid var(--cocoa);
+  background: var(--panel);
+  color: var(--white);
+  --lettering: 20px;
+}
 dialog::backdrop { background: rgb(27 18 48 / 0.75); }
-.toast { border: 0; border-left: 6px solid var(--gold); background: var(--plum); color: var(--white); }
+.toast {
+  border: 0;
+  border-left: 6px solid var(--gold);
+  background: var(--plum);
+  color: var(--white);
+}
 .toast button { box-shadow: none; }
 [role="tablist"] { gap: 6px; border: 0; }
 [role="tab"] { padding-inline: 16px; }
@@ -93,7 +106,15 @@ dialog::backdrop { background: rgb(27 18 48 / 0.75); }
 /* On a narrow screen the wings dissolve, and their parts go above and below the griddle. */
 @media (max-width: 960px) {
   :root { --banner: 116px; }
-  .stall { display: flex; flex-direction: column; gap: 8px; max-width: 620px; margin: auto; padding: 10px 8px; }
+  .stall {
+    display: flex;
+    flex-direction: column;
+    gap: 8px;
+    max-width: 620px;
+    margin: auto;
+    padding: 10px 8px;
+  }
+  .toasts { --toasts-inset: 8px 8px auto 8px; }
   .wing { display: contents; }
   .orders { order: -2; }
   .middle { order: -1; }

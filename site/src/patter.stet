@@ -8,7 +8,8 @@ import ./rules/slice { Finding }
 
 pub data Remark { text: Text, mood: Mood = :warm }
 
-const welcome = "Karibu! One pancake, two cooks, one crown. Fold the right fillings onto each other, and it’s yours. Guests go first."
+const welcome = "Karibu! One pancake, two cooks, one crown. "
+  + "Fold the right fillings onto each other, and it’s yours. Guests go first."
 
 pub fn on_last_turn(outlook: Outlook) -> Remark {
   turn = outlook.spectacle.turns.last() else return Remark { text: welcome }

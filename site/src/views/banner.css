@@ -43,11 +43,28 @@ h1 {
   background: var(--white);
   box-shadow: 0 6px var(--white), -6px 6px var(--white);
 }
-.bubble strong { color: #b3261f; font-size: 11px; letter-spacing: 0.1em; text-transform: uppercase; }
+.bubble strong {
+  color: #b3261f;
+  font-size: 11px;
+  letter-spacing: 0.1em;
+  text-transform: uppercase;
+}
 
 @media (max-width: 960px) {
-  .banner { grid-template: auto 1fr / auto minmax(0, 460px); justify-content: center; gap: 0 12px; padding: 0 10px 0 0; }
-  h1 { --lettering: 10px; grid-area: 1 / 2; justify-self: start; margin: 4px 0 0; padding: 4px 8px; border-width: 2px; }
+  .banner {
+    grid-template: auto 1fr / auto minmax(0, 460px);
+    justify-content: center;
+    gap: 0 12px;
+    padding: 0 10px 0 0;
+  }
+  h1 {
+    --lettering: 10px;
+    grid-area: 1 / 2;
+    justify-self: start;
+    margin: 4px 0 0;
+    padding: 4px 8px;
+    border-width: 2px;
+  }
   .ceremonial h1 { --lettering: 15px; grid-row: 1 / -1; }
   .host { grid-area: 1 / 1 / 3; width: 96px; }
   .bubble { padding: 5px 8px; font-size: 12px; line-height: 1.25; }

@@ -12,7 +12,11 @@ div { display: grid; grid-template-columns: repeat(3, 1fr); gap: 6px; }
   cursor: pointer;
 }
 .bowl:hover:enabled { background: var(--plum); }
-.bowl:enabled[aria-pressed="true"] { background: var(--gold); color: var(--night); font-weight: 700; }
+.bowl:enabled[aria-pressed="true"] {
+  background: var(--gold);
+  color: var(--night);
+  font-weight: 700;
+}
 .bowl:disabled { opacity: 0.45; cursor: default; }
 
 .plate { padding: 4px; background: var(--dough); clip-path: var(--notched); }

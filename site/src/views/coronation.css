@@ -13,12 +13,31 @@ h2 { --lettering: 25px; }
 .speech { min-height: 2.8em; font-size: 16px; line-height: 1.4; text-align: center; }
 
 .claimant { display: grid; align-content: start; grid-template-columns: minmax(0, 1fr); }
-.claimant :global(.portrait) { width: 100%; height: 190px; padding-top: 10px; background: var(--plum); }
+.claimant :global(.portrait) {
+  width: 100%;
+  height: 190px;
+  padding-top: 10px;
+  background: var(--plum);
+}
 h3 { padding: 4px; background: var(--livery); font-size: 15px; text-align: center; }
-.takings { --lettering: 40px; display: flex; align-items: baseline; justify-content: center; gap: 10px; padding: 16px 0; }
+.takings {
+  --lettering: 40px;
+  display: flex;
+  align-items: baseline;
+  justify-content: center;
+  gap: 10px;
+  padding: 16px 0;
+}
 
 ul { display: grid; gap: 4px; padding: 0; list-style: none; }
-li { display: flex; align-items: center; gap: 8px; margin: 0; padding: 4px 10px 4px 4px; background: var(--panel); }
+li {
+  display: flex;
+  align-items: center;
+  gap: 8px;
+  margin: 0;
+  padding: 4px 10px 4px 4px;
+  background: var(--panel);
+}
 li p { flex: 1; font-size: 13px; line-height: 1.2; }
 li b { color: var(--gold); font-size: 17px; }
 .pairing { display: flex; padding: 3px; background: var(--dough); }
@@ -34,7 +53,13 @@ small, .unfilled { display: block; color: var(--faint); font-size: 11px; }
 @keyframes descend { from { translate: 0 -12px; } }
 
 @media (max-width: 960px) {
-  .coronation { grid-template: "dais dais" "guest cook" / 1fr 1fr; gap: 14px 8px; max-width: 620px; margin: auto; padding: 14px 8px; }
+  .coronation {
+    grid-template: "dais dais" "guest cook" / 1fr 1fr;
+    gap: 14px 8px;
+    max-width: 620px;
+    margin: auto;
+    padding: 14px 8px;
+  }
   .dais { gap: 10px; }
   h2 { --lettering: 15px; }
   .speech { min-height: 4.2em; font-size: 13px; }

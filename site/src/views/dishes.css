@@ -1,5 +1,13 @@
 ul { display: grid; gap: 2px; padding: 0; list-style: none; }
-.dish { display: flex; align-items: center; gap: 8px; margin: 0; padding: 3px 10px; background: var(--panel); font-size: 13px; }
+.dish {
+  display: flex;
+  align-items: center;
+  gap: 8px;
+  margin: 0;
+  padding: 3px 10px;
+  background: var(--panel);
+  font-size: 13px;
+}
 .dish span { flex: 1; }
 .dish b { color: var(--gold); }
 .dish small { font-size: 11px; white-space: nowrap; }

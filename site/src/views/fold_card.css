@@ -2,7 +2,13 @@
 .box { padding: 10px 12px; background: var(--panel); font-size: 13px; line-height: 1.35; }
 .fold-name { font-weight: 700; }
 
-.meeting { display: grid; grid-template-columns: 36px 1fr; align-items: center; gap: 12px; padding: 1px 3px; }
+.meeting {
+  display: grid;
+  grid-template-columns: 36px 1fr;
+  align-items: center;
+  gap: 12px;
+  padding: 1px 3px;
+}
 .meeting b { display: block; color: var(--white); }
 .meeting, .leaves { color: var(--faint); }
 .turning { color: #ff9d94; }

@@ -61,31 +61,55 @@ pub view HelpButton() {
 
 view Rules() {
   <ul>
-    <li>
-      <b>"A turn. "</b>
-      "Lay one filling on a square that has dough on top, or fold an edge over along any crease."
-    </li>
-    <li>
-      <b>"A fold. "</b>
-      "The flap lands in mirror image, with its layers reversed. A big flap overhangs the rest."
-    </li>
-    <li>
-      <b>"A touch. "</b>
-      "Where two squares meet, their highest fillings touch. The dough is so thin that a buried, " "striped filling still counts. The little picture in a square’s corner is its lowest filling, " "which comes to the top if that square is folded over."
-    </li>
-    <li>
-      <b>"An order. "</b>
-      "Egg onto mince means that the egg is on the flap. Anyone’s fold can fill anyone’s order, " "and its owner draws another. Mama Zuhura never sees your hand, but she guesses from your moves."
-    </li>
-    <li>
-      <b>"The oil. "</b>
-      "Nobody may lift the red edge, or lay a tile along it. The dashed edge will be red on the next turn."
-    </li>
-    <li>
-      <b>"The crown. "</b>
-      "At {parcel_area} squares or fewer, the parcel is sliced. Each dish pays its price if it’s " "the right way up, and half if it isn’t, so watch which way its flag points. The most coins wins."
-    </li>
+    <Rule
+      title="A turn"
+      text={"""
+        Lay one filling on a square that has dough on top, or fold an edge over along any
+        crease.
+        """}
+    />
+    <Rule
+      title="A fold"
+      text={"""
+        The flap lands in mirror image, with its layers reversed. A big flap overhangs the rest.
+        """}
+    />
+    <Rule
+      title="A touch"
+      text={"""
+        Where two squares meet, their highest fillings touch. The dough is so thin that a
+        buried, striped filling still counts. The little picture in a square’s corner is its
+        lowest filling, which comes to the top if that square is folded over.
+        """}
+    />
+    <Rule
+      title="An order"
+      text={"""
+        Egg onto mince means that the egg is on the flap. Anyone’s fold can fill anyone’s order,
+        and its owner draws another. Mama Zuhura never sees your hand, but she guesses from your
+        moves.
+        """}
+    />
+    <Rule
+      title="The oil"
+      text={"""
+        Nobody may lift the red edge, or lay a tile along it. The dashed edge will be red on the
+        next turn.
+        """}
+    />
+    <Rule
+      title="The crown"
+      text={"""
+        At {parcel_area} squares or fewer, the parcel is sliced. Each dish pays its price if
+        it’s the right way up, and half if it isn’t, so watch which way its flag points. The
+        most coins wins.
+        """}
+    />
   </ul>
+}
+
+view Rule(title: Str, text: Str) {
+  <li><b>"{title}. "</b>{text}</li>
 }
 
 view Recipes() {

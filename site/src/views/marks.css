@@ -1,11 +1,23 @@
 .marks, .flap, .landing { position: absolute; inset: 0; pointer-events: none; }
-.flap { background: repeating-linear-gradient(45deg, #f0d9bd 0 6px, #e3c39f 0 12px); mix-blend-mode: multiply; }
-.landing { background: rgb(255 250 240 / 0.12); box-shadow: 0 0 0 3px var(--white), 0 0 0 5px var(--night); }
+.flap {
+  background: repeating-linear-gradient(45deg, #f0d9bd 0 6px, #e3c39f 0 12px);
+  mix-blend-mode: multiply;
+}
+.landing {
+  background: rgb(255 250 240 / 0.12);
+  box-shadow: 0 0 0 3px var(--white), 0 0 0 5px var(--night);
+}
 
 /* The flap is on one side of the crease, and where it lands is on the other. */
-.from-left .flap, .from-right .landing { left: calc(var(--crease) - var(--flap)); width: var(--flap); }
+.from-left .flap, .from-right .landing {
+  left: calc(var(--crease) - var(--flap));
+  width: var(--flap);
+}
 .from-left .landing, .from-right .flap { left: var(--crease); width: var(--flap); }
-.from-top .flap, .from-bottom .landing { top: calc(var(--crease) - var(--flap)); height: var(--flap); }
+.from-top .flap, .from-bottom .landing {
+  top: calc(var(--crease) - var(--flap));
+  height: var(--flap);
+}
 .from-top .landing, .from-bottom .flap { top: var(--crease); height: var(--flap); }
 
 .mark { position: absolute; aspect-ratio: 1; display: grid; place-items: center; }

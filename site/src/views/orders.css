@@ -53,7 +53,14 @@ ul { display: grid; gap: 8px; padding: 0; list-style: none; }
 
 @media (max-width: 960px) {
   ul { grid-template-columns: repeat(3, minmax(0, 1fr)); gap: 6px; }
-  .ticket { flex-wrap: wrap; align-content: start; justify-content: space-between; gap: 2px; padding: 5px 6px; border: 0; }
+  .ticket {
+    flex-wrap: wrap;
+    align-content: start;
+    justify-content: space-between;
+    gap: 2px;
+    padding: 5px 6px;
+    border: 0;
+  }
   .ticket p { flex-basis: 100%; order: 1; font-size: 11px; }
   .ticket p span { position: absolute; clip-path: inset(50%); }
   .recipe { --food: 24px; display: flex; align-items: center; gap: 2px; }
