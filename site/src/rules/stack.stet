@@ -25,13 +25,7 @@ pub fn pile(base: [Layer], flap: [Layer]) -> List<Layer> {
 
   layers = base.list() + flap.reversed()
   proof tiles_turned_over(flap)
-  proof tiles_joined(base, flap.reversed())
   layers
-}
-
-proof fn tiles_joined(below: [Layer], above: [Layer]) {
-  require (below + above).size <= Size.max_items()
-  claim tiles(below + above) == tiles(below) + tiles(above)
 }
 
 proof fn tiles_turned_over(layers: [Layer]) {
@@ -40,9 +34,6 @@ proof fn tiles_turned_over(layers: [Layer]) {
   if layers.size > 0 {
     tiles_turned_over(layers[1..])
     prove layers == layers[..1] + layers[1..]
-    prove layers.reversed() == layers[1..].reversed() + layers[..1]
-    tiles_joined(layers[..1], layers[1..])
-    tiles_joined(layers[1..].reversed(), layers[..1])
   }
 }
 
