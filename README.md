@@ -33,8 +33,8 @@ only been tried in Chromium.
 6. **There's always a legal move,** until the parcel is four squares or fewer and is sliced.
 7. **A dish pays its price if it ends the right way up,** and half if it doesn't. The most coins wins,
    and a tie crowns both. Neither player sees the other's prices until the slicing.
-8. **The cook never sees your hand.** She guesses at it from your moves, and then plays out thousands
-   of imagined duels.
+8. **The cook never sees your hand.** She guesses at it from your moves, and then tries her own
+   in imagined duels.
 
 The duel, your tally and the sound setting are kept in the browser. Each tab plays on by itself, and
 a reload picks up the duel that moved last.
@@ -60,7 +60,8 @@ These hold for every sheet and move, in any call that returns.
 
 - That the folded sheet faces the right way. Runs of folds are compared with a separate model that
   swings each layer through space.
-- The deal, drawing new orders, finding each dish in the slice, and adding up the coins.
+- The deal, drawing new orders, recording a filled order as a dish, finding that dish in the slice,
+  and adding up the coins.
 - The preview's remarks on whose order is filled and what turns over, and the hints.
 - That the cook's move doesn't change with your hand, her guesses, and her fast copy of the rules.
 - Her strength. With a tenth of her usual thinking, she wins at least 15 of 20 set duels against a

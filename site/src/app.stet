@@ -40,7 +40,11 @@ view Stall() {
     </div>
     <div class="middle"><TurnBar/><Griddle/></div>
     <div class="wing">
-      if aim.previewed is some(fold) { <FoldCard fold={fold}/> } else { <Primer/> }
+      if aim.previewed is some(fold) {
+        <FoldCard fold={fold}/>
+      } else if duel.current.guest.filled.is_empty() {
+        <Primer/>
+      }
       <Dishes/>
     </div>
   </main>

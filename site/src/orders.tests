@@ -41,7 +41,7 @@ test "served dishes are listed and flagged, and only the guest's show a price" {
   expect tab.texts(css(".dish"))
     == ["Monsoon yours, upside down 4", "Midnight Dhow hers ?", "Pili Pili Fire yours 8"]
   expect tab.texts(css(".ticket b")) == ["Spice Island", "Cocoa Custard", "Morning Ferry"]
-  expect tab.count(css(".flags .flag")) == 3
+  expect tab.count(css(".flags .flag")) == 3 and not tab.is_visible("How to cook")
   expect tab.count(css("[data-flags=C2] .owned-by-guest.overturned")) == 1
   expect tab.count(css("[data-flags=C2] .owned-by-cook:not(.overturned)")) == 1
   expect tab.count(css("[data-flags=C1] .owned-by-guest:not(.overturned)")) == 1

@@ -63,7 +63,17 @@ small, .unfilled { display: block; color: var(--faint); font-size: 11px; }
   .dais { gap: 10px; }
   h2 { --lettering: 15px; }
   .speech { min-height: 4.2em; font-size: 13px; }
+  .claimant { grid-template-columns: 1fr 1fr; }
   .claimant :global(.portrait) { height: 82px; }
-  .takings { --lettering: 25px; padding: 10px 0; }
+  h3, ul, .unfilled { grid-column: 1 / -1; }
+  .takings {
+    --lettering: 25px;
+    grid-area: 1 / 2;
+    flex-direction: column;
+    align-items: center;
+    gap: 2px;
+    padding: 0;
+    background: var(--panel);
+  }
   .pairing { flex-direction: column; }
 }
