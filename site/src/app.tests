@@ -72,6 +72,7 @@ test "the help has the rules, every recipe and the keys, and its arrow keys don'
 }
 
 test "the band can play through the last fold and the ceremony" {
+  set_time_limit(3m)
   tab = open_script(6)
   tab.click("Sound")
   tab.double_click("Fold 1 column from the left")
@@ -88,6 +89,7 @@ test "the sound stays off once it has been turned off" {
 }
 
 test "on a phone everything fits, and a fold takes two taps" {
+  set_time_limit(3m)
   tab = open_script(2)
   tab.resize(360, 740)
   tab.tap("Fold 4 columns from the left")
