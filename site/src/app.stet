@@ -2,8 +2,12 @@ import widgets/toasts
 import widgets/tooltips
 import ./aim
 import ./band
+import ./cook/hunch
+import ./cook/mind
 import ./duel
 import ./keys
+import ./patter
+import ./rules/game { Game, Outlook }
 import ./views/banner { Banner }
 import ./views/bowls { Bowls }
 import ./views/challenge { Challenge, NewDuelButton }
@@ -15,6 +19,18 @@ import ./views/help { HelpButton, Primer }
 import ./views/orders { Orders }
 import ./views/sound_button { SoundButton }
 import ./views/turn_bar { TurnBar }
+
+// The cook never sees your hand. Wherever the page asks for her move or her remark, it hands her
+// the cook's outlook, just as the game gave it.
+claim before mind.choose(given, _, _) { is_cooks_own(given) }
+claim before patter.on_last_turn(given) { is_cooks_own(given) }
+
+// Nothing else can ask her to guess.
+claim never uses hunch.hunches except [mind.choose, patter.on_last_turn]
+
+spec fn is_cooks_own(given: Outlook) -> Bool {
+  any Game.outlook(_, player) returned outlook { player == :cook and identical(outlook, given) }
+}
 
 view Page() {
   <div

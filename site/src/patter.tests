@@ -17,3 +17,10 @@ test "she praises the guest's dish, and the crowd cheers it" with test_tabs {
   expect tab.attribute(css(".portrait"), "data-mood") == "impressed"
   expect tab.count(css(".cheering")) == 1
 }
+
+test "her guess on the page is an honest one, and so can be wrong" with test_tabs {
+  // The guest laid this chili for Monsoon, and doesn't hold Kachumbari.
+  tab = open_script(1)
+  expect tab.texts(css(".speech"))
+    == ["Do I smell Kachumbari? Don’t tell me. Guessing is half the pleasure."]
+}

@@ -93,10 +93,17 @@ fn top_up(edit hand: List<Order>, edit deck: List<Order>) {
 }
 
 pub fn Game.outlook(self, player: Player) -> Outlook {
+  claim result.player == player and identical(result.spectacle, @spectacle)
+  claim if player == :guest { result.seat == @guest } else { result.seat == @cook }
+
   Outlook { player, spectacle: @spectacle, seat: if player == :guest { @guest } else { @cook } }
 }
 
 // Change the guest's hand and prices, the deck and the oil to come, and the cook can't tell.
 pub proof fn the_cook_cannot_peek(game: Game, guest: Seat, deck: List<Order>, rng: Rng) {
   claim identical(Game { ..game, guest, deck, rng }.outlook(:cook), game.outlook(:cook))
+}
+
+pub proof fn the_guest_cannot_peek(game: Game, cook: Seat, deck: List<Order>, rng: Rng) {
+  claim identical(Game { ..game, cook, deck, rng }.outlook(:guest), game.outlook(:guest))
 }
