@@ -6,6 +6,7 @@ import ./cook/hunch
 import ./cook/mind
 import ./duel
 import ./keys
+import ./logbook { Logbook }
 import ./patter
 import ./rules/game { Game, Outlook }
 import ./views/banner { Banner }
@@ -27,6 +28,11 @@ claim before patter.on_last_turn(given) { is_cooks_own(given) }
 
 // Nothing else can ask her to guess.
 claim never uses hunch.hunches except [mind.choose, patter.on_last_turn]
+
+// She always thinks as hard as a logbook says, even when she has to do without a worker.
+claim before mind.choose(_, effort, _) {
+  any Logbook.effort(_) returned asked { effort == asked }
+}
 
 spec fn is_cooks_own(given: Outlook) -> Bool {
   any Game.outlook(_, player) returned outlook { player == :cook and identical(outlook, given) }

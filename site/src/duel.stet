@@ -54,7 +54,7 @@ task cooks_turn {
 
   began = Clock.monotonic()
   outlook = @current.outlook(:cook)
-  effort = if @opening.is_gentle { mind.gentle } else { mind.royal }
+  effort = @opening.effort()
   seed = new_seed()
   chosen = await worker.run(() => mind.choose(outlook, effort, seed))
 

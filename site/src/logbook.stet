@@ -1,5 +1,6 @@
 // What's kept in the browser, so that a reload doesn't lose the duel.
 import json { Json }
+import ./cook/mind { Effort }
 import ./rules/board { Move, Player }
 import ./rules/game { Game }
 
@@ -14,6 +15,13 @@ pub fn Logbook.replay(self) -> Game {
   }
 
   game
+}
+
+pub fn Logbook.effort(self) -> Effort {
+  claim (result == mind.gentle) == @is_gentle
+  claim (result == mind.royal) == not @is_gentle
+
+  if @is_gentle { mind.gentle } else { mind.royal }
 }
 
 // How the guest's finished duels have ended.

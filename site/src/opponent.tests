@@ -34,3 +34,21 @@ test "for the crown, she always finds the fold that suits her own hand" {
   set_time_limit(3m)
   expect times_punished(is_gentle: false) == tries
 }
+
+test "asked to be gentle, she lets most blunders go" {
+  set_time_limit(3m)
+  expect times_punished(is_gentle: true) < tries / 2
+}
+
+test "the strength that's chosen lasts through moves and reloads, whatever it was before" {
+  is_gentle = each(false, true)
+  tab = open_duel(is_gentle: not is_gentle)
+  tab.click("New duel")
+  tab.click(if is_gentle { "Gently, please" } else { "For the crown" })
+  if each(false, true) { tab.reload() }
+  tab.click("egg, 4 left")
+
+  // No deal puts a tile or the oil on this square.
+  tab.click("D5: dough")
+  expect saved_log(tab).moves.size == 1 and saved_log(tab).is_gentle == is_gentle
+}

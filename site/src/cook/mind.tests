@@ -13,7 +13,7 @@ fn sensible_move(game: Game, edit rng: Rng) -> Move {
 }
 
 // This is the royal search with a tenth of its duels, to keep the tests quick.
-const hurried = Effort { ..royal, duels: 120 }
+const hurried = Effort { ..royal, duels: royal.duels / 10 }
 
 fn wins_out_of(count: Int, effort: Effort) -> Int {
   var wins = 0
