@@ -1,5 +1,10 @@
+import json
 import test_tabs { BrowserTab, css, open_tab, wait }
-import ./visit { open_script, prompt, saved_log }
+import ./logbook { Tally }
+import ./rules/board { Move }
+import ./rules/drawn { at }
+import ./rules/grid { Edge, Fold, Side }
+import ./visit { open_duel, open_script, prompt, saved_log, script }
 
 with test_tabs
 
@@ -23,6 +28,7 @@ test "a new duel stops whatever was under way in the old one" {
   wait(30s)
   expect prompt(tab) == "Your turn: lay or fold" and tab.count(css(".square")) == 64
   expect saved_log(tab).moves.is_empty() and not saved_log(tab).is_gentle
+  expect tally(tab) == "You have won 0, lost 0 and tied 0."
 }
 
 test "a win is counted once, however often the ceremony is watched" {
@@ -32,6 +38,60 @@ test "a win is counted once, however often the ceremony is watched" {
   tab.reload()
   wait(1m)
   expect tally(tab) == "You have won 1, lost 0 and tied 0."
+}
+
+fn fold(edge: Edge, depth: Side) -> Move { :fold(Fold { edge, depth }) }
+
+// The last of these moves serves two of her dishes.
+const far_behind: List<Move> = [
+  fold(:bottom, 4), fold(:right, 5), :lay(:banana, at(4, 3)), fold(:top, 2),
+]
+
+const nearly_tied: List<Move> = [fold(:left, 4), fold(:top, 4), fold(:left, 2), fold(:top, 1)]
+
+// The three counts differ, so that none can pass for another.
+fn open_with_tally(moves: List<Move>) -> BrowserTab {
+  tab = open_duel(moves)
+  tab.store(:local, "tally", json.encode(Tally { won: 10, lost: 20, tied: 30 }))
+  tab
+}
+
+fn ending(tab: BrowserTab) -> Text {
+  wait(1m)
+  "{tab.texts(css("h2"))[0]}. {tally(tab)}"
+}
+
+test "a win adds to the wins alone" {
+  tab = open_with_tally(script[..6].list())
+  tab.double_click("Fold 1 column from the left")
+  expect ending(tab) == "Long may you reign. You have won 11, lost 20 and tied 30."
+}
+
+test "a loss adds to the losses alone" {
+  tab = open_with_tally(far_behind + [fold(:right, 2), :lay(:egg, at(0, 0))])
+  tab.double_click("Fold 1 column from the left")
+  expect ending(tab) == "Mama Zuhura reigns. You have won 10, lost 21 and tied 30."
+}
+
+test "a tie adds to the ties alone" {
+  tab = open_with_tally(nearly_tied)
+  tab.double_click("Fold 1 row from the top")
+  expect ending(tab) == "Two crowns tonight. You have won 10, lost 20 and tied 31."
+}
+
+test "a duel is counted when the last fold is hers" {
+  // This leaves one row of five, all in the oil, so any move of hers ends the duel.
+  tab = open_with_tally(far_behind + [fold(:top, 1)])
+  expect ending(tab) == "Mama Zuhura reigns. You have won 10, lost 21 and tied 30."
+}
+
+test "two duels that end together, in two tabs, are both counted" {
+  won = open_with_tally(script[..6].list())
+  tied = open_with_tally(nearly_tied)
+  won.double_click("Fold 1 column from the left")
+  tied.double_click("Fold 1 row from the top")
+  expect ending(won) == "Long may you reign. You have won 11, lost 20 and tied 31."
+  expect ending(tied) == "Two crowns tonight. You have won 11, lost 20 and tied 31."
 }
 
 test "a second duel can be played to its end, and gets a ceremony of its own" {

@@ -29,6 +29,10 @@ pub data Tally { won: u32 = 0, lost: u32 = 0, tied: u32 = 0 }
 pub Tally is Json
 
 pub fn Tally.count(edit self, winner: Player?) {
+  claim @won == old @won + Int(winner == Player.guest)
+  claim @lost == old @lost + Int(winner == Player.cook)
+  claim @tied == old @tied + Int(winner is none)
+
   match winner {
     some(:guest) => @won += 1
     some(:cook) => @lost += 1
