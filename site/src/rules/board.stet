@@ -2,7 +2,7 @@
 import ./grid { Edge, Fold, Grid, Square }
 import ./menu { Filling }
 import ./sheet { Sheet }
-import ./stack { Tile }
+import ./stack { Layer, Tile }
 
 // A parcel of this many squares, or fewer, is too small to fold.
 pub const parcel_area = 4
@@ -21,12 +21,18 @@ pub data Board {
 }
 
 pub fn Player.other(self) -> Player {
+  claim result != self
+
   if self == :guest { :cook } else { :guest }
 }
 
 pub fn is_too_small(grid: Grid) -> Bool { grid.area() <= parcel_area }
 
-pub fn Board.is_finished(self) -> Bool { is_too_small(@sheet.grid) }
+pub fn Board.is_finished(self) -> Bool {
+  claim result == (@sheet.grid.width * @sheet.grid.height <= 4)
+
+  is_too_small(@sheet.grid)
+}
 
 pub fn Board.stock(self, filling: Filling) -> Int { @supply.count(tile => tile.filling == filling) }
 
@@ -53,12 +59,36 @@ pub fn Board.legal_folds(self) -> List<Fold> {
   @sheet.grid.folds().filter(fold => @allows(:fold(fold)))
 }
 
+// One tile of this filling has gone from its bowl to the top of this square, and nothing else on
+// the sheet or in the bowls has changed.
+pub spec fn is_laid(before: Board, after: Board, filling: Filling, square: Square) -> Bool {
+  some(:tile(laid)) = after.sheet.layers(square).last() else return false
+  laid.filling == filling
+    and after.sheet.grid == before.sheet.grid
+    and after.sheet.layers(square) == before.sheet.layers(square) + [Layer.tile(laid)]
+    and every other: Square {
+      other == square or after.sheet.layers(other) == before.sheet.layers(other)
+    }
+    and every tile: Tile {
+      after.supply.count_of(tile) == before.supply.count_of(tile) - Int(tile == laid)
+    }
+}
+
 // Makes a move. The oil then moves as was foretold, and `warning` is where it will go after that.
 pub fn Board.play(edit self, move: Move, warning: Edge) {
   require @allows(move)
   claim @oil == old @next_oil and @next_oil == warning
   claim @mover != old @mover
-  claim if move is :fold(fold) { @sheet == (old @sheet).folded(fold) }
+  claim if move is :fold(fold) {
+    @sheet == (old @sheet).folded(fold) and @supply == old @supply
+  }
+
+  claim if move is :lay(filling, square) { is_laid(old self, self, filling, square) }
+  claim if move is :lay(filling, _) {
+    every bowl: Filling {
+      @stock(bowl) == (old self).stock(bowl) - Int(bowl == filling)
+    }
+  }
 
   // Every move uses up a tile or some dough, so a duel can't go on forever.
   claim @supply.size + @sheet.grid.area() < old (@supply.size + @sheet.grid.area())
@@ -87,5 +117,23 @@ pub proof fn nobody_is_burned(board: Board, move: Move) {
       :bottom => square.row < board.sheet.grid.height - 1
       :left => square.column > 0
     }
+  }
+}
+
+// A tile goes on dough, and comes from a bowl that has one. Apart from the oil, nothing else stops
+// it, and nothing stops a fold along a crease.
+pub proof fn only_the_rules_refuse_a_move(board: Board, move: Move) {
+  spec grid = board.sheet.grid
+  claim if board.is_finished() { not board.allows(move) }
+  claim if not board.is_finished() and move is :lay(filling, square) {
+    board.allows(move)
+      == (board.stock(filling) > 0
+        and board.sheet.layers(square).last() == Layer.dough
+        and grid.distance(board.oil, square) > 0)
+  }
+
+  claim if not board.is_finished() and move is :fold(fold) {
+    length = if fold.edge is :left | :right { grid.width } else { grid.height }
+    board.allows(move) == (fold.depth < length and fold.edge != board.oil)
   }
 }

@@ -1,6 +1,6 @@
 // A whole duel, with its secrets. The same seed and moves always give the same duel.
 import random { Rng }
-import ./board { Board, Move, Player }
+import ./board { Board, Move, Player, is_laid }
 import ./deal
 import ./menu { Recipe }
 import ./seat { Order, Seat }
@@ -46,8 +46,19 @@ pub fn Game.play(edit self, move: Move) -> Bool {
   claim if not result { identical(self, old self) }
   claim if result and move is :fold(fold) {
     @spectacle.board.sheet == (old @spectacle.board.sheet).folded(fold)
+      and @spectacle.board.supply == old @spectacle.board.supply
   }
 
+  claim if result and move is :lay(filling, square) {
+    is_laid(old @spectacle.board, @spectacle.board, filling, square)
+  }
+
+  claim if move is :lay(_, _) {
+    @guest.filled == old @guest.filled and @cook.filled == old @cook.filled
+  }
+
+  claim if result { @spectacle.board.mover != old @spectacle.board.mover }
+  claim if result { @spectacle.board.next_oil != @spectacle.board.oil }
   claim if result { @spectacle.board.oil == old @spectacle.board.next_oil }
   claim if result {
     @guest.filled
@@ -70,6 +81,8 @@ pub fn Game.play(edit self, move: Move) -> Bool {
 }
 
 fn touches_of(board: Board, move: Move) -> List<Touch> {
+  claim if move is :fold(fold) { result == board.sheet.touches(fold) } else { result.is_empty() }
+
   match move {
     :lay(_, _) => []
     :fold(fold) => board.sheet.touches(fold)
