@@ -19,8 +19,10 @@ test "an imagined world agrees with all that she knows" (seed: u32) {
   world = imagine(outlook, hunches(outlook), edit rng)
   expect world.cook == game.cook
   expect world.guest.hand.size == game.guest.hand.size
-  expect world.guest.filled.map(order => order.recipe)
-    == game.guest.filled.map(order => order.recipe)
+
+  // She knows which orders were filled, but not which of a turn's was drawn first.
+  expect world.guest.filled.map(order => Int(order.recipe)).sorted()
+    == game.guest.filled.map(order => Int(order.recipe)).sorted()
   orders = world.deck + world.guest.hand + world.guest.filled + world.cook.hand + world.cook.filled
   expect orders.map(order => Int(order.recipe)).sorted() == List.filled_by(18, i => i)
 }

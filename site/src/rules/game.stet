@@ -3,9 +3,11 @@ import random { Rng }
 import ./board { Board, Move, Player, is_laid }
 import ./deal
 import ./menu { Recipe }
-import ./seat { Order, Seat }
+import ./seat { Order, Seat, makes }
 import ./sheet { Touch }
 import ./stack { Tile }
+
+part proofs/secrecy
 
 pub const hand_size = 3
 
@@ -71,7 +73,7 @@ pub fn Game.play(edit self, move: Move) -> Bool {
 
   if not @spectacle.board.allows(move) { return false }
   touches = touches_of(@spectacle.board, move)
-  served = dishes_from(touches, @guest.hand, :guest) + dishes_from(touches, @cook.hand, :cook)
+  served = @served_by(touches)
   @spectacle.turns.push(Turn { before: @spectacle.board, move, served })
   @spectacle.board.play(move, deal.edge_after(@spectacle.board.next_oil, edit @rng))
   @guest.fill(touches)
@@ -89,11 +91,20 @@ fn touches_of(board: Board, move: Move) -> List<Touch> {
   }
 }
 
-pub fn dishes_from(touches: [Touch], hand: [Order], owner: Player) -> List<Dish> {
-  hand.filter_map(order => {
-    touch = try order.find_touch(touches)
-    Dish { recipe: order.recipe, owner, upper: touch.upper, lower: touch.lower }
-  })
+fn Game.served_by(self, touches: [Touch]) -> List<Dish> {
+  dishes_from(touches, @guest.hand, :guest) + dishes_from(touches, @cook.hand, :cook)
+}
+
+// Dishes are listed as on the menu. Listing them as in the hand would tell which was drawn first,
+// and so hint at their prices.
+fn dishes_from(touches: [Touch], hand: [Order], owner: Player) -> List<Dish> {
+  Recipe.all.filter_map(recipe => dish_of(recipe, touches, hand, owner))
+}
+
+fn dish_of(recipe: Recipe, touches: [Touch], hand: [Order], owner: Player) -> Dish? {
+  order = try hand.first_where(held => held.recipe == recipe)
+  touch = try order.find_touch(touches)
+  Dish { recipe, owner, upper: touch.upper, lower: touch.lower }
 }
 
 fn Game.draw_orders(edit self) {
@@ -110,13 +121,4 @@ pub fn Game.outlook(self, player: Player) -> Outlook {
   claim if player == :guest { result.seat == @guest } else { result.seat == @cook }
 
   Outlook { player, spectacle: @spectacle, seat: if player == :guest { @guest } else { @cook } }
-}
-
-// Change the guest's hand and prices, the deck and the oil to come, and the cook can't tell.
-pub proof fn the_cook_cannot_peek(game: Game, guest: Seat, deck: List<Order>, rng: Rng) {
-  claim identical(Game { ..game, guest, deck, rng }.outlook(:cook), game.outlook(:cook))
-}
-
-pub proof fn the_guest_cannot_peek(game: Game, cook: Seat, deck: List<Order>, rng: Rng) {
-  claim identical(Game { ..game, cook, deck, rng }.outlook(:guest), game.outlook(:guest))
 }

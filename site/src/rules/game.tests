@@ -60,6 +60,15 @@ test "one fold can fill orders for both players, each only once, and they draw w
   expect game.guest.hand.map(order => order.recipe) == [:eclipse] and game.cook.hand.is_empty()
 }
 
+test "a turn's dishes don't give away the order of either hand" {
+  orders: List<Order> = each([classic, forodhani], [forodhani, classic])
+  owner = each(Player.guest, :cook)
+  rows = [".bc.", "e..m"]
+  var game = if owner == :guest { staged(rows, orders, []) } else { staged(rows, [], orders) }
+  expect game.play(:fold(Fold { edge: :left, depth: 2 }))
+  expect served(game) == [(owner, :classic), (owner, :forodhani)]
+}
+
 test "laying a tile over a buried one fills no order" {
   var game = staged(["m...", "...."], [classic], [])
   expect game.play(:fold(Fold { edge: :left, depth: 1 }))
@@ -86,4 +95,34 @@ test "a duel neither loses nor repeats an order, a tile or a square of dough" (s
   tiles = layers.filter_map(layer => layer.as_tile()) + board.supply
   expect tiles.map(tile => tile.id).sorted() == List.filled_by(30, i => i)
   expect layers.count(layer => layer is :dough) == 64
+}
+
+// Reverses a player's hand and changes its prices. Each order in it that no fold of the finished
+// duel would meet is replaced by another of those.
+fn disguise(edit game: Game, player: Player, finished: Game) {
+  touches = finished.spectacle.turns.flat_map(turn => touches_of(turn.before, turn.move))
+  edit hand = if player == :guest { game.guest.hand } else { game.cook.hand }
+  hand.reverse()
+  for index, edit order in hand {
+    order.price += 2
+    if index >= finished.deck.size { continue }
+    edit spare = game.deck[index]
+    if not order.is_met_by(touches) and not spare.is_met_by(touches) {
+      (order.recipe, spare.recipe) = (spare.recipe, order.recipe)
+    }
+  }
+}
+
+test "a whole duel looks the same to a player, whatever the other one keeps secret" (
+  seed: u32,
+  player: Player,
+) {
+  finished = random_duel(seed)
+  var real = Game(seed), disguised = Game(seed)
+  disguise(edit disguised, player.other(), finished)
+  expect disguised.outlook(player.other()) != real.outlook(player.other())
+  for turn in finished.spectacle.turns {
+    expect real.play(turn.move) and disguised.play(turn.move)
+    expect disguised.outlook(player) == real.outlook(player)
+  }
 }
