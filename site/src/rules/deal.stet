@@ -3,7 +3,7 @@ import random { Rng }
 import ./board { Board }
 import ./grid { Edge, Grid, full_side }
 import ./menu { Filling, Recipe }
-import ./seat { Order, prices }
+import ./seat { Order, copies, prices }
 import ./sheet { Sheet }
 import ./stack { Tile }
 
@@ -36,6 +36,8 @@ fn scatter(tiles: [Tile], edit rng: Rng) -> Sheet {
 
 // Each recipe is ordered once, and its price changes from one night to the next.
 pub fn deck(edit rng: Rng) -> List<Order> {
+  claim every recipe: Recipe { copies(result, recipe) <= 1 }
+
   recipes = rng.sample(Recipe.all, Recipe.all.size)
 
   // Prices go round in turn, so that both opening hands are worth the same.

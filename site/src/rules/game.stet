@@ -3,11 +3,12 @@ import random { Rng }
 import ./board { Board, Move, Player, is_laid }
 import ./deal
 import ./menu { Recipe }
-import ./seat { Order, Seat, makes }
+import ./seat { Order, Seat, copies, makes }
 import ./sheet { Touch }
 import ./stack { Tile }
 
 part proofs/secrecy
+part proofs/serving
 
 pub const hand_size = 3
 
@@ -29,8 +30,35 @@ pub type Game {
   deck: List<Order>,
   rng: Rng,
 }
+  // No recipe is ordered twice.
+  claim every recipe: Recipe {
+    copies(@deck, recipe) + @guest.copies(recipe) + @cook.copies(recipe) <= 1
+  }
+  // Each filled order is on record as one dish of its owner's, and there's no other dish.
+  claim every recipe: Recipe {
+    servings(@spectacle.on_record(), :guest, recipe) == copies(@guest.filled, recipe)
+      and servings(@spectacle.on_record(), :cook, recipe) == copies(@cook.filled, recipe)
+  }
 
-pub fn Spectacle.dishes(self) -> List<Dish> { @turns.flat_map(turn => turn.served) }
+pub spec fn servings(dishes: [Dish], owner: Player, recipe: Recipe) -> Int {
+  dishes.count(dish => dish.owner == owner and dish.recipe == recipe)
+}
+
+pub spec fn Spectacle.on_record(self) -> [Dish] { @turns.flat_map(turn => turn.served) }
+
+pub fn Spectacle.dishes(self) -> List<Dish> {
+  claim result == @on_record()
+
+  @turns.flat_map(turn => turn.served)
+}
+
+fn Spectacle.record(edit self, move: Move, take served: List<Dish>) {
+  claim @on_record() == (old self).on_record() + old served
+  claim @turns.size == old @turns.size + 1 and @turns[..old @turns.size] == old @turns
+  claim @turns.last() is some(turn) and turn.before == @board and turn.move == move
+
+  @turns.push(Turn { before: @board, move, served })
+}
 
 pub fn Game.new(seed: Int) -> Game {
   var rng = random.new(seed)
@@ -71,13 +99,33 @@ pub fn Game.play(edit self, move: Move) -> Bool {
     @cook.filled == old @cook.filled + (old @cook.hand).filter(order => order.is_met_by(foretold))
   }
 
+  // The move goes on record, and the earlier turns stay as they were.
+  claim if result {
+    @spectacle.turns.last() is some(turn)
+      and turn.before == old @spectacle.board
+      and turn.move == move
+      and @spectacle.turns[..@spectacle.turns.size - 1] == old @spectacle.turns
+  }
+
+  spec guest_kept = (old @guest.hand).filter(order => not order.is_met_by(foretold))
+  spec cook_kept = (old @cook.hand).filter(order => not order.is_met_by(foretold))
+  claim if result { @has_drawn(guest_kept, cook_kept, old @deck) }
+
   if not @spectacle.board.allows(move) { return false }
   touches = touches_of(@spectacle.board, move)
   served = @served_by(touches)
-  @spectacle.turns.push(Turn { before: @spectacle.board, move, served })
+  @spectacle.record(move, served)
   @spectacle.board.play(move, deal.edge_after(@spectacle.board.next_oil, edit @rng))
   @guest.fill(touches)
   @cook.fill(touches)
+  prove touches == foretold
+  prove @guest.hand == guest_kept and @cook.hand == cook_kept
+  proof stays_on_record(old self, touches, @spectacle.on_record(), @guest, @cook)
+  prove if move is :lay(_, _) { touches.is_empty() }
+  prove if move is :lay(_, _) {
+    @guest.filled == old @guest.filled and @cook.filled == old @cook.filled
+  }
+
   @draw_orders()
   true
 }
@@ -98,21 +146,56 @@ fn Game.served_by(self, touches: [Touch]) -> List<Dish> {
 // Dishes are listed as on the menu. Listing them as in the hand would tell which was drawn first,
 // and so hint at their prices.
 fn dishes_from(touches: [Touch], hand: [Order], owner: Player) -> List<Dish> {
+  claim every recipe: Recipe {
+    servings(result, owner, recipe)
+        == Int(copies(hand.filter(order => order.is_met_by(touches)), recipe) > 0)
+      and servings(result, owner.other(), recipe) == 0
+  }
+
+  proof each_is_served_once(touches, hand, owner)
   Recipe.all.filter_map(recipe => dish_of(recipe, touches, hand, owner))
 }
 
 fn dish_of(recipe: Recipe, touches: [Touch], hand: [Order], owner: Player) -> Dish? {
+  claim (result is not none) == (copies(hand.filter(order => order.is_met_by(touches)), recipe) > 0)
+
   order = try hand.first_where(held => held.recipe == recipe)
   touch = try order.find_touch(touches)
   Dish { recipe, owner, upper: touch.upper, lower: touch.lower }
 }
 
 fn Game.draw_orders(edit self) {
+  claim identical(@spectacle, old @spectacle) and identical(@rng, old @rng)
+  claim @guest.filled == old @guest.filled and @cook.filled == old @cook.filled
+  claim @has_drawn(old @guest.hand, old @cook.hand, old @deck)
+
   top_up(edit @guest.hand, edit @deck)
   top_up(edit @cook.hand, edit @deck)
 }
 
+// Each player has kept these orders and then drawn, the guest first, from the end of this deck.
+spec fn Game.has_drawn(self, guest_kept: [Order], cook_kept: [Order], deck: [Order]) -> Bool {
+  guest_drawn = drawn(guest_kept, deck)
+  rest = deck[..deck.size - guest_drawn.size]
+  cook_drawn = drawn(cook_kept, rest)
+  @guest.hand == guest_kept + guest_drawn
+    and @cook.hand == cook_kept + cook_drawn
+    and @deck == rest[..rest.size - cook_drawn.size]
+}
+
+// The orders that bring a hand back up to three, or as near as the deck allows.
+spec fn drawn(hand: [Order], deck: [Order]) -> [Order] {
+  deck[deck.size - min(max(3 - hand.size, 0), deck.size)..].reversed()
+}
+
 fn top_up(edit hand: List<Order>, edit deck: List<Order>) {
+  claim hand == old hand + drawn(old hand, old deck)
+  claim deck == (old deck)[..old deck.size - drawn(old hand, old deck).size]
+  claim every recipe: Recipe {
+    copies(hand, recipe) + copies(deck, recipe)
+      == copies(old hand, recipe) + copies(old deck, recipe)
+  }
+
   while hand.size < hand_size { hand.push(deck.pop() else return) }
 }
 

@@ -8,6 +8,14 @@ pub const prices = [4, 6, 8]
 pub data Order { key recipe: Recipe, price: Int }
 pub data Seat { hand: List<Order> = [], filled: List<Order> = [] }
 
+pub spec fn copies(orders: [Order], recipe: Recipe) -> Int {
+  orders.count(order => order.recipe == recipe)
+}
+
+pub spec fn Seat.copies(self, recipe: Recipe) -> Int {
+  copies(@hand, recipe) + copies(@filled, recipe)
+}
+
 pub fn makes(touch: Touch, recipe: Recipe) -> Bool {
   touch.upper.filling == recipe.upper and touch.lower.filling == recipe.lower
 }
@@ -30,6 +38,8 @@ pub fn Order.find_touch(self, touches: [Touch]) -> Touch? {
 pub fn Seat.fill(edit self, touches: [Touch]) {
   claim @filled == old @filled + (old @hand).filter(order => order.is_met_by(touches))
   claim @hand == (old @hand).filter(order => not order.is_met_by(touches))
+  claim every recipe: Recipe { @copies(recipe) == (old self).copies(recipe) }
+  claim if touches.is_empty() { @filled == old @filled }
 
   @filled.extend(@hand.filter(order => order.is_met_by(touches)))
   @hand.retain(order => not order.is_met_by(touches))

@@ -2,12 +2,14 @@
 part of game
 
 // Change the guest's hand and prices, the deck and the oil to come, and the cook can't tell.
-pub proof fn the_cook_cannot_peek(game: Game, guest: Seat, deck: List<Order>, rng: Rng) {
-  claim identical(Game { ..game, guest, deck, rng }.outlook(:cook), game.outlook(:cook))
+pub proof fn the_cook_cannot_peek(one: Game, other: Game) {
+  require identical(one.spectacle, other.spectacle) and one.cook == other.cook
+  claim identical(one.outlook(:cook), other.outlook(:cook))
 }
 
-pub proof fn the_guest_cannot_peek(game: Game, cook: Seat, deck: List<Order>, rng: Rng) {
-  claim identical(Game { ..game, cook, deck, rng }.outlook(:guest), game.outlook(:guest))
+pub proof fn the_guest_cannot_peek(one: Game, other: Game) {
+  require identical(one.spectacle, other.spectacle) and one.guest == other.guest
+  claim identical(one.outlook(:guest), other.outlook(:guest))
 }
 
 // Take two duels that look alike, and have the same oil to come. If a move fills the same recipes
