@@ -3,8 +3,9 @@ import random { Rng }
 import ./board { Board, Move, Player, is_laid }
 import ./deal
 import ./menu { Recipe }
+import ./proofs/moving { are_touching, has_each_tile_once }
 import ./seat { Order, Seat, copies, makes }
-import ./sheet { Touch }
+import ./sheet { Sheet, Touch }
 import ./stack { Tile }
 
 part proofs/secrecy
@@ -39,6 +40,16 @@ pub type Game {
     servings(@spectacle.on_record(), :guest, recipe) == copies(@guest.filled, recipe)
       and servings(@spectacle.on_record(), :cook, recipe) == copies(@cook.filled, recipe)
   }
+  // No tile is in two places.
+  claim has_each_tile_once(@spectacle.board.sheet, @spectacle.board.supply)
+  // A dish is its recipe's two fillings, and they never come apart.
+  claim every dish in @spectacle.on_record() { dish.is_whole_in(@spectacle.board.sheet) }
+
+pub spec fn Dish.is_whole_in(self, sheet: Sheet) -> Bool {
+  @upper.filling == @recipe.upper
+    and @lower.filling == @recipe.lower
+    and are_touching(sheet, @upper, @lower)
+}
 
 pub spec fn servings(dishes: [Dish], owner: Player, recipe: Recipe) -> Int {
   dishes.count(dish => dish.owner == owner and dish.recipe == recipe)
@@ -118,6 +129,8 @@ pub fn Game.play(edit self, move: Move) -> Bool {
   @spectacle.board.play(move, deal.edge_after(@spectacle.board.next_oil, edit @rng))
   @guest.fill(touches)
   @cook.fill(touches)
+  proof keeps_the_tiles(old @spectacle.board, move, @spectacle.board, (old @spectacle).on_record())
+  proof serves_whole_dishes(old self, move, @spectacle.board.sheet)
   prove touches == foretold
   prove @guest.hand == guest_kept and @cook.hand == cook_kept
   proof stays_on_record(old self, touches, @spectacle.on_record(), @guest, @cook)
@@ -150,6 +163,12 @@ fn dishes_from(touches: [Touch], hand: [Order], owner: Player) -> List<Dish> {
     servings(result, owner, recipe)
         == Int(copies(hand.filter(order => order.is_met_by(touches)), recipe) > 0)
       and servings(result, owner.other(), recipe) == 0
+  }
+
+  claim every dish in result {
+    any touch in touches {
+      makes(touch, dish.recipe) and touch.upper == dish.upper and touch.lower == dish.lower
+    }
   }
 
   proof each_is_served_once(touches, hand, owner)

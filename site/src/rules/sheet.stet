@@ -11,6 +11,9 @@ pub data Touch { from: Square, onto: Square, upper: Tile, lower: Tile }
 
 pub fn Sheet.new(grid: Grid) -> Sheet {
   claim result.grid == grid
+  claim every square: Square {
+    if grid.has(square) { result.layers(square) == [Layer.dough] }
+  }
 
   row = List.filled(grid.width, List.filled(1, Layer.dough))
   Sheet { grid, rows: List.filled(grid.height, row) }
@@ -23,6 +26,13 @@ pub fn Sheet.layers(self, square: Square) -> [Layer] {
 }
 
 pub fn Sheet.tiles(self, square: Square) -> List<Tile> { stack.tiles(@layers(square)) }
+
+pub spec fn Sheet.tiles_at(self, square: Square) -> [Tile] { stack.tiles_in(@layers(square)) }
+
+// Somewhere in the sheet, `upper` lies on `lower` with no tile between them.
+pub spec fn Sheet.has_on(self, upper: Tile, lower: Tile) -> Bool {
+  any square: Square { stack.rests_on(@tiles_at(square), upper, lower) }
+}
 
 pub fn Sheet.is_bare(self, square: Square) -> Bool { stack.is_bare(@layers(square)) }
 

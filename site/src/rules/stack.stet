@@ -14,7 +14,17 @@ pub fn Layer.as_tile(self) -> Tile? {
 
 // The dough is stretched so thin that fillings meet through it. Two tiles are touching when they're
 // neighbors in this list.
-pub fn tiles(layers: [Layer]) -> List<Tile> { layers.filter_map(layer => layer.as_tile()) }
+pub fn tiles(layers: [Layer]) -> List<Tile> {
+  claim result == tiles_in(layers)
+
+  layers.filter_map(layer => layer.as_tile())
+}
+
+pub spec fn tiles_in(layers: [Layer]) -> [Tile] { layers.filter_map(layer => layer.as_tile()) }
+
+pub spec fn rests_on(stacked: [Tile], upper: Tile, lower: Tile) -> Bool {
+  any height in 1..stacked.size { stacked[height - 1] == lower and stacked[height] == upper }
+}
 
 // Turns the flap over and lays it on the base.
 pub fn pile(base: [Layer], flap: [Layer]) -> List<Layer> {
@@ -28,8 +38,8 @@ pub fn pile(base: [Layer], flap: [Layer]) -> List<Layer> {
   layers
 }
 
-proof fn tiles_turned_over(layers: [Layer]) {
-  claim tiles(layers.reversed()) == tiles(layers).reversed()
+pub proof fn tiles_turned_over(layers: [Layer]) {
+  claim tiles_in(layers.reversed()) == tiles_in(layers).reversed()
 
   if layers.size > 0 {
     tiles_turned_over(layers[1..])

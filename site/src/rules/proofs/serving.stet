@@ -51,3 +51,48 @@ proof fn stays_on_record(before: Game, touches: [Touch], dishes: [Dish], guest: 
       == copies(before.cook.hand.filter(order => order.is_met_by(touches)), recipe)
   }
 }
+
+proof fn keeps_the_tiles(before: Board, move: Move, after: Board, dishes: [Dish]) {
+  require before.allows(move)
+  require match move {
+    :lay(filling, square) => is_laid(before, after, filling, square)
+    :fold(fold) => after.sheet == before.sheet.folded(fold) and after.supply == before.supply
+  }
+
+  require has_each_tile_once(before.sheet, before.supply)
+  require every dish in dishes { dish.is_whole_in(before.sheet) }
+  claim has_each_tile_once(after.sheet, after.supply)
+  claim every dish in dishes { dish.is_whole_in(after.sheet) }
+
+  match move {
+    :lay(filling, square) => {
+      moving.laying_copies_no_tile(before, after, filling, square)
+      prove every dish in dishes { dish.is_whole_in(after.sheet) } by {
+        moving.laying_parts_no_tiles(before, after, filling, square, dish.upper, dish.lower)
+      }
+    }
+    :fold(fold) => {
+      moving.folding_copies_no_tile(before.sheet, fold, after.sheet, before.supply)
+      prove every dish in dishes { dish.is_whole_in(after.sheet) } by {
+        moving.folding_parts_no_tiles(before.sheet, fold, after.sheet, dish.upper, dish.lower)
+      }
+    }
+  }
+}
+
+proof fn serves_whole_dishes(before: Game, move: Move, after: Sheet) {
+  spec board = before.spectacle.board
+
+  require board.allows(move)
+  require if move is :fold(fold) { after == board.sheet.folded(fold) }
+
+  claim every dish in before.served_by(touches_of(board, move)) { dish.is_whole_in(after) }
+
+  if move is :fold(fold) {
+    prove every touch in touches_of(board, move) {
+      are_touching(after, touch.upper, touch.lower)
+    } by {
+      moving.a_touch_comes_true(board.sheet, fold, after, touch)
+    }
+  }
+}
