@@ -218,9 +218,15 @@ fn top_up(edit hand: List<Order>, edit deck: List<Order>) {
   while hand.size < hand_size { hand.push(deck.pop() else return) }
 }
 
+pub fn Game.seat_of(self, player: Player) -> read Seat {
+  claim if player == :guest { result == @guest } else { result == @cook }
+
+  if player == :guest { @guest } else { @cook }
+}
+
 pub fn Game.outlook(self, player: Player) -> Outlook {
   claim result.player == player and identical(result.spectacle, @spectacle)
   claim if player == :guest { result.seat == @guest } else { result.seat == @cook }
 
-  Outlook { player, spectacle: @spectacle, seat: if player == :guest { @guest } else { @cook } }
+  Outlook { player, spectacle: @spectacle, seat: @seat_of(player) }
 }

@@ -46,5 +46,10 @@ pub fn Seat.fill(edit self, touches: [Touch]) {
 }
 
 pub fn Seat.price_of(self, recipe: Recipe) -> Int? {
+  claim (result is none) == (@copies(recipe) == 0)
+  claim if result is some(price) {
+    @hand.has(Order { recipe, price }) or @filled.has(Order { recipe, price })
+  }
+
   (@hand + @filled).first_where(order => order.recipe == recipe)?.price
 }

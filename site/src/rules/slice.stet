@@ -1,8 +1,13 @@
 // Slices the parcel open, and scores it layer by layer.
 import ./board { Player }
-import ./game { Dish, Game }
-import ./menu { Filling }
-import ./stack { Tile }
+import ./game { Dish, Game, servings }
+import ./grid { Square }
+import ./menu { Filling, Recipe }
+import ./seat { Order, copies }
+import ./sheet { Sheet }
+import ./stack { Tile, rests_on }
+
+part proofs/paying
 
 // Each square of the parcel is a column of the slice. Layers are counted from 1, at the top.
 pub data Morsel { column: Int, layer: Int, filling: Filling }
@@ -16,6 +21,8 @@ pub data CrossSection { columns: Int, layers: Int, morsels: List<Morsel>, findin
 pub data Lie { height: Int, is_upright: Bool }
 
 pub fn locate(dish: Dish, tiles: [Tile]) -> Lie? {
+  claim (result is not none) == (tiles.has(dish.upper) and tiles.has(dish.lower))
+
   upper = try tiles.find(dish.upper)
   lower = try tiles.find(dish.lower)
   Lie { height: min(upper, lower), is_upright: upper > lower }
@@ -23,48 +30,98 @@ pub fn locate(dish: Dish, tiles: [Tile]) -> Lie? {
 
 // A customer pays half for a dish that later folds have left upside down.
 pub fn payment(price: Int, is_upright: Bool) -> Int {
-  claim if price >= 2 { 0 < result <= price }
+  claim if is_upright { result == price } else { result == price / 2 }
+
+  // Turning a dish over always costs its owner something, but never everything.
+  claim if price >= 2 { 0 < result <= price and (result == price) == is_upright }
 
   if is_upright { price } else { price / 2 }
 }
 
 pub fn Finding.coins(self) -> Int { payment(@price, @is_upright) }
 
+spec fn Finding.order(self) -> Order { Order { recipe: @dish.recipe, price: @price } }
+
+// It has the price that its owner was offered, and says truly which way up the dish is.
+spec fn Finding.is_true_of(self, game: Game) -> Bool {
+  game.seat_of(@dish.owner).filled.has(@order())
+    and @is_upright == game.spectacle.board.sheet.has_on(@dish.upper, @dish.lower)
+}
+
 pub fn CrossSection.new(game: Game) -> CrossSection {
+  // Every dish is found just once, and they're read out from the top down.
+  claim is_permutation(result.findings.map(finding => finding.dish), game.spectacle.on_record())
+  claim every finding in result.findings { finding.is_true_of(game) }
+  claim every i in 1..result.findings.size {
+    result.findings[i - 1].layer <= result.findings[i].layer
+  }
+
   sheet = game.spectacle.board.sheet
   stacks = sheet.grid.squares().map(square => sheet.tiles(square))
   layers = stacks.map(tiles => tiles.size).max() else 0
-  var morsels = List<Morsel>(), findings = List<Finding>()
+  var morsels = List<Morsel>()
   for column, tiles in stacks {
-    // The dough puffs up around a short stack, which leaves it in the middle of the parcel.
-    deepest = (layers + tiles.size + 1) / 2
     for height, tile in tiles {
-      morsels.push(Morsel { column, layer: deepest - height, filling: tile.filling })
-    }
-
-    for dish in game.spectacle.dishes() {
-      Lie { height, is_upright } = locate(dish, tiles) else continue
-      findings.push(Finding {
-        dish,
-        column,
-        layer: deepest - height,
-        is_upright,
-        price: price_of(dish, game),
-      })
+      morsels.push(Morsel { column, layer: deepest(tiles, layers) - height, filling: tile.filling })
     }
   }
 
+  var findings =
+    game.spectacle.dishes().map(dish => find(dish, game, layers) else panic("a dish was lost"))
+  spec unsorted = findings
+  prove unsorted.map(finding => finding.dish) == game.spectacle.on_record()
   findings.sort_by(finding => (finding.layer, finding.column))
+  proof permutation_map(findings, unsorted, finding => finding.dish)
   CrossSection { columns: stacks.size, layers, morsels, findings }
 }
 
-fn price_of(dish: Dish, game: Game) -> Int {
-  seat = if dish.owner == :guest { game.guest } else { game.cook }
-  seat.price_of(dish.recipe) else panic("a dish was served without an order")
+// The dough puffs up around a short stack, which leaves it in the middle of the parcel.
+fn deepest(tiles: [Tile], layers: Int) -> Int { (layers + tiles.size + 1) / 2 }
+
+// The result is optional so that its claim can say that the search never fails.
+fn find(dish: Dish, game: Game, layers: Int) -> Finding? {
+  proved require game.spectacle.on_record().has(dish)
+  claim result is some(finding) and finding.dish == dish and finding.is_true_of(game)
+
+  sheet = game.spectacle.board.sheet
+  proof has_its_price(dish, game)
+  price = try game.seat_of(dish.owner).price_of(dish.recipe)
+  squares = sheet.grid.squares()
+  proof is_somewhere(dish, game)
+  for column, square in squares {
+    invariant every passed in squares[..column] {
+      not (sheet.tiles_at(passed).has(dish.upper) and sheet.tiles_at(passed).has(dish.lower))
+    }
+
+    tiles = sheet.tiles(square)
+    Lie { height, is_upright } = locate(dish, tiles) else continue
+    proof lies_as_located(dish, game, square, tiles)
+    return Finding { dish, column, layer: deepest(tiles, layers) - height, is_upright, price }
+  }
+
+  none
 }
 
 pub fn takings(findings: [Finding], player: Player) -> Int {
   findings.filter(finding => finding.dish.owner == player).sum(finding => finding.coins())
+}
+
+// What a customer owes for a filled order, going only by how its two tiles lie in the sheet.
+spec fn owed(order: Order, game: Game) -> Int {
+  is_upright = any dish in game.spectacle.on_record() {
+    dish.recipe == order.recipe and game.spectacle.board.sheet.has_on(dish.upper, dish.lower)
+  }
+
+  if is_upright { order.price } else { order.price / 2 }
+}
+
+// A player is paid once for each order that they've filled, and for nothing else.
+pub proof fn each_filled_order_is_paid_once(game: Game, section: CrossSection, player: Player) {
+  require section == CrossSection(game)
+  claim takings(section.findings, player)
+    == game.seat_of(player).filled.sum(order => owed(order, game))
+
+  adds_up(section.findings, game, player)
 }
 
 // Returns none for a tie.

@@ -1,0 +1,128 @@
+// Lemmas about finding a dish in the parcel, and paying for it.
+part of slice
+
+proof fn has_its_price(dish: Dish, game: Game) {
+  require game.spectacle.on_record().has(dish)
+
+  spec seat = game.seat_of(dish.owner)
+  claim copies(seat.hand, dish.recipe) == 0 and copies(seat.filled, dish.recipe) == 1
+
+  prove servings(game.spectacle.on_record(), dish.owner, dish.recipe) > 0
+}
+
+proof fn is_somewhere(dish: Dish, game: Game) {
+  require game.spectacle.on_record().has(dish)
+
+  spec sheet = game.spectacle.board.sheet
+  claim any square: Square {
+    sheet.grid.has(square)
+      and sheet.tiles_at(square).has(dish.upper)
+      and sheet.tiles_at(square).has(dish.lower)
+  }
+
+  prove dish.is_whole_in(sheet)
+}
+
+proof fn has_one_place(tiles: [Tile], tile: Tile) {
+  require tiles.count_of(tile) <= 1
+  claim every height, held in tiles {
+    if held == tile { tiles.find(tile) == height }
+  }
+
+  prove every height in 0..tiles.size {
+    tiles[..height].count_of(tile) + tiles[height..].count_of(tile) <= 1
+  }
+}
+
+proof fn lies_as_located(dish: Dish, game: Game, square: Square, tiles: [Tile]) {
+  spec sheet = game.spectacle.board.sheet
+
+  require game.spectacle.on_record().has(dish) and tiles == sheet.tiles_at(square)
+  require tiles.has(dish.upper) and tiles.has(dish.lower)
+
+  claim locate(dish, tiles) is some(lie) and lie.is_upright == sheet.has_on(dish.upper, dish.lower)
+
+  prove dish.is_whole_in(sheet)
+  prove tiles.count_of(dish.upper) > 0
+  prove every other: Square {
+    other == square or sheet.tiles_at(other).count_of(dish.upper) == 0
+  }
+
+  prove every other: Square { other == square or not sheet.tiles_at(other).has(dish.upper) }
+  prove sheet.has_on(dish.upper, dish.lower) == rests_on(tiles, dish.upper, dish.lower)
+  prove sheet.has_on(dish.lower, dish.upper) == rests_on(tiles, dish.lower, dish.upper)
+  spec outside = sheet.tiles_at(Square { column: -1, row: -1 })
+  prove outside.count_of(dish.upper) == 0 and outside.count_of(dish.lower) == 0
+  has_one_place(tiles, dish.upper)
+  has_one_place(tiles, dish.lower)
+}
+
+proof fn adds_up(findings: [Finding], game: Game, player: Player) {
+  spec dishes = game.spectacle.on_record()
+
+  require is_permutation(findings.map(finding => finding.dish), dishes)
+  require every finding in findings { finding.is_true_of(game) }
+
+  spec own = findings.filter(finding => finding.dish.owner == player)
+  spec filled = game.seat_of(player).filled
+  claim own.sum(finding => finding.coins()) == filled.sum(order => owed(order, game))
+
+  prove every order: Order {
+    own.map(finding => finding.order()).count_of(order) == filled.count_of(order)
+  } by {
+    is_found_once(findings, game, player, order)
+  }
+
+  permutation_sum(own.map(finding => finding.order()), filled, order => owed(order, game))
+  prove every finding in findings { finding.coins() == owed(finding.order(), game) } by {
+    prove findings.map(it => it.dish).has(finding.dish)
+    is_the_only_dish(finding.dish, game)
+  }
+
+  sum_same(own, finding => finding.coins(), finding => owed(finding.order(), game))
+}
+
+proof fn is_the_only_dish(dish: Dish, game: Game) {
+  spec dishes = game.spectacle.on_record()
+
+  require dishes.has(dish)
+
+  claim every other in dishes { other.recipe != dish.recipe or other == dish }
+
+  prove dishes.count(other => other.recipe == dish.recipe)
+    == servings(dishes, :guest, dish.recipe) + servings(dishes, :cook, dish.recipe)
+  prove dishes.count(other => other.recipe == dish.recipe) <= 1
+}
+
+proof fn is_found_once(findings: [Finding], game: Game, player: Player, order: Order) {
+  spec dishes = game.spectacle.on_record()
+
+  require is_permutation(findings.map(finding => finding.dish), dishes)
+  require every finding in findings { finding.is_true_of(game) }
+
+  spec paid =
+    findings.filter(finding => finding.dish.owner == player).map(finding => finding.order())
+  spec filled = game.seat_of(player).filled
+  claim paid.count_of(order) == filled.count_of(order)
+
+  prove copies(paid, order.recipe)
+    == servings(findings.map(finding => finding.dish), player, order.recipe)
+  prove copies(paid, order.recipe) == servings(dishes, player, order.recipe)
+  prove every each_paid in paid { filled.has(each_paid) }
+  same_recipes_are_same_orders(paid, filled, order)
+}
+
+proof fn same_recipes_are_same_orders(paid: [Order], filled: [Order], order: Order) {
+  require copies(paid, order.recipe) == copies(filled, order.recipe)
+    and copies(filled, order.recipe) <= 1
+  require every other in paid { filled.has(other) }
+  claim paid.count_of(order) == filled.count_of(order)
+
+  prove paid.count_of(order) <= copies(paid, order.recipe)
+  prove filled.count_of(order) <= copies(filled, order.recipe)
+  prove if filled.has(order) {
+    every other in filled { other.recipe != order.recipe or other == order }
+  }
+
+  prove paid.has(order) == filled.has(order)
+}
