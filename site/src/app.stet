@@ -8,7 +8,9 @@ import ./duel
 import ./keys
 import ./logbook { Logbook }
 import ./patter
+import ./rules/board { Player }
 import ./rules/game { Game, Outlook }
+import ./rules/preview
 import ./views/banner { Banner }
 import ./views/bowls { Bowls }
 import ./views/challenge { Challenge, NewDuelButton }
@@ -23,19 +25,22 @@ import ./views/turn_bar { TurnBar }
 
 // The cook never sees your hand. Wherever the page asks for her move or her remark, it hands her
 // the cook's outlook, just as the game gave it.
-claim before mind.choose(given, _, _) { is_cooks_own(given) }
-claim before patter.on_last_turn(given) { is_cooks_own(given) }
+claim before mind.choose(given, _, _) { is_outlook_of(:cook, given) }
+claim before patter.on_last_turn(given) { is_outlook_of(:cook, given) }
 
 // Nothing else can ask her to guess.
 claim never uses hunch.hunches except [mind.choose, patter.on_last_turn]
+
+// Nor does a preview show you hers, even when the fold is her own.
+claim before preview.meetings(given, _) { is_outlook_of(:guest, given) }
 
 // She always thinks as hard as a logbook says, even when she has to do without a worker.
 claim before mind.choose(_, effort, _) {
   any Logbook.effort(_) returned asked { effort == asked }
 }
 
-spec fn is_cooks_own(given: Outlook) -> Bool {
-  any Game.outlook(_, player) returned outlook { player == :cook and identical(outlook, given) }
+spec fn is_outlook_of(owner: Player, given: Outlook) -> Bool {
+  any Game.outlook(_, player) returned outlook { player == owner and identical(outlook, given) }
 }
 
 view Page() {

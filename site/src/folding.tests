@@ -45,6 +45,14 @@ test "folding the same crease the other way reverses each touch" {
   expect touches(tab) == ["banana onto chocolate", "banana onto chili"]
 }
 
+test "the preview says when a touch is no recipe at all" {
+  tab = open_duel([:lay(:egg, at(3, 4)), :lay(:chocolate, at(5, 0))])
+  tab.click("Fold 4 columns from the left")
+  expect touches(tab) == ["chocolate onto chocolate", "egg onto banana"]
+  expect tab.texts(css(".meeting p span")) == ["Fills no order", "Fills no order"]
+  expect tab.count(css(".met")) == 2 and tab.count(css(".fills, .risk, .good")) == 0
+}
+
 test "the preview tells of dishes that will turn over, and of the last fold" {
   tab = open_script(4)
   tab.click("Fold 3 columns from the right")

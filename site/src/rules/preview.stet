@@ -1,8 +1,9 @@
 // What a fold would mean to one player, from only what that player knows.
-import ./game { Dish, Outlook, Spectacle }
+import ./board { Player }
+import ./game { Dish, Game, Outlook, Spectacle, servings }
 import ./grid { Fold, Square }
 import ./menu { Recipe, recipe_for }
-import ./seat { Order }
+import ./seat { Order, copies, makes }
 import ./sheet { Touch }
 import ./slice
 
@@ -16,8 +17,53 @@ pub data PlacedDish { dish: Dish, square: Square, is_upright: Bool }
 pub fn meetings(outlook: Outlook, fold: Fold) -> List<Meeting> {
   claim result.map(meeting => meeting.touch) == outlook.spectacle.board.sheet.touches(fold)
 
+  // It promises only orders that the fold will fill, and leaves none of those out.
+  claim every meeting in result {
+    if meeting.verdict is :fills(order) {
+      outlook.seat.hand.has(order) and makes(meeting.touch, order.recipe)
+    }
+  }
+
+  claim every order in outlook.seat.hand {
+    if order.is_met_by(outlook.spectacle.board.sheet.touches(fold)) {
+      any meeting in result {
+        meeting.verdict is :fills(named) and named.recipe == order.recipe
+      }
+    }
+  }
+
+  // It warns of just the recipes that the player can't account for.
+  claim every meeting in result {
+    every recipe: Recipe {
+      (meeting.verdict == :risk(recipe))
+        == (makes(meeting.touch, recipe) and is_unseen(recipe, outlook))
+    }
+  }
+
   touches = outlook.spectacle.board.sheet.touches(fold)
   touches.map(touch => Meeting { touch, verdict: judge(touch, touches, outlook) })
+}
+
+spec fn is_unseen(recipe: Recipe, outlook: Outlook) -> Bool {
+  outlook.seat.hand.all(order => order.recipe != recipe)
+    and outlook.spectacle.on_record().all(dish => dish.recipe != recipe)
+}
+
+// Nobody fills a rival's order without having been warned of it.
+pub proof fn no_gift_is_a_surprise(game: Game, player: Player, fold: Fold, order: Order) {
+  require game.seat_of(player.other()).hand.has(order)
+  require order.is_met_by(game.spectacle.board.sheet.touches(fold))
+  claim any meeting in meetings(game.outlook(player), fold) {
+    meeting.verdict == :risk(order.recipe)
+  }
+
+  prove copies(game.seat_of(player.other()).hand, order.recipe) > 0
+  prove copies(game.seat_of(player).hand, order.recipe) == 0
+  prove every owner: Player {
+    servings(game.spectacle.on_record(), owner, order.recipe) == 0
+  }
+
+  prove is_unseen(order.recipe, game.outlook(player))
 }
 
 fn judge(touch: Touch, touches: [Touch], outlook: Outlook) -> Verdict {
