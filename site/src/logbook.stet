@@ -9,8 +9,14 @@ pub Logbook is Json
 
 // A logbook that has been damaged is followed as far as its moves are legal.
 pub fn Logbook.replay(self) -> Game {
+  spec played = result.spectacle.turns.map(turn => turn.move)
+  claim played.size <= @moves.size and played == @moves[..played.size]
+  claim if @moves.get(played.size) is some(next) { not result.spectacle.board.allows(next) }
+
   var game = Game(@seed)
-  for move in @moves {
+  for done, move in @moves {
+    invariant game.spectacle.turns.map(turn => turn.move) == @moves[..done]
+
     if not game.play(move) { break }
   }
 

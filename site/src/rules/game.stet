@@ -72,6 +72,9 @@ fn Spectacle.record(edit self, move: Move, take served: List<Dish>) {
 }
 
 pub fn Game.new(seed: Int) -> Game {
+  claim result.spectacle.turns.is_empty() and result.spectacle.board.mover == :guest
+  claim not result.spectacle.board.is_finished()
+
   var rng = random.new(seed)
   spectacle = Spectacle { board: deal.opening_board(edit rng) }
   deck = deal.deck(edit rng)
