@@ -16,7 +16,9 @@ test "a sketch made at any turn follows the real duel to its end" (seed: u32, sk
   for number, turn in random_duel(seed).spectacle.turns {
     if number == sketched_at % 16 { sketch = sketch_of(game) }
     for square in sketch.grid.squares() {
-      expect sketch.can_lay(:egg, square) == turn.before.allows(:lay(:egg, square))
+      for filling in Filling.all {
+        expect sketch.can_lay(filling, square) == turn.before.allows(:lay(filling, square))
+      }
     }
 
     gain = if turn.move is :fold(fold) { sketch.gain(fold) } else { Gain { served: 0, turned: 0 } }
