@@ -8,6 +8,7 @@ import ./visit { open_duel, open_script, script }
 with test_tabs
 
 fn score(tab: BrowserTab) -> List<Text> { tab.texts(css(".takings")) }
+fn heard(tab: BrowserTab) -> Text { tab.texts(css(".speech")).join("") }
 
 test "the parcel is cut, and scored from the top down, before anyone is crowned" {
   tab = open_script(6)
@@ -26,6 +27,22 @@ test "the parcel is cut, and scored from the top down, before anyone is crowned"
     "Layer 2 of 5: 4 to 0", "Layer 3 of 5: 4 to 0", "Layer 4 of 5: 4 to 0", "Layer 4 of 5: 12 to 0",
     "Layer 5 of 5: 12 to 0", "Layer 5 of 5: 12 to 6", "Long may you reign: 12 to 6",
   ]
+}
+
+test "she announces whose each dish is and what it pays, and then names the winner" {
+  tab = open_script(7)
+  var said = List<Text>()
+  for _ in 0..25 {
+    if heard(tab).contains(" coins!") { said.push_unique(heard(tab)) }
+    wait(1s)
+  }
+
+  expect said == [
+    "“Your Monsoon, upside down, so half price: 4 coins!”",
+    "“Your Pili Pili Fire, the right way up: 8 coins!”",
+    "“My Midnight Dhow, the right way up: 6 coins!”",
+  ]
+  expect heard(tab).contains("The crown is yours")
 }
 
 test "skipping gives the same result, with every dish accounted for" {
@@ -77,6 +94,7 @@ test "the cook keeps her crown when she takes more" {
   tab.click("Skip to the crown")
   expect score(tab) == ["12 coins", "14 coins"] and tab.texts(css("h2")) == ["Mama Zuhura reigns"]
   expect tab.count(css(".guest .crown")) == 0 and tab.count(css(".cook .crown")) == 1
+  expect heard(tab).contains("The crown stays with me")
 }
 
 test "a tie crowns both" {
@@ -88,4 +106,5 @@ test "a tie crowns both" {
   ])
   wait(1m)
   expect score(tab) == ["0 coins", "0 coins"] and tab.count(css(".crown")) == 2
+  expect heard(tab).contains("Level, to the last coin!")
 }

@@ -14,6 +14,7 @@ test "the preview lists each touch, and the fold then makes those and no others"
   tab.click("Fold 4 columns from the left")
   expect touches(tab) == ["chocolate onto banana", "chili onto banana"]
   expect tab.texts(css(".meeting p span")) == ["She may hold Midnight Dhow", "Your Monsoon, for 8!"]
+  expect tab.attribute(css(".met .risk .upper svg"), "data-filling") == "chocolate"
   expect tab.texts(css(".leaves")) == ["Leaves 4 × 8."]
   tab.click("Fold it!")
   wait(1s)
@@ -68,6 +69,21 @@ test "the preview tells of dishes that will turn over, and of the last fold" {
   late = open_script(6)
   late.click("Fold 1 column from the left")
   expect late.texts(css(".leaves")) == ["Leaves 2 × 2. This is the last fold!"]
+}
+
+test "only a dish that turns in the guest's favor is marked as good news" {
+  tab = open_duel(script[..3].list() + [:lay(:egg, at(0, 1))])
+  tab.click("Fold 5 rows from the top")
+  expect tab.texts(css(".turning.good")) == ["Her Midnight Dhow turns upside down."]
+  expect tab.texts(css(".turning:not(.good)")) == ["Your Monsoon turns upside down."]
+}
+
+test "a thick square that lands on dough is marked by its highest filling" {
+  tab = open_script(4)
+  expect tab.is_visible("A1: dough over chili on banana")
+  tab.click("Fold 1 row from the top")
+  expect tab.count(css(".carried [data-filling=chili]")) == 1
+  expect tab.count(css(".carried [data-filling=banana]")) == 0
 }
 
 test "hovering previews a fold, and leaving goes back to the chosen one" {

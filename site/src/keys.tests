@@ -1,5 +1,7 @@
 import test_tabs { BrowserTab, css, wait }
-import ./visit { open_script, saved_log, script }
+import ./rules/board { Move }
+import ./rules/drawn { at }
+import ./visit { open_duel, open_script, prompt, saved_log, script }
 
 with test_tabs
 
@@ -11,6 +13,15 @@ test "a tile can be laid from the keyboard" {
   tab = open_script(0)
   press_all(tab, "4 down down up enter")
   expect saved_log(tab).moves == script[..1]
+}
+
+test "nothing can be picked from an empty bowl, by its button or its key" {
+  tab = open_duel(List.filled_by(4, i => Move.lay(:egg, at(1 + i, 1))))
+  expect tab.is_disabled("egg, 0 left")
+  press_all(tab, "1")
+  expect prompt(tab) == "Your turn: lay or fold"
+  press_all(tab, "2")
+  expect prompt(tab) == "Lay the mince"
 }
 
 test "the arrow keys deepen a fold and take it back, and F makes it just once" {

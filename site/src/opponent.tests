@@ -1,8 +1,8 @@
 // What the page hands the cook, judged by the moves that she makes.
-import test_tabs { wait }
+import test_tabs { becomes_true, css, wait }
 import ./rules/board { Move }
 import ./rules/grid { Fold, Square }
-import ./visit { open_duel, saved_log }
+import ./visit { open_duel, prompt, saved_log }
 
 with test_tabs
 
@@ -51,4 +51,17 @@ test "the strength that's chosen lasts through moves and reloads, whatever it wa
   // No deal puts a tile or the oil on this square.
   tab.click("D5: dough")
   expect saved_log(tab).moves.size == 1 and saved_log(tab).is_gentle == is_gentle
+}
+
+test "her preview marks each touch for long enough to read, and doesn't give away her hand" {
+  set_time_limit(3m)
+  tab = open_duel(blunder, is_gentle: false)
+  expect becomes_true(3s, () => prompt(tab) == "She’s about to fold")
+  wait(2s)
+  expect prompt(tab) == "She’s about to fold" and tab.count(css(".met .risk")) == 2
+  expect tab.texts(css(".meeting b")) == ["mince onto egg", "chocolate onto banana"]
+  expect tab.texts(css(".meeting p span"))
+    == ["She may hold Hidden Sun", "She may hold Midnight Dhow"]
+  wait(2s)
+  expect tab.texts(css(".dish")) == ["Hidden Sun hers ?", "Midnight Dhow hers ?"]
 }

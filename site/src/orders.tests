@@ -1,5 +1,6 @@
 import test_tabs { css, wait }
-import ./visit { open_script }
+import ./rules/drawn { at }
+import ./visit { open_duel, open_script, script }
 
 with test_tabs
 
@@ -34,6 +35,12 @@ test "an order that's one fold away offers that fold" {
   expect tab.attribute(css(".just-laid"), "aria-label") == "F1: banana"
   tab.click("Ready: show Monsoon")
   expect tab.texts(css(".fold-name")) == ["Folding 4 columns from the left"]
+}
+
+test "an order isn't ready while its fold is in the oil" {
+  tab = open_duel(script[..2].list() + [:lay(:onion, at(6, 2)), :lay(:onion, at(6, 3))])
+  expect tab.is_disabled("Fold 4 columns from the left") and tab.is_enabled("onion, 2 left")
+  expect tab.count(css(".ready")) == 0
 }
 
 test "served dishes are listed and flagged, and only the guest's show a price" {
