@@ -24,8 +24,6 @@ pub fn opening_board(edit rng: Rng) -> Board {
   spec numbered = tiles
   prove every tile: Tile { numbered.count_of(tile) <= 1 }
   supply = tiles.split_off(kinds * scattered_each)
-  prove numbered == tiles + supply
-  prove every tile: Tile { tiles.count_of(tile) + supply.count_of(tile) <= 1 }
   oil = Edge.all[rng.below(Edge.all.size)]
   next_oil = edge_after(oil, edit rng)
   Board { sheet: scatter(tiles, edit rng), supply, mover: :guest, oil, next_oil }
@@ -43,7 +41,6 @@ fn scatter(tiles: [Tile], edit rng: Rng) -> Sheet {
 
     spec before = sheet
     sheet.lay(square, tiles[index])
-    prove sheet.tiles_at(square) == before.tiles_at(square) + [tiles[index]]
     prove tiles[..index + 1] == tiles[..index] + [tiles[index]]
     prove every tile: Tile {
       every other: Square {

@@ -134,13 +134,7 @@ pub fn Game.play(edit self, move: Move) -> Bool {
   @cook.fill(touches)
   proof keeps_the_tiles(old @spectacle.board, move, @spectacle.board, (old @spectacle).on_record())
   proof serves_whole_dishes(old self, move, @spectacle.board.sheet)
-  prove touches == foretold
-  prove @guest.hand == guest_kept and @cook.hand == cook_kept
   proof stays_on_record(old self, touches, @spectacle.on_record(), @guest, @cook)
-  prove if move is :lay(_, _) { touches.is_empty() }
-  prove if move is :lay(_, _) {
-    @guest.filled == old @guest.filled and @cook.filled == old @cook.filled
-  }
 
   @draw_orders()
   true

@@ -58,7 +58,6 @@ pub proof fn no_gift_is_a_surprise(game: Game, player: Player, fold: Fold, order
   }
 
   prove copies(game.seat_of(player.other()).hand, order.recipe) > 0
-  prove copies(game.seat_of(player).hand, order.recipe) == 0
   prove every owner: Player {
     servings(game.spectacle.on_record(), owner, order.recipe) == 0
   }

@@ -71,7 +71,6 @@ pub fn CrossSection.new(game: Game) -> CrossSection {
   spec unsorted = findings
   prove unsorted.map(finding => finding.dish) == game.spectacle.on_record()
   findings.sort_by(finding => (finding.layer, finding.column))
-  proof permutation_map(findings, unsorted, finding => finding.dish)
   CrossSection { columns: stacks.size, layers, morsels, findings }
 }
 

@@ -41,10 +41,7 @@ pub fn pile(base: [Layer], flap: [Layer]) -> List<Layer> {
 pub proof fn tiles_turned_over(layers: [Layer]) {
   claim tiles_in(layers.reversed()) == tiles_in(layers).reversed()
 
-  if layers.size > 0 {
-    tiles_turned_over(layers[1..])
-    prove layers == layers[..1] + layers[1..]
-  }
+  if layers.size > 0 { tiles_turned_over(layers[1..]) }
 }
 
 // A tile can only be laid on dough.

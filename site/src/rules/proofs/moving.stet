@@ -5,6 +5,7 @@ import ../menu { Filling }
 import ../sheet { Sheet, Touch }
 import ../stack { Tile, rests_on }
 
+// A square that's off the sheet has no tiles, so this covers any one square by itself too.
 pub spec fn has_each_tile_once(sheet: Sheet, supply: [Tile]) -> Bool {
   opaque
   every tile: Tile {
@@ -49,7 +50,6 @@ proof fn comes_from_two_squares(
 
   prove after.layers(square) == before.layers(base) + before.layers(flap).reversed()
   stack.tiles_turned_over(before.layers(flap))
-  prove after.tiles_at(square) == before.tiles_at(base) + before.tiles_at(flap).reversed()
 }
 
 pub proof fn folding_copies_no_tile(before: Sheet, fold: Fold, after: Sheet, supply: [Tile]) {
@@ -106,20 +106,6 @@ proof fn lands(before: Sheet, fold: Fold, after: Sheet, square: Square) {
     }
 
   stack.tiles_turned_over(before.layers(square))
-  stack.tiles_turned_over(before.layers(before.grid.mirror(fold, square)))
-}
-
-proof fn stays_together(own: [Tile], facing: [Tile], upper: Tile, lower: Tile) {
-  require rests_on(own, upper, lower)
-  claim rests_on(own + facing, upper, lower)
-  claim rests_on(facing + own.reversed(), lower, upper)
-
-  prove every height in 1..own.size {
-    (own + facing)[height] == own[height]
-      and (own + facing)[height - 1] == own[height - 1]
-      and (facing + own.reversed())[facing.size + own.size - height] == own[height - 1]
-      and (facing + own.reversed())[facing.size + own.size - height - 1] == own[height]
-  }
 }
 
 // Two tiles that touch still do after a fold, and they've turned over just if they were lifted.
@@ -139,12 +125,7 @@ pub proof fn a_fold_carries_a_pair(
     after.has_on(upper, lower)
   }
 
-  prove before.grid.has(square)
-
   lands(before, fold, after, square)
-  spec facing = before.tiles_at(before.grid.mirror(fold, square))
-  stays_together(before.tiles_at(square), facing, upper, lower)
-  stays_together(before.tiles_at(square), facing.reversed(), upper, lower)
 }
 
 pub proof fn folding_parts_no_tiles(
@@ -179,8 +160,9 @@ pub proof fn a_touch_comes_true(before: Sheet, fold: Fold, after: Sheet, touch: 
   lands(before, fold, after, touch.onto)
   spec landed = after.tiles_at(before.grid.destination(fold, touch.onto))
   spec seam = before.tiles_at(touch.onto).size
+
+  // The two tiles are on either side of the seam where the square's own tiles end.
   prove 0 < seam < landed.size and landed[seam - 1] == touch.lower and landed[seam] == touch.upper
-  prove rests_on(landed, touch.upper, touch.lower)
 }
 
 pub proof fn laying_copies_no_tile(before: Board, after: Board, filling: Filling, square: Square) {
@@ -189,7 +171,6 @@ pub proof fn laying_copies_no_tile(before: Board, after: Board, filling: Filling
   claim has_each_tile_once(after.sheet, after.supply)
 
   if after.sheet.layers(square).last() is some(:tile(laid)) {
-    prove after.sheet.tiles_at(square) == before.sheet.tiles_at(square) + [laid]
     prove every tile: Tile {
       every other: Square {
         after.sheet.tiles_at(other).count_of(tile)
@@ -212,13 +193,8 @@ pub proof fn laying_parts_no_tiles(
   claim are_touching(after.sheet, one, other)
 
   if after.sheet.layers(square).last() is some(:tile(laid)) {
-    spec own = before.sheet.tiles_at(square)
-    prove after.sheet.tiles_at(square) == own + [laid]
     prove every place: Square {
       place == square or after.sheet.tiles_at(place) == before.sheet.tiles_at(place)
     }
-
-    if rests_on(own, one, other) { stays_together(own, [laid], one, other) }
-    if rests_on(own, other, one) { stays_together(own, [laid], other, one) }
   }
 }

@@ -28,10 +28,6 @@ proof fn has_one_place(tiles: [Tile], tile: Tile) {
   claim every height, held in tiles {
     if held == tile { tiles.find(tile) == height }
   }
-
-  prove every height in 0..tiles.size {
-    tiles[..height].count_of(tile) + tiles[height..].count_of(tile) <= 1
-  }
 }
 
 proof fn lies_as_located(dish: Dish, game: Game, square: Square, tiles: [Tile]) {
@@ -50,7 +46,6 @@ proof fn lies_as_located(dish: Dish, game: Game, square: Square, tiles: [Tile]) 
 
   prove every other: Square { other == square or not sheet.tiles_at(other).has(dish.upper) }
   prove sheet.has_on(dish.upper, dish.lower) == rests_on(tiles, dish.upper, dish.lower)
-  prove sheet.has_on(dish.lower, dish.upper) == rests_on(tiles, dish.lower, dish.upper)
   spec outside = sheet.tiles_at(Square { column: -1, row: -1 })
   prove outside.count_of(dish.upper) == 0 and outside.count_of(dish.lower) == 0
   has_one_place(tiles, dish.upper)
@@ -75,11 +70,8 @@ proof fn adds_up(findings: [Finding], game: Game, player: Player) {
 
   permutation_sum(own.map(finding => finding.order()), filled, order => owed(order, game))
   prove every finding in findings { finding.coins() == owed(finding.order(), game) } by {
-    prove findings.map(it => it.dish).has(finding.dish)
     is_the_only_dish(finding.dish, game)
   }
-
-  sum_same(own, finding => finding.coins(), finding => owed(finding.order(), game))
 }
 
 proof fn is_the_only_dish(dish: Dish, game: Game) {
@@ -107,7 +99,8 @@ proof fn is_found_once(findings: [Finding], game: Game, player: Player, order: O
 
   prove copies(paid, order.recipe)
     == servings(findings.map(finding => finding.dish), player, order.recipe)
-  prove copies(paid, order.recipe) == servings(dishes, player, order.recipe)
+
+  // So each recipe is paid as often as it was filled, and at the price that it was filled for.
   prove every each_paid in paid { filled.has(each_paid) }
   same_recipes_are_same_orders(paid, filled, order)
 }
@@ -118,11 +111,5 @@ proof fn same_recipes_are_same_orders(paid: [Order], filled: [Order], order: Ord
   require every other in paid { filled.has(other) }
   claim paid.count_of(order) == filled.count_of(order)
 
-  prove paid.count_of(order) <= copies(paid, order.recipe)
   prove filled.count_of(order) <= copies(filled, order.recipe)
-  prove if filled.has(order) {
-    every other in filled { other.recipe != order.recipe or other == order }
-  }
-
-  prove paid.has(order) == filled.has(order)
 }

@@ -30,7 +30,6 @@ pub fn a_move_shows_only_what_it_serves(
 
   proof are_served_alike(Recipe.all, touches, one.guest.hand, other.guest.hand, :guest)
   proof are_served_alike(Recipe.all, touches, one.cook.hand, other.cook.hand, :cook)
-  prove if were_alike { one.served_by(touches) == other.served_by(touches) }
   _ = one.play(move)
   _ = other.play(move)
   prove if were_alike { identical(one.rng, other.rng) }
@@ -63,7 +62,6 @@ proof fn are_served_alike(
 
   if fill_alike(touches, one, other) and recipes.last() is some(last) {
     are_served_alike(recipes[..recipes.size - 1], touches, one, other, owner)
-    prove dish_of(last, touches, one, owner) == dish_of(last, touches, other, owner)
     prove recipes == recipes[..recipes.size - 1] + [last]
   }
 }

@@ -13,7 +13,6 @@ proof fn is_served_as_listed(
 
   if listed.last() is some(last) {
     is_served_as_listed(listed[..listed.size - 1], recipe, touches, hand, owner)
-    prove listed == listed[..listed.size - 1] + [last]
   }
 }
 
