@@ -28,6 +28,11 @@ import ./views/turn_bar { TurnBar }
 claim before mind.choose(given, _, _) { is_outlook_of(:cook, given) }
 claim before patter.on_last_turn(given) { is_outlook_of(:cook, given) }
 
+// Her luck is drawn afresh, since the duel's own seed would tell her the whole deal.
+claim before mind.choose(_, _, seed) {
+  any Random.below(_) returned drawn { seed == drawn }
+}
+
 // Nothing else can ask her to guess.
 claim never uses hunch.hunches except [mind.choose, patter.on_last_turn]
 

@@ -2,7 +2,7 @@
 import ./art/people { Mood }
 import ./cook/hunch
 import ./rules/board { Player }
-import ./rules/game { Outlook, Turn }
+import ./rules/game { Game, Outlook, Turn }
 import ./rules/menu { Filling }
 import ./rules/slice { Finding }
 
@@ -21,6 +21,12 @@ pub fn on_last_turn(outlook: Outlook) -> Remark {
     (:cook, :lay(filling, _)) => Remark { text: on_own_tile(filling.name, round) }
     (:cook, :fold(_)) => Remark { text: in_turn(round, on_own_fold) }
   }
+}
+
+// This would be refused if her remarks ever reached around her outlook, to the page's vars.
+pub proof fn her_remark_owes_nothing_to_your_hand(one: Game, other: Game) {
+  require identical(one.spectacle, other.spectacle) and one.cook == other.cook
+  claim on_last_turn(one.outlook(:cook)) == on_last_turn(other.outlook(:cook))
 }
 
 fn in_turn(round: Int, lines: [Text]) -> Text { lines[round % lines.size] }

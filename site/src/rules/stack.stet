@@ -6,6 +6,8 @@ pub data Tile { id: Int, filling: Filling }
 pub type Layer = dough | tile(Tile)
 
 pub fn Layer.as_tile(self) -> Tile? {
+  claim every tile: Tile { (result == tile) == (self == Layer.tile(tile)) }
+
   match self {
     :dough => none
     :tile(tile) => tile
