@@ -34,40 +34,86 @@ only been tried in Chromium.
 7. **A dish pays its price if it ends the right way up,** and half if it doesn't. The most coins wins,
    and a tie crowns both. Neither player sees the other's prices until the slicing.
 8. **The cook never sees your hand.** She guesses at it from your moves, and then tries her own
-   in imagined duels.
+   in imagined duels. If a fold serves a player several dishes, they're listed as on the menu, so
+   their order gives nothing away.
 
 The duel, your tally and the sound setting are kept in the browser. Each tab plays on by itself, and
 a reload picks up the duel that moved last.
 
 ## What's proved
 
-These hold for every sheet and move, in any call that returns.
+These hold for every deal and move, in any call that returns. That the page never panics is only
+tested.
+
+**Moves** (`rules/grid`, `stack`, `sheet`, `board` and `game`)
 
 - A fold brings together just the squares that are mirror images in its crease. Each keeps all its
-  layers, and the lifted one's are on top and reversed (`rules/grid`, `rules/stack`, `rules/sheet`).
-- The preview's list has a touch exactly where the folded sheet has two fillings newly together, and
-  names those two (`rules/sheet`, `rules/preview`).
-- A move fills exactly the orders, in either hand, that its touches make. A move that isn't allowed
-  changes nothing (`rules/game`, `rules/seat`).
-- No allowed move lifts the oily edge or lays along it, and the oil goes where it was foretold
-  (`rules/board`).
+  layers, and the lifted one's are on top and reversed. The bowls stay as they were.
+- Laying moves one tile of the chosen filling from its bowl to the top of the chosen square. It
+  changes no other square or bowl, and fills no order.
+- A move is allowed just when rules 1, 4, 5 and 6 allow it, and one that isn't changes nothing. After
+  a move the turn passes, and the oil goes where it was foretold.
 - An unfinished duel has a legal fold, and every move leaves fewer tiles and squares in all, so a
-  duel can't go on forever (`rules/board`). The move that the cook chooses is legal (`cook/mind`).
-- What the cook is told is the same whatever your hand, your prices, the deck and the oil after next
-  may be (`rules/game`).
+  duel can't go on forever. The move that the cook chooses is legal (`cook/mind`).
+
+**The preview** (`rules/sheet` and `preview`)
+
+- Its list has a touch exactly where the folded sheet has two fillings newly together, and names
+  those two.
+- It names just those orders of yours that the fold will fill, and warns of every order of hers that
+  it will.
+
+**Orders and coins** (`rules/game`, `seat` and `slice`)
+
+- A move fills exactly the orders, in either hand, that its touches make. Each player keeps the rest,
+  and draws back up to three while the deck lasts. No recipe is ordered twice.
+- Each filled order becomes one dish of its owner's. Its two tiles never come apart, and no tile is
+  ever in two places.
+- The slicing finds every dish once. A player is paid for each order that they filled, and for
+  nothing else: its price if it lies the right way up, and half if it doesn't. The most coins wins.
+
+**Secrets** (`rules/proofs/secrecy`, `patter` and `app`)
+
+- What a player is told doesn't depend on the other's hand and prices, the deck, or the oil after
+  next.
+- All that a move's public record shows of the hands is which recipes it filled for whom. It doesn't
+  show their prices, which was drawn first, or what else is held.
+- Wherever the page asks the cook for a move or a remark, it gives her the cook's outlook. The seed
+  for her search is a random draw, and not one read from the duel. Every preview is worked out from
+  your outlook.
+
+These don't say that a view draws no secret, since a view can read the whole game. Claims about a
+page also rest on Stet's experimental model of one. The deal follows from the seed that's saved in
+your browser, so you could work out her hand from that.
+
+**What's saved** (`logbook` and `app`)
+
+- A saved duel is replayed in order, up to its first move that isn't legal.
+- The cook always thinks at the strength that a logbook gives: gently if it says so, and otherwise
+  for the crown. That it's the logbook of the button that you pressed is only tested.
+- Counting a result adds one to the wins, the losses or the ties, whichever it was, and leaves the
+  others. That the page counts each duel's real result, and once, is only tested. If you finish the
+  same duel in two tabs, each ending counts.
 
 ## What's only tested
 
 - That the folded sheet faces the right way. Runs of folds are compared with a separate model that
   swings each layer through space.
-- The deal, drawing new orders, recording a filled order as a dish, finding that dish in the slice,
-  and adding up the coins.
-- The preview's remarks on whose order is filled and what turns over, and the hints.
-- That the cook's move doesn't change with your hand, her guesses, and her fast copy of the rules.
+- That the deal is fair, that a seed goes on dealing what it did, and that a duel reads back from its
+  saved text.
+- The layer and column at which the slice shows each filling and dish.
+- The preview's remarks on what turns over, the list of dishes during a duel, and the hints.
+- The cook's guesses, and her fast copy of the rules.
 - Her strength. With a tenth of her usual thinking, she wins at least 15 of 20 set duels against a
-  simple computer player. She hasn't been measured against people.
+  simple computer player. On the page, she punishes a set blunder six times in six for the crown, and
+  less than half the time when she's gentle. She hasn't been measured against people.
 - All that the page draws and does: the preview's marks, dragging, the keys, saving, the ceremony and
-  the phone layout. The sounds are only tested not to break the page, and the animations aren't tested.
+  the phone layout. The sounds are only tested not to break the page. The animations aren't tested,
+  and nor is her thinking on the page's own thread when a worker can't start.
+
+## What's checked as it runs
+
+The page checks that a move is still legal when its flap lands, and panics if it isn't.
 
 ## The code
 
@@ -76,6 +122,7 @@ It's all in `site/src`.
 | Where | What |
 |-|-|
 | `rules/` | The game, as plain values and functions |
+| `rules/proofs/` | The proofs about secrets, and the lemmas that the rules' claims rest on |
 | `cook/` | How she guesses and chooses |
 | `art/` | The pictures and the font, as text in eight inks |
 | `duel`, `aim`, `keys`, `ceremony` | The page's state |
