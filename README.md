@@ -82,9 +82,10 @@ tested.
   for her search is a random draw, and not one read from the duel. Every preview is worked out from
   your outlook.
 
-These don't say that a view draws no secret, since a view can read the whole game. Claims about a
-page also rest on Stet's experimental model of one. The deal follows from the seed that's saved in
-your browser, so you could work out her hand from that.
+The compiler checks that her moves and remarks read none of the page's vars. But a view can read the
+whole game, so it's only tested that none draws a secret. Claims about a page rest on Stet's
+experimental model of one. The deal follows from the seed that's saved in your browser, so you could
+work out her hand from that.
 
 **What's saved** (`logbook` and `app`)
 

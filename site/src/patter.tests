@@ -2,8 +2,12 @@ import test_tabs { css }
 import ./logbook { Logbook }
 import ./visit { open_script, script }
 
+// A call of this won't compile if `speak` reads the page's vars, where the guest's hand is.
+fn blindfolded(speak: pure fn() -> Remark uses nothing) -> Remark { speak() }
+
 fn said_after(moves_made: Int) -> Text {
-  on_last_turn(Logbook { seed: 5, moves: script[..moves_made].list() }.replay().outlook(:cook)).text
+  outlook = Logbook { seed: 5, moves: script[..moves_made].list() }.replay().outlook(:cook)
+  blindfolded(() => on_last_turn(outlook)).text
 }
 
 expect said_after(0).starts_with("Karibu!")
