@@ -1,5 +1,9 @@
 import test_tabs { css }
 import ./logbook { Logbook }
+import ./rules/drawn { at }
+import ./rules/game { staged }
+import ./rules/menu { Recipe }
+import ./rules/seat { Order }
 import ./visit { open_script, script }
 
 // A call of this won't compile if `speak` reads the page's vars, where the guest's hand is.
@@ -27,4 +31,11 @@ test "her guess on the page is an honest one, and so can be wrong" with test_tab
   tab = open_script(1)
   expect tab.texts(css(".speech"))
     == ["Do I smell Kachumbari? Don’t tell me. Guessing is half the pleasure."]
+}
+
+test "her guess doesn't change when she holds the recipe that a tile lines up" {
+  held = each(Recipe.sambusa, :classic)
+  var game = staged(["....", "...m"], [], [Order { recipe: held, price: 4 }])
+  expect game.play(:lay(:egg, at(0, 1)))
+  expect on_last_turn(game.outlook(:cook)).text.starts_with("Do I smell Zanzibar Classic?")
 }
