@@ -24,8 +24,8 @@ pub fn on_last_turn(outlook: Outlook) -> Remark {
 }
 
 // This takes the page's vars as fixed, so patter.tests checks that her remarks read none.
-pub proof fn her_remark_owes_nothing_to_your_hand(one: Game, other: Game) {
-  require identical(one.spectacle, other.spectacle) and one.cook == other.cook
+pub proof fn her_remark_owes_nothing_to_either_hand(one: Game, other: Game) {
+  require identical(one.spectacle, other.spectacle)
   claim on_last_turn(one.outlook(:cook)) == on_last_turn(other.outlook(:cook))
 }
 
