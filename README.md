@@ -35,7 +35,8 @@ only been tried in Chromium.
    and a tie crowns both. Neither player sees the other's prices until the slicing.
 8. **The cook never sees your hand.** She guesses at it from your moves, and then tries her own
    in imagined duels. If a fold serves a player several dishes, they're listed as on the menu, so
-   their order gives nothing away.
+   their order gives nothing away. Aloud, she guesses only as the crowd could, so she may name a
+   recipe that she holds herself.
 
 The duel, your tally and the sound setting are kept in the browser. Each tab plays on by itself, and
 a reload picks up the duel that moved last.
@@ -78,11 +79,12 @@ tested.
   next.
 - All that a move's public record shows of the hands is which recipes it filled for whom. It doesn't
   show their prices, which was drawn first, or what else is held.
-- Wherever the page asks the cook for a move or a remark, it gives her the cook's outlook. The seed
+- Wherever the page asks the cook for a move, it gives her the cook's outlook. The seed
   for her search is a random draw, and not one read from the duel. Every preview is worked out from
   your outlook.
 
-The compiler checks that her moves and remarks read none of the page's vars. But a view can read the
+The compiler checks that her remarks are given only the public record, and that neither they nor her
+search read the page's vars. But a view can read the
 whole game, so it's only tested that none draws a secret. Claims about a page rest on Stet's
 experimental model of one. The deal follows from the seed that's saved in your browser, so you could
 work out her hand from that.

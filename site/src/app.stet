@@ -23,18 +23,17 @@ import ./views/orders { Orders }
 import ./views/sound_button { SoundButton }
 import ./views/turn_bar { TurnBar }
 
-// The cook never sees your hand. Wherever the page asks for her move or her remark, it hands her
-// the cook's outlook, just as the game gave it.
+// The cook never sees your hand. Wherever the page asks for her move, it hands her the cook's
+// outlook, just as the game gave it.
 claim before mind.choose(given, _, _) { is_outlook_of(:cook, given) }
-claim before patter.on_last_turn(given) { is_outlook_of(:cook, given) }
 
 // Her luck is drawn afresh, since the duel's own seed would tell her the whole deal.
 claim before mind.choose(_, _, seed) {
   any Random.below(_) returned drawn { seed == drawn }
 }
 
-// Nothing else can ask her to guess.
-claim never uses hunch.hunches except [mind.choose, patter.on_last_turn]
+// Her private guesses leave out what she holds, so nothing else may ask for them.
+claim never uses hunch.hunches except [mind.choose]
 
 // Nor does a preview show you hers, even when the fold is her own.
 claim before preview.meetings(given, _) { is_outlook_of(:guest, given) }

@@ -1,8 +1,9 @@
-// What the cook says. Her remarks come from her own outlook, so her guesses are honest ones.
+// What the cook says. She goes only by what the crowd has seen, so her guesses are honest ones,
+// and they give away nothing of her own hand.
 import ./art/people { Mood }
 import ./cook/hunch
 import ./rules/board { Player }
-import ./rules/game { Game, Outlook, Turn }
+import ./rules/game { Spectacle, Turn }
 import ./rules/menu { Filling }
 import ./rules/slice { Finding }
 
@@ -11,22 +12,17 @@ pub data Remark { text: Text, mood: Mood = :warm }
 const welcome = "Karibu! One pancake, two cooks, one crown. "
   + "Fold the right fillings onto each other, and it’s yours. Guests go first."
 
-pub fn on_last_turn(outlook: Outlook) -> Remark {
-  turn = outlook.spectacle.turns.last() else return Remark { text: welcome }
-  round = outlook.spectacle.turns.size / 2
+// patter.tests checks that this reads none of the page's vars.
+pub fn on_last_turn(spectacle: Spectacle) -> Remark {
+  turn = spectacle.turns.last() else return Remark { text: welcome }
+  round = spectacle.turns.size / 2
   if not turn.served.is_empty() { return on_serving(turn, round) }
   match (turn.before.mover, turn.move) {
-    (:guest, :lay(filling, _)) => Remark { text: guess(outlook, filling, round), mood: :thinking }
+    (:guest, :lay(filling, _)) => Remark { text: guess(spectacle, filling, round), mood: :thinking }
     (:guest, :fold(_)) => Remark { text: in_turn(round, on_guests_fold), mood: :thinking }
     (:cook, :lay(filling, _)) => Remark { text: on_own_tile(filling.name, round) }
     (:cook, :fold(_)) => Remark { text: in_turn(round, on_own_fold) }
   }
-}
-
-// This takes the page's vars as fixed, so patter.tests checks that her remarks read none.
-pub proof fn her_remark_owes_nothing_to_either_hand(one: Game, other: Game) {
-  require identical(one.spectacle, other.spectacle)
-  claim on_last_turn(one.outlook(:cook)) == on_last_turn(other.outlook(:cook))
 }
 
 fn in_turn(round: Int, lines: [Text]) -> Text { lines[round % lines.size] }
@@ -52,8 +48,8 @@ fn on_own_tile(name: Str, round: Int) -> Text {
   ])
 }
 
-fn guess(outlook: Outlook, filling: Filling, round: Int) -> Text {
-  suspects = hunch.hunches(outlook)
+fn guess(spectacle: Spectacle, filling: Filling, round: Int) -> Text {
+  suspects = hunch.crowds_hunches(spectacle, :guest)
     .filter(it => it.weight > 1.0 and (it.recipe.upper == filling or it.recipe.lower == filling))
   title = suspects.max_by(it => it.weight)?.recipe.title
     else return "Such innocent {filling.name}, all by itself. I don’t trust it."

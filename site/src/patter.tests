@@ -10,8 +10,8 @@ import ./visit { open_script, script }
 fn blindfolded(speak: pure fn() -> Remark uses nothing) -> Remark { speak() }
 
 fn said_after(moves_made: Int) -> Text {
-  outlook = Logbook { seed: 5, moves: script[..moves_made].list() }.replay().outlook(:cook)
-  blindfolded(() => on_last_turn(outlook)).text
+  game = Logbook { seed: 5, moves: script[..moves_made].list() }.replay()
+  blindfolded(() => on_last_turn(game.spectacle)).text
 }
 
 expect said_after(0).starts_with("Karibu!")
@@ -37,5 +37,5 @@ test "her guess doesn't change when she holds the recipe that a tile lines up" {
   held = each(Recipe.sambusa, :classic)
   var game = staged(["....", "...m"], [], [Order { recipe: held, price: 4 }])
   expect game.play(:lay(:egg, at(0, 1)))
-  expect on_last_turn(game.outlook(:cook)).text.starts_with("Do I smell Zanzibar Classic?")
+  expect on_last_turn(game.spectacle).text.starts_with("Do I smell Zanzibar Classic?")
 }

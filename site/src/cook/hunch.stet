@@ -1,6 +1,7 @@
 // The cook can't see the other hand, so she guesses at it from the moves that she has watched.
 import random { Rng }
-import ../rules/game { Outlook, Turn, hand_size }
+import ../rules/board { Player }
+import ../rules/game { Outlook, Spectacle, Turn, hand_size }
 import ../rules/menu { Recipe }
 import ../rules/plans
 import ../rules/seat { Order, Seat, prices }
@@ -10,20 +11,25 @@ import ./sketch { World }
 pub data Hunch { recipe: Recipe, weight: F64 }
 
 pub fn hunches(outlook: Outlook) -> List<Hunch> {
-  dishes = outlook.spectacle.dishes()
-  Recipe.all
-    .filter(recipe => outlook.seat.price_of(recipe) is none)
-    .filter(recipe => not dishes.any(dish => dish.recipe == recipe))
-    .map(recipe => Hunch { recipe, weight: suspicion(outlook, recipe) })
+  crowds_hunches(outlook.spectacle, outlook.player.other())
+    .filter(hunch => outlook.seat.price_of(hunch.recipe) is none)
 }
 
-fn suspicion(outlook: Outlook, recipe: Recipe) -> F64 {
+// What anyone who has watched the duel might guess about this player's hand.
+pub fn crowds_hunches(spectacle: Spectacle, suspect: Player) -> List<Hunch> {
+  dishes = spectacle.dishes()
+  Recipe.all
+    .filter(recipe => not dishes.any(dish => dish.recipe == recipe))
+    .map(recipe => Hunch { recipe, weight: suspicion(spectacle, suspect, recipe) })
+}
+
+fn suspicion(spectacle: Spectacle, suspect: Player, recipe: Recipe) -> F64 {
   var weight = 1.0
-  for turn in outlook.spectacle.turns {
-    if turn.before.mover != outlook.player { weight *= evidence(turn, recipe) }
+  for turn in spectacle.turns {
+    if turn.before.mover == suspect { weight *= evidence(turn, recipe) }
 
     // A dish explains some of the earlier moves, and any order could have been drawn in its place.
-    if turn.served.any(dish => dish.owner != outlook.player) { weight = weight.sqrt() }
+    if turn.served.any(dish => dish.owner == suspect) { weight = weight.sqrt() }
   }
 
   weight
