@@ -94,6 +94,14 @@ test "two duels that end together, in two tabs, are both counted" {
   expect ending(tied) == "Two crowns tonight. You have won 11, lost 20 and tied 31."
 }
 
+test "a duel that's finished in two tabs is counted once" {
+  first = open_with_tally(script[..6].list())
+  second = open_tab("/")
+  first.double_click("Fold 1 column from the left")
+  second.double_click("Fold 1 column from the left")
+  expect ending(second) == "Long may you reign. You have won 11, lost 20 and tied 30."
+}
+
 test "a second duel can be played to its end, and gets a ceremony of its own" {
   set_time_limit(3m)
   tab = open_script(7)
