@@ -102,6 +102,27 @@ test "a duel that's finished in two tabs is counted once" {
   expect ending(second) == "Long may you reign. You have won 11, lost 20 and tied 30."
 }
 
+test "a duel adds its first ending alone, whoever ends it and whenever another tab is opened" {
+  set_time_limit(3m)
+  (moves, last_fold, counts) = each<(List<Move>, Text?, Text)>(
+    (script[..6].list(), some("Fold 1 column from the left"), "11, lost 20 and tied 30"),
+    (nearly_tied, some("Fold 1 row from the top"), "10, lost 20 and tied 31"),
+    (far_behind + [fold(:top, 1)], none, "10, lost 21 and tied 30"),
+  )
+
+  // This tab has taken the same deal another way, and will win it last.
+  stale = open_script(6)
+  first = open_with_tally(moves)
+  if last_fold is some(arrow) { first.double_click(arrow) }
+  wait(each(0s, 3s, 10s))
+  second = open_tab("/")
+  if each(false, true) { first.reload() }
+  wait(10s)
+  stale.double_click("Fold 1 column from the left")
+  wait(1m)
+  for tab in [first, second, stale] { expect tally(tab) == "You have won {counts}." }
+}
+
 test "a second duel can be played to its end, and gets a ceremony of its own" {
   set_time_limit(3m)
   tab = open_script(7)
