@@ -39,7 +39,7 @@ only been tried in Chromium.
    recipe that she holds herself.
 
 The duel, your tally and the sound setting are kept in the browser. Each tab plays on by itself, and
-a reload picks up the duel that moved last.
+a reload picks up the duel that moved last. If several tabs finish one duel, its first ending counts.
 
 ## What's proved
 
@@ -95,8 +95,8 @@ work out her hand from that.
 - The cook always thinks at the strength that a logbook gives: gently if it says so, and otherwise
   for the crown. That it's the logbook of the button that you pressed is only tested.
 - Counting a result adds one to the wins, the losses or the ties, whichever it was, and leaves the
-  others. That the page counts each duel's real result, and once, is only tested. If you finish the
-  same duel in two tabs, each ending counts.
+  others. Counting the same deal again adds nothing. That the page counts each duel's real result is
+  only tested.
 
 ## What's only tested
 

@@ -87,7 +87,7 @@ test "a duel is counted when the last fold is hers" {
 
 test "two duels that end together, in two tabs, are both counted" {
   won = open_with_tally(script[..6].list())
-  tied = open_with_tally(nearly_tied)
+  tied = open_duel(nearly_tied, seed: 2)
   won.double_click("Fold 1 column from the left")
   tied.double_click("Fold 1 row from the top")
   expect ending(won) == "Long may you reign. You have won 11, lost 20 and tied 31."

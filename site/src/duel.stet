@@ -86,7 +86,7 @@ fn perform(move: Move) {
 fn save() {
   @saved.set(Logbook { ..@opening, moves: @current.spectacle.turns.map(turn => turn.move) })
   if @board.is_finished() {
-    winner = CrossSection(@current).winner()
-    @saved_tally.change(it => it.count(winner))
+    (seed, winner) = (@opening.seed, CrossSection(@current).winner())
+    @saved_tally.change(it => it.count(seed, winner))
   }
 }

@@ -30,15 +30,22 @@ pub fn Logbook.effort(self) -> Effort {
   if @is_gentle { mind.gentle } else { mind.royal }
 }
 
-// How the guest's finished duels have ended.
-pub data Tally { won: u32 = 0, lost: u32 = 0, tied: u32 = 0 }
+// How the guest's finished duels have ended. `counted` has the seed of each one.
+pub data Tally { won: u32 = 0, lost: u32 = 0, tied: u32 = 0, counted: List<Int> = [] }
 pub Tally is Json
 
-pub fn Tally.count(edit self, winner: Player?) {
-  claim @won == old @won + Int(winner == Player.guest)
-  claim @lost == old @lost + Int(winner == Player.cook)
-  claim @tied == old @tied + Int(winner is none)
+// Several tabs can finish the same duel, and only its first ending counts.
+pub fn Tally.count(edit self, seed: Int, winner: Player?) {
+  spec is_new = not (old @counted).has(seed)
+  claim @won == old @won + Int(is_new and winner == Player.guest)
+  claim @lost == old @lost + Int(is_new and winner == Player.cook)
+  claim @tied == old @tied + Int(is_new and winner is none)
+  claim every other: Int {
+    @counted.has(other) == (other == seed or (old @counted).has(other))
+  }
 
+  if @counted.has(seed) { return }
+  @counted.push(seed)
   match winner {
     some(:guest) => @won += 1
     some(:cook) => @lost += 1

@@ -27,3 +27,6 @@ test "a seed gives the deck and the oil that it always has" {
   expect random_duel(5).spectacle.turns.map(turn => "{turn.before.oil.name}").join(" ")
     == "right left top right left bottom right left bottom top bottom top bottom top right left top bottom"
 }
+
+// A tally that was saved with no seeds keeps its counts.
+expect json.decode<Tally>(`{"won":1,"lost":2,"tied":3}`) == Tally { won: 1, lost: 2, tied: 3 }

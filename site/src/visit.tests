@@ -7,9 +7,9 @@ import ./rules/grid { Fold, Square }
 
 // Opens the page on a known deal, after these moves. The sound is off, since it would move every
 // test to Chromium.
-pub fn open_duel(moves: List<Move> = [], is_gentle: Bool = true) -> BrowserTab {
+pub fn open_duel(moves: List<Move> = [], is_gentle: Bool = true, seed: Int = 5) -> BrowserTab {
   tab = open_tab("/")
-  tab.store(:local, "duel", json.encode(Logbook { seed: 5, is_gentle, moves }))
+  tab.store(:local, "duel", json.encode(Logbook { seed, is_gentle, moves }))
   tab.store(:local, "sound", "false")
   tab.reload()
   tab
