@@ -40,6 +40,7 @@ only been tried in Chromium.
 
 The duel, your tally and the sound setting are kept in the browser. Each tab plays on by itself, and
 a reload picks up the duel that moved last. If several tabs finish one duel, its first ending counts.
+A fold is kept from the moment that its flap lifts. If you reload before hers does, she thinks again.
 
 ## What's proved
 

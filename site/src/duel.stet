@@ -35,6 +35,10 @@ pub live was_dish_served =
 
 fn new_seed() -> Int { Random.below(1_000_000_000) }
 
+task keep_first_deal {
+  if @saved.value is none { @saved.set(@opening) }
+}
+
 pub fn begin(is_gentle: Bool) {
   play.stop()
   @opening = Logbook { seed: new_seed(), is_gentle }
@@ -70,6 +74,7 @@ task cooks_turn {
 }
 
 fn perform(move: Move) {
+  save(move)
   if move is :fold(fold) {
     @motion = :folding(fold)
     band.play(:fold)
@@ -80,13 +85,15 @@ fn perform(move: Move) {
   if not @current.play(move) { panic("a move stopped being legal while it was under way") }
   if move is :lay(_, _) { band.play(:tile) }
   if @current.spectacle.turns.last()?.served.first() is some(dish) { band.salute(dish.owner) }
-  save()
 }
 
-fn save() {
-  @saved.set(Logbook { ..@opening, moves: @current.spectacle.turns.map(turn => turn.move) })
-  if @board.is_finished() {
-    (seed, winner) = (@opening.seed, CrossSection(@current).winner())
-    @saved_tally.change(it => it.count(seed, winner))
+// A move is saved as it begins, so that a reload can't lose a flap that's in the air.
+fn save(move: Move) {
+  log = Logbook { ..@opening, moves: @current.spectacle.turns.map(turn => turn.move) + [move] }
+  @saved.set(log)
+  game = log.replay()
+  if game.spectacle.board.is_finished() {
+    winner = CrossSection(game).winner()
+    @saved_tally.change(it => it.count(log.seed, winner))
   }
 }
