@@ -11,6 +11,7 @@ import ./patter
 import ./rules/board { Player }
 import ./rules/game { Game, Outlook }
 import ./rules/preview
+import ./speaker { BrowserSpeaker, Speaker }
 import ./views/banner { Banner }
 import ./views/bowls { Bowls }
 import ./views/challenge { Challenge, NewDuelButton }
@@ -22,6 +23,8 @@ import ./views/help { HelpButton, Primer }
 import ./views/orders { Orders }
 import ./views/sound_button { SoundButton }
 import ./views/turn_bar { TurnBar }
+
+with Speaker = BrowserSpeaker {}
 
 // The cook never sees your hand. Wherever the page asks for her move, it hands her the cook's
 // outlook, just as the game gave it.
