@@ -24,3 +24,10 @@ test "a tile is heard while the sound is on, and nothing is once it's off" {
   wait(10s)
   expect pitches_heard() == phrase(:tile).pitches
 }
+
+test "turning the sound on during the ceremony lets the rest of it be heard" {
+  tab = open_script(7)
+  tab.click("Sound")
+  wait(3s)
+  expect pitches_heard() == phrase(:procession).pitches
+}
