@@ -1,4 +1,4 @@
-import test_tabs { wait }
+import test_tabs { css, wait }
 import ./visit { open_script }
 
 data Ear {}
@@ -30,4 +30,29 @@ test "turning the sound on during the ceremony lets the rest of it be heard" {
   tab.click("Sound")
   wait(3s)
   expect pitches_heard() == phrase(:procession).pitches
+}
+
+type Switching = by_pointer | by_space | by_enter | in_another_tab
+
+test "once the page has been touched, the band is heard just when the button says so" (
+  switches: [Switching?; 3],
+) {
+  set_time_limit(3m)
+  tab = open_script(7)
+  tab.click(css("h1"))
+  var is_wanted = false
+  for switching in switches {
+    match switching else continue {
+      :by_pointer => tab.click("Sound")
+      :by_space => tab.press_in("Sound", "space")
+      :by_enter => tab.press_in("Sound", "enter")
+      :in_another_tab => tab.store(:local, "sound", "{not is_wanted}")
+    }
+
+    is_wanted = not is_wanted
+  }
+
+  wait(3s)
+  expect tab.attribute("Sound", "aria-pressed") == "{is_wanted}"
+  expect pitches_heard() == if is_wanted { phrase(:procession).pitches } else { [] }
 }
