@@ -112,8 +112,8 @@ work out her hand from that.
   simple computer player. On the page, she punishes a set blunder six times in six for the crown, and
   less than half the time when she's gentle. She hasn't been measured against people.
 - All that the page draws and does: the preview's marks, dragging, the keys, saving, the ceremony and
-  the phone layout. The sounds are only tested not to break the page. The animations aren't tested,
-  and nor is her thinking on the page's own thread when a worker can't start.
+  the phone layout. That includes when the band plays, but not how it sounds. The animations aren't
+  tested, and nor is her thinking on the page's own thread when a worker can't start.
 
 ## What's checked as it runs
 

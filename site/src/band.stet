@@ -26,14 +26,21 @@ fn phrase(cue: Cue) -> Phrase {
 live setting = storage.slot("sound", true)
 pub live is_on = @setting.value
 
+// A browser allows sound only after a click or a key press, and some only let it start during one.
+var was_touched = false
+
 pub fn wake() {
+  @was_touched = true
   if @is_on { Speaker.switch_on() }
 }
 
 pub fn toggle() { @setting.set(not @is_on) }
 
 pub fn play(cue: Cue) {
-  if not @is_on { return }
+  if not (@is_on and @was_touched) { return }
+
+  // The sound may have been turned on since the last touch.
+  Speaker.switch_on()
   Phrase { beat_seconds, pitches } = phrase(cue)
   for beat, pitch in pitches { Speaker.pluck(pitch, F64(beat) * beat_seconds) }
 }

@@ -2,7 +2,7 @@
 import browser
 
 pub port Speaker {
-  // A browser allows sound only after a click or a key press, so call this from one.
+  // This does nothing if the speaker is already on.
   switch_on()
 
   // The pitch is in semitones from concert A. It's silent until the speaker has been switched on.
