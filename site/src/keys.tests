@@ -1,6 +1,8 @@
 import test_tabs { BrowserTab, css, wait }
+import ./logbook { Logbook }
 import ./rules/board { Move }
 import ./rules/drawn { at }
+import ./rules/menu { Filling }
 import ./visit { open_duel, open_script, prompt, saved_log, script }
 
 with test_tabs
@@ -42,4 +44,24 @@ test "the guest's keys do nothing on the cook's turn" {
   press_all(tab, "f escape 1 enter")
   wait(1s)
   expect saved_log(tab).moves.size == 5 and tab.count(css(".fold-name")) == 1
+}
+
+// Folds the sheet in half, and then lays every tile. It ends on the guest's turn.
+fn emptying_the_bowls() -> List<Move> {
+  var log = Logbook { seed: 5, moves: script[..3].list() }
+  for tile in log.replay().spectacle.board.supply {
+    board = log.replay().spectacle.board
+    square = board.sheet.grid.squares().first_where(it => board.is_open(it)) else panic("no room")
+    log.moves.push(:lay(tile.filling, square))
+  }
+
+  log.moves + [Move.fold(log.replay().spectacle.board.legal_folds()[0])]
+}
+
+test "a thick square can be read from the keyboard when the bowls are empty" {
+  tab = open_duel(emptying_the_bowls())
+  expect prompt(tab) == "Your turn: lay or fold" and tab.count(css(".bowl:enabled")) == 0
+  press_all(tab, "shift+up shift+up shift+up shift+left shift+left")
+  wait(1s)
+  expect tab.texts(css("[role=tooltip]")) == [tab.name_of(css("#square-1-0"))]
 }
