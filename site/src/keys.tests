@@ -65,3 +65,19 @@ test "a thick square can be read from the keyboard when the bowls are empty" {
   wait(1s)
   expect tab.texts(css("[role=tooltip]")) == [tab.name_of(css("#square-1-0"))]
 }
+
+test "the keys reach every square without changing the move, whatever is going on" {
+  set_time_limit(3m)
+  (moves_made, first_key) = each((4, "escape"), (4, "1"), (4, "left"), (5, "escape"))
+  tab = open_script(moves_made)
+  tab.press(first_key)
+  before = tab.texts(css(".prompt, .fold-name"))
+  for square in saved_log(tab).replay().spectacle.board.sheet.grid.squares() {
+    press_all(tab, "shift+up shift+left ".repeat(3).trim())
+    for _ in 0..square.column { tab.press("shift+right") }
+    for _ in 0..square.row { tab.press("shift+down") }
+    expect tab.is_focused(css("#square-{square.column}-{square.row}"))
+  }
+
+  expect tab.texts(css(".prompt, .fold-name")) == before
+}
