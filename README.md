@@ -15,7 +15,7 @@ only been tried in Chromium.
 - **Lay a tile:** pick a filling, and then a square. A green + marks a square that lines up an order.
 - **Or fold:** drag the dough or press an arrow, look at what will touch, and press "Fold it!".
 - **From the keyboard,** 1 to 6 pick a filling, the arrows move it or choose a fold, Enter lays and F
-  folds.
+  folds. Shift and an arrow looks at the next square, and lists its layers if it's thick.
 - She plays for the crown unless you choose "Gently, please" under New duel.
 
 ## The rules that it keeps

@@ -7,13 +7,17 @@ import ./rules/grid { Edge, Square }
 import ./rules/menu { Filling }
 
 // An arrow key pushes away from an edge: the right arrow, from the left one.
-pub type Action = pick(Filling) | push_from(Edge) | fold | cancel
+pub type Action = pick(Filling) | push_from(Edge) | look_from(Edge) | fold | cancel
 
 pub const commands: List<Command<Action>> = [
   Command { id: :push_from(:left), label: "Fold or move right", keys: "right" },
   Command { id: :push_from(:right), label: "Fold or move left", keys: "left" },
   Command { id: :push_from(:top), label: "Fold or move down", keys: "down" },
   Command { id: :push_from(:bottom), label: "Fold or move up", keys: "up" },
+  Command { id: :look_from(:left), label: "Look right", keys: "shift+right" },
+  Command { id: :look_from(:right), label: "Look left", keys: "shift+left" },
+  Command { id: :look_from(:top), label: "Look down", keys: "shift+down" },
+  Command { id: :look_from(:bottom), label: "Look up", keys: "shift+up" },
   Command { id: :fold, label: "Make the previewed fold", keys: "f" },
   Command { id: :cancel, label: "Think again", keys: "escape" },
   Command { id: :pick(:egg), label: "Pick up egg", keys: "1" },
@@ -36,13 +40,15 @@ pub live cursor = Square {
 pub fn follow_focus(square: Square) { @last_focused = square }
 
 pub fn press(event: KeyEvent) {
-  if not duel.is_guests_turn { return }
-  match @listener.press(event, commands) else return {
+  if duel.board.is_finished() { return }
+  usable = commands.filter(command => duel.is_guests_turn or command.id is :look_from(_))
+  match @listener.press(event, usable) else return {
     :pick(filling) => {
       aim.pick(filling)
       focus(@cursor)
     }
     :push_from(edge) => if aim.held is none { push_fold(edge) } else { push_cursor(edge) }
+    :look_from(edge) => push_cursor(edge)
     :fold => aim.make_fold()
     :cancel => aim.clear()
   }

@@ -127,6 +127,7 @@ view Keyboard() {
   <div class="stack">
     <p>
       "The arrow keys choose a fold. If you’re holding a filling they move it, and Enter lays it."
+      " With Shift they go from square to square, and list the layers of a thick one."
     </p>
     <shortcuts.Sheet commands={keys.commands}/>
   </div>
