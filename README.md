@@ -95,9 +95,9 @@ work out her hand from that.
 - A saved duel is replayed in order, up to its first move that isn't legal.
 - The cook always thinks at the strength that a logbook gives: gently if it says so, and otherwise
   for the crown. That it's the logbook of the button that you pressed is only tested.
-- Counting a result adds one to the wins, the losses or the ties, whichever it was, and leaves the
-  others. Counting the same deal again adds nothing. That the page counts each duel's real result is
-  only tested.
+- Counting a finished duel adds one to the wins, the losses or the ties, as its slicing decides, and
+  leaves the others. An unfinished duel adds nothing, and nor does a deal that has been counted. That
+  the page has every duel counted is only tested.
 
 ## What's only tested
 

@@ -7,7 +7,6 @@ import ./logbook { Logbook, Tally }
 import ./rules/board { Move }
 import ./rules/game { Game }
 import ./rules/grid { Fold }
-import ./rules/slice { CrossSection }
 
 // The cook shows the preview of her fold before she makes it, as the guest has to.
 pub type Motion = still | announcing(Fold) | folding(Fold)
@@ -90,10 +89,6 @@ fn perform(move: Move) {
 // A move is saved as it begins, so that a reload can't lose a flap that's in the air.
 fn save(move: Move) {
   log = Logbook { ..@opening, moves: @current.spectacle.turns.map(turn => turn.move) + [move] }
-  @saved.set(log)
-  game = log.replay()
-  if game.spectacle.board.is_finished() {
-    winner = CrossSection(game).winner()
-    @saved_tally.change(it => it.count(log.seed, winner))
-  }
+  @saved.set(copy log)
+  if log.replay().spectacle.board.is_finished() { @saved_tally.change(it => it.count(log)) }
 }

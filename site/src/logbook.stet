@@ -3,6 +3,7 @@ import json { Json }
 import ./cook/mind { Effort }
 import ./rules/board { Move, Player }
 import ./rules/game { Game }
+import ./rules/slice { CrossSection }
 
 pub data Logbook { seed: Int, is_gentle: Bool = false, moves: List<Move> = [] }
 pub Logbook is Json
@@ -35,18 +36,19 @@ pub data Tally { won: u32 = 0, lost: u32 = 0, tied: u32 = 0, counted: List<Int> 
 pub Tally is Json
 
 // Several tabs can finish the same duel, and only its first ending counts.
-pub fn Tally.count(edit self, seed: Int, winner: Player?) {
-  spec is_new = not (old @counted).has(seed)
-  claim @won == old @won + Int(is_new and winner == Player.guest)
-  claim @lost == old @lost + Int(is_new and winner == Player.cook)
-  claim @tied == old @tied + Int(is_new and winner is none)
-  claim every other: Int {
-    @counted.has(other) == (other == seed or (old @counted).has(other))
-  }
+pub fn Tally.count(edit self, log: Logbook) {
+  spec played = log.replay()
+  spec is_due = played.spectacle.board.is_finished() and not (old @counted).has(log.seed)
+  spec victor = CrossSection(played).winner()
+  claim @won == old @won + Int(is_due and victor == Player.guest)
+  claim @lost == old @lost + Int(is_due and victor == Player.cook)
+  claim @tied == old @tied + Int(is_due and victor is none)
+  claim if is_due { @counted == old @counted + [log.seed] } else { @counted == old @counted }
 
-  if @counted.has(seed) { return }
-  @counted.push(seed)
-  match winner {
+  game = log.replay()
+  if not game.spectacle.board.is_finished() or @counted.has(log.seed) { return }
+  @counted.push(log.seed)
+  match CrossSection(game).winner() {
     some(:guest) => @won += 1
     some(:cook) => @lost += 1
     none => @tied += 1
