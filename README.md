@@ -82,7 +82,7 @@ tested.
   show their prices, which was drawn first, or what else is held.
 - Wherever the page asks the cook for a move, it gives her the cook's outlook. The seed
   for her search is a random draw, and not one read from the duel. Every preview is worked out from
-  your outlook.
+  your outlook. That the page then plays her move unchanged is only tested.
 
 The compiler checks that her remarks are given only the public record, and that neither they nor her
 search read the page's vars. But a view can read the

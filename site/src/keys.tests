@@ -2,7 +2,6 @@ import test_tabs { BrowserTab, css, wait }
 import ./logbook { Logbook }
 import ./rules/board { Move }
 import ./rules/drawn { at }
-import ./rules/menu { Filling }
 import ./visit { open_duel, open_script, prompt, saved_log, script }
 
 with test_tabs

@@ -40,6 +40,21 @@ test "asked to be gentle, she lets most blunders go" {
   expect times_punished(is_gentle: true) < tries / 2
 }
 
+test "she walks into a trap that only the guest's hand could have warned her of" {
+  set_time_limit(3m)
+  tab = open_duel(
+    [
+      :fold(Fold { edge: :top, depth: 4 }),
+      :fold(Fold { edge: :bottom, depth: 3 }),
+      :fold(Fold { edge: :left, depth: 5 }),
+    ],
+    is_gentle: false,
+  )
+  wait(6s)
+  expect saved_log(tab).moves[3] == :fold(Fold { edge: :bottom, depth: 2 })
+  expect tab.texts(css(".dish")) == ["Spice Island yours 6"]
+}
+
 test "the strength that's chosen lasts through moves and reloads, whatever it was before" {
   is_gentle = each(false, true)
   tab = open_duel(is_gentle: not is_gentle)
