@@ -85,8 +85,8 @@ tested.
   your outlook. That the page then plays her move unchanged is only tested.
 
 The compiler checks that her remarks are given only the public record, and that neither they nor her
-search read the page's vars. But a view can read the
-whole game, so it's only tested that none draws a secret. Claims about a page rest on Stet's
+search read the page's vars. It also keeps the whole game private to `duel`, which gives
+the views your outlook alone until the duel is over. Claims about a page rest on Stet's
 experimental model of one. The deal follows from the seed that's saved in your browser, so you could
 work out her hand from that.
 
@@ -117,7 +117,8 @@ work out her hand from that.
 
 ## What's checked as it runs
 
-The page checks that a move is still legal when its flap lands, and panics if it isn't.
+The page checks that a move is still legal when its flap lands, and that the duel is over before
+anything reads both hands. It panics if not.
 
 ## The code
 

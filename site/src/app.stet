@@ -76,7 +76,7 @@ view Stall() {
     <div class="wing">
       if aim.previewed is some(fold) {
         <FoldCard fold={fold}/>
-      } else if duel.current.guest.filled.is_empty() {
+      } else if duel.guest.filled.is_empty() {
         <Primer/>
       }
       <Dishes/>

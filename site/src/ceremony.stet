@@ -12,7 +12,7 @@ var is_skipped = false
 var layers_read = 0
 var dishes_read = 0
 
-pub live section = CrossSection(duel.current)
+pub live section = CrossSection(duel.revealed())
 pub live layers_shown = if @rite == :crowned { @section.layers } else { @layers_read }
 
 pub live found = if @rite == :crowned {

@@ -5,7 +5,7 @@ import ./band
 import ./cook/mind
 import ./logbook { Logbook, Tally }
 import ./rules/board { Move }
-import ./rules/game { Game }
+import ./rules/game { Game, Outlook }
 import ./rules/grid { Fold }
 
 // The cook shows the preview of her fold before she makes it, as the guest has to.
@@ -23,14 +23,26 @@ live saved_tally = storage.slot("tally", Tally {})
 pub live tally = @saved_tally.value
 
 var opening = @saved.value else Logbook { seed: new_seed() }
-pub var current = @opening.replay()
+
+// This holds the cook's secrets, so it's kept from the views.
+var current = @opening.replay()
 pub var motion = Motion.still
 
+pub live spectacle = @current.spectacle
 pub live board = @current.spectacle.board
+pub live guest = @current.guest
 pub live is_guests_turn = @board.mover == :guest and @motion is :still and not @board.is_finished()
 
 pub live was_dish_served =
   @current.spectacle.turns.last() is some(turn) and not turn.served.is_empty()
+
+pub fn guests_outlook() -> Outlook { @current.outlook(:guest) }
+
+// Both hands are shown once the duel is over.
+pub fn revealed() -> Game {
+  if not @board.is_finished() { panic("a duel's secrets were asked for before its end") }
+  @current
+}
 
 fn new_seed() -> Int { Random.below(1_000_000_000) }
 

@@ -21,7 +21,7 @@ pub view Banner() {
 }
 
 view Host() {
-  live remark = patter.on_last_turn(duel.current.spectacle)
+  live remark = patter.on_last_turn(duel.spectacle)
 
   <div class="host"><Portrait player={:cook} mood={@remark.mood} is_crowned={true}/></div>
   <div class="bubble">

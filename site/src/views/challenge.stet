@@ -20,7 +20,7 @@ pub view Challenge() {
   if not @is_asking { return }
 
   tally = duel.tally
-  is_under_way = not duel.board.is_finished() and not duel.current.spectacle.turns.is_empty()
+  is_under_way = not duel.board.is_finished() and not duel.spectacle.turns.is_empty()
 
   <dialog.Dialog aria-label="A fresh sheet" on.close={@is_asking = false}>
     <div class="stack">

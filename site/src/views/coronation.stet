@@ -49,7 +49,7 @@ fn mood_of(player: Player) -> Mood {
 }
 
 view Claimant(player: Player, name: Str) {
-  unfilled = duel.current.outlook(player).seat.hand.map(order => "{order.recipe.title}")
+  unfilled = duel.revealed().seat_of(player).hand.map(order => "{order.recipe.title}")
 
   <section class="claimant {player.name}">
     <Portrait player={player} mood={mood_of(player)} is_crowned={ceremony.is_crowned(player)}/>

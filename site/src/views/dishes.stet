@@ -4,11 +4,11 @@ import ../rules/preview { PlacedDish }
 import ../rules/slice
 import ../words
 
-live placed = preview.placed_dishes(duel.current.spectacle)
+live placed = preview.placed_dishes(duel.spectacle)
 
 // The cook's prices stay secret until the parcel is sliced.
 fn worth(item: PlacedDish) -> Text {
-  price = duel.current.guest.price_of(item.dish.recipe) else return "?"
+  price = duel.guest.price_of(item.dish.recipe) else return "?"
   "{slice.payment(price, item.is_upright)}"
 }
 

@@ -24,7 +24,7 @@ fn describe_turn(placed: PlacedDish) -> Text {
 }
 
 pub view FoldCard(fold: Fold) {
-  meetings = preview.meetings(duel.current.outlook(:guest), fold)
+  meetings = preview.meetings(duel.guests_outlook(), fold)
 
   <section class="fold-card">
     <h2>"What will touch"</h2>
@@ -42,7 +42,7 @@ pub view FoldCard(fold: Fold) {
             </p>
           </div>
         }
-        for placed in preview.turned_over(duel.current.spectacle, fold) key placed.dish.recipe {
+        for placed in preview.turned_over(duel.spectacle, fold) key placed.dish.recipe {
           <p class="turning" class.good={placed.is_upright == (placed.dish.owner == :cook)}>
             {describe_turn(placed)}
           </p>

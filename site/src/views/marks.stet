@@ -26,7 +26,7 @@ pub view Marks(fold: Fold) {
         <Mark square={landing} class="mark carried"><Food filling={filling}/></Mark>
       }
     }
-    for meeting in preview.meetings(duel.current.outlook(:guest), fold) key meeting.touch.upper.id {
+    for meeting in preview.meetings(duel.guests_outlook(), fold) key meeting.touch.upper.id {
       <Mark square={meeting.touch.onto} class="mark met"><Pair meeting={meeting}/></Mark>
     }
   </div>

@@ -9,9 +9,9 @@ pub view Orders() {
   <section class="orders">
     <h2>"Your secret orders"</h2>
     <ul>
-      for order in duel.current.guest.hand { <Ticket order={order}/> }
+      for order in duel.guest.hand { <Ticket order={order}/> }
     </ul>
-    if duel.current.guest.hand.is_empty() { <p>"The crowd has nothing left to order."</p> }
+    if duel.guest.hand.is_empty() { <p>"The crowd has nothing left to order."</p> }
   </section>
 }
 

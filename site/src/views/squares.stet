@@ -18,13 +18,13 @@ pub view Squares() {
 fn is_promising(square: Square) -> Bool {
   filling = aim.held else return false
   duel.board.is_open(square)
-    and duel.current.guest.hand.any(
+    and duel.guest.hand.any(
       order => plans.lines_up(duel.board.sheet, filling, square, order.recipe)
     )
 }
 
 fn was_just_laid(square: Square) -> Bool {
-  turn = duel.current.spectacle.turns.last() else return false
+  turn = duel.spectacle.turns.last() else return false
   turn.move is :lay(_, laid_on) and laid_on == square
 }
 
