@@ -25,9 +25,10 @@ test "a tile is heard while the sound is on, and nothing is once it's off" {
   expect pitches_heard() == phrase(:tile).pitches
 }
 
-test "turning the sound on during the ceremony lets the rest of it be heard" {
+test "turning the sound on, here or in another tab, lets the rest of the ceremony be heard" {
   tab = open_script(7)
-  tab.click("Sound")
+  tab.click(css("h1"))
+  if each(true, false) { tab.click("Sound") } else { tab.store(:local, "sound", "true") }
   wait(3s)
   expect pitches_heard() == phrase(:procession).pitches
 }
