@@ -68,6 +68,7 @@ spec fn is_made_from(sheet: Sheet, tiles: [Tile]) -> Bool {
 // Each recipe is ordered once, and its price changes from one night to the next.
 pub fn deck(edit rng: Rng) -> List<Order> {
   claim every recipe: Recipe { copies(result, recipe) <= 1 }
+  claim result.size == Recipe.all.size
 
   recipes = rng.sample(Recipe.all, Recipe.all.size)
 
