@@ -10,6 +10,19 @@ only been tried in Chromium.
     stet prove --thorough
     stet test --thorough --scripts
 
+## Open questions
+
+The spec doesn't settle these. Each says what the page does today.
+
+- **Should tabs follow each other?** Each plays on by itself, so a move in an old tab replaces the
+  save of a duel that had gone further in another.
+- **Should the page stop a guest from cheating?** You could work out her hand from the seed that's
+  saved in your browser, and only a server could hide that. And if you reload during her preview she
+  thinks again, and may choose another move. Saving her fold sooner would let a reload cut its
+  preview short instead.
+- **Should prices be shuffled?** They go 8, 6, 4 through the deck, which makes the opening hands
+  equal. So a guest who counts draws knows what her orders are worth, but not which is which.
+
 ## How to play
 
 - **Lay a tile:** pick a filling, and then a square. A green + marks a square that lines up an order.
@@ -39,8 +52,8 @@ only been tried in Chromium.
    recipe that she holds herself.
 
 The duel, your tally and the sound setting are kept in the browser. Each tab plays on by itself, and
-a reload picks up the duel that moved last. If several tabs finish one duel, its first ending counts.
-A fold is kept from the moment that its flap lifts. If you reload before hers does, she thinks again.
+a reload picks up the duel that moved last. A fold is kept from the moment that its flap lifts. If
+several tabs finish one duel, its first ending counts.
 
 ## What's proved
 
@@ -74,21 +87,21 @@ tested.
 - The slicing finds every dish once. A player is paid for each order that they filled, and for
   nothing else: its price if it lies the right way up, and half if it doesn't. The most coins wins.
 
-**Secrets** (`rules/proofs/secrecy`, `patter` and `app`)
+**Secrets** (`rules/proofs/secrecy` and `app`)
 
-- What a player is told doesn't depend on the other's hand and prices, the deck, or the oil after
-  next.
+- What the game tells a player, which is their outlook, doesn't depend on the other's hand and
+  prices, the deck, or the oil after next.
 - All that a move's public record shows of the hands is which recipes it filled for whom. It doesn't
   show their prices, which was drawn first, or what else is held.
-- Wherever the page asks the cook for a move, it gives her the cook's outlook. The seed
-  for her search is a random draw, and not one read from the duel. Every preview is worked out from
-  your outlook. That the page then plays her move unchanged is only tested.
+- Wherever the page asks the cook for a move, it gives her the cook's outlook. The seed for her
+  search is a random draw, and not one read from the duel. That the page then plays her move
+  unchanged is only tested.
+- Every preview is worked out from your outlook.
 
 The compiler checks that her remarks are given only the public record, and that neither they nor her
-search read the page's vars. It also keeps the whole game private to `duel`, which gives
-the views your outlook alone until the duel is over. Claims about a page rest on Stet's
-experimental model of one. The deal follows from the seed that's saved in your browser, so you could
-work out her hand from that.
+search read the page's vars. It also keeps the game's var private to `duel`. That module gives the
+views only your outlook, apart from one call that panics unless the duel is over. Claims about a
+page rest on Stet's experimental model of one.
 
 **What's saved** (`logbook` and `app`)
 
@@ -118,7 +131,7 @@ work out her hand from that.
 ## What's checked as it runs
 
 The page checks that a move is still legal when its flap lands, and that the duel is over before
-anything reads both hands. It panics if not.
+a view is given both hands. It panics if not.
 
 ## The code
 
@@ -131,7 +144,7 @@ It's all in `site/src`.
 | `cook/` | How she guesses and chooses |
 | `art/` | The pictures and the font, as text in eight inks |
 | `duel`, `aim`, `keys`, `ceremony` | The page's state |
-| `logbook`, `patter`, `band` | What's saved, what she says, and the sounds |
+| `logbook`, `patter`, `band`, `speaker` | What's saved, what she says, and the sounds |
 | `views/` | The markup, with a style sheet beside each file |
 
 The page uses Stet's look, icons, dialog, tabs, toasts, tooltips and shortcuts. It leaves out
