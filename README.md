@@ -10,25 +10,14 @@ only been tried in Chromium.
     stet prove --thorough
     stet test --thorough --scripts
 
-## Open questions
-
-The spec doesn't settle these. Each says what the page does today.
-
-- **Should tabs follow each other?** Each plays on by itself, so a move in an old tab replaces the
-  save of a duel that had gone further in another.
-- **Should the page stop a guest from cheating?** You could work out her hand from the seed that's
-  saved in your browser, and only a server could hide that. And if you reload during her preview she
-  thinks again, and may choose another move. Saving her fold sooner would let a reload cut its
-  preview short instead.
-- **Should prices be shuffled?** They go 8, 6, 4 through the deck, which makes the opening hands
-  equal. So a guest who counts draws knows what her orders are worth, but not which is which.
-
 ## How to play
 
 - **Lay a tile:** pick a filling, and then a square. A green + marks a square that lines up an order.
 - **Or fold:** drag the dough or press an arrow, look at what will touch, and press "Fold it!".
 - **From the keyboard,** 1 to 6 pick a filling, the arrows move it or choose a fold, Enter lays and F
   folds. Shift and an arrow looks at the next square, and lists its layers if it's thick.
+- **Think ahead** (T) tries out moves on a scratch sheet. There, S skips her turn, Z steps back, B goes
+  back to the duel, and P plays your first move.
 - She plays for the crown unless you choose "Gently, please" under New duel.
 
 ## The rules that it keeps
@@ -45,15 +34,55 @@ The spec doesn't settle these. Each says what the page does today.
    lay a tile along it, though a flap may land there.
 6. **There's always a legal move,** until the parcel is four squares or fewer and is sliced.
 7. **A dish pays its price if it ends the right way up,** and half if it doesn't. The most coins wins,
-   and a tie crowns both. Neither player sees the other's prices until the slicing.
+   and a tie crowns both. Neither player sees the other's prices until the slicing. Prices go 8, 6, 4
+   through the deck, which makes the opening hands equal. So a guest who counts draws knows what her
+   orders are worth, but not which is which.
 8. **The cook never sees your hand.** She guesses at it from your moves, and then tries her own
    in imagined duels. If a fold serves a player several dishes, they're listed as on the menu, so
    their order gives nothing away. Aloud, she guesses only as the crowd could, so she may name a
    recipe that she holds herself.
 
-The duel, your tally and the sound setting are kept in the browser. Each tab plays on by itself, and
-a reload picks up the duel that moved last. A fold is kept from the moment that its flap lifts. If
-several tabs finish one duel, its first ending counts.
+The duel, your tally and the sound setting are kept in the browser. A fold is kept from the moment
+that its flap lifts.
+
+### Thinking ahead
+
+On your turn you can put a scratch copy of the duel on the griddle, and play a trial on it. Three
+rules always hold:
+
+1. **A trial tells the truth.** The same moves, made for real, give the same sheet and touches, and
+   fill the same orders of those you held.
+2. **A trial gives nothing away.** Nothing in it, or in "Two folds", depends on her hand, her prices,
+   the deck or the oil after next.
+3. **Thinking ahead changes nothing.** The duel, its save and the tally stay as they were, and she
+   neither moves nor learns what you tried. The band and the crowd ignore a trial too.
+
+It goes like this:
+
+- **You move for both of you in turn,** with the usual controls, hints, previews and rules. You may
+  skip her turn, but never your own. The hints are about your orders, whoever is moving.
+- **The oil** is the present edge on the first turn, and the foretold one on the second, even if that
+  turn is skipped. After that it's unknown, and forbids nothing.
+- **Anyone's fold fills your orders.** Their replacements stay face down, and can't be filled. None is
+  dealt beyond what the real dishes show to be left of the 18 recipes.
+- **A touch that she may hold is a "maybe" dish,** with no owner or price. Only a recipe's first is
+  listed. The preview goes on warning of that recipe, since she could have drawn it in between.
+- **At four squares or fewer it stops,** and says what your real and trial dishes would pay.
+- **"Step back"** undoes the latest turn. "Back to the duel", a reload or a new duel drops the trial.
+  So does "Play my first move", which then lays that tile for real, or previews that fold.
+- **"Two folds: show"** is offered on your real turn, for an order that isn't ready but that a fold, a
+  skip and a fold would fill. It opens that trial, with the second fold previewed. It takes the pair
+  that leaves the most squares. Ties go by the first fold and then the second: top, right, bottom,
+  left, and then the narrower flap.
+
+### Limits
+
+- **Tabs play on by themselves.** A reload picks up the duel that moved last, so a move in an old tab
+  replaces the save of one that had gone further. If several tabs finish one duel, its first ending
+  counts.
+- **The page doesn't stop a guest from cheating.** You could work out her hand from the seed that's
+  saved in your browser. And if you reload during her preview she thinks again, and may choose
+  another move.
 
 ## What's proved
 
