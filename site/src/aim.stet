@@ -4,6 +4,7 @@ import ./duel
 import ./rules/gestures
 import ./rules/grid { Fold, Square }
 import ./rules/menu { Filling }
+import ./words
 
 pub var held: Filling? = none
 
@@ -36,7 +37,7 @@ pub fn pick(filling: Filling) {
 fn advise(text: Str) { toasts.show(text, duration: 3s) }
 
 pub fn warn_of_oil() {
-  advise("Too hot! The {duel.board.oil.name} edge is spitting oil.")
+  advise("Too hot! The {words.oil_name(duel.board.oil)} edge is spitting oil.")
 }
 
 pub fn press(square: Square, is_by_key: Bool) {
@@ -78,7 +79,7 @@ pub fn pull(pointer: Int, square: Square, across: F64, down: F64) {
 }
 
 pub fn let_go() {
-  if @drag?.fold?.edge == duel.board.oil { warn_of_oil() }
+  if @drag?.fold is some(fold) and fold.edge == duel.board.oil { warn_of_oil() }
   @drag = none
 }
 

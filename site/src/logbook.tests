@@ -1,4 +1,5 @@
 import ./rules/game { random_duel, undealt }
+import ./words
 
 test "a duel that's saved at any turn comes back just as it was" (seed: Int, is_gentle: Bool) {
   var game = Game(seed), log = Logbook { seed, is_gentle }
@@ -24,7 +25,7 @@ test "a seed gives the deck and the oil that it always has" {
     "forodhani 4", "red_lantern 8", "kachumbari 6", "classic 4", "eclipse 8", "stone_town 6",
     "mishkaki 4",
   ]
-  expect random_duel(5).spectacle.turns.map(turn => "{turn.before.oil.name}").join(" ")
+  expect random_duel(5).spectacle.turns.map(turn => words.oil_name(turn.before.oil)).join(" ")
     == "right left top right left bottom right left bottom top bottom top bottom top right left top bottom"
 }
 

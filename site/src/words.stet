@@ -1,5 +1,5 @@
 // How the page names things.
-import ./rules/grid { Fold, Square }
+import ./rules/grid { Edge, Fold, Square }
 import ./rules/sheet { Sheet }
 
 // Squares are named as on a map, with a letter for the column.
@@ -27,3 +27,5 @@ pub fn fold_name(fold: Fold) -> Text {
 
   "{lines} from the {fold.edge.name}"
 }
+
+pub fn oil_name(oil: Edge?) -> Text { oil?.name else "unknown" }

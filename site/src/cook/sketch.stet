@@ -52,8 +52,8 @@ pub fn Sketch.new(spectacle: Spectacle, world: World) -> Sketch {
   var sketch = Sketch {
     grid: board.sheet.grid,
     mover: board.mover,
-    oil: board.oil,
-    next_oil: board.next_oil,
+    oil: board.oil else panic("a duel's oil is always known"),
+    next_oil: board.next_oil else panic("a duel's oil is always foretold"),
     stock: Filling.all.map(filling => board.stock(filling)),
     deck: world.deck,
   }

@@ -24,7 +24,7 @@ test "a sketch made at any turn follows the real duel to its end" (seed: u32, sk
     gain = if turn.move is :fold(fold) { sketch.gain(fold) } else { Gain { served: 0, turned: 0 } }
     foretold = sketch.lead + gain.served + gain.turned
     expect game.play(turn.move)
-    sketch.play(turn.move, game.spectacle.board.next_oil)
+    sketch.play(turn.move, game.spectacle.board.next_oil else panic("no forecast"))
     expect sketch.lead == true_lead(game) and sketch.lead == foretold
   }
 

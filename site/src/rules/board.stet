@@ -15,9 +15,10 @@ pub data Board {
   // The tiles that are still in the bowls.
   supply: List<Tile>,
   mover: Player,
-  // The edge that's out of bounds on this turn, and the one that will be on the next.
-  oil: Edge,
-  next_oil: Edge,
+  // The edge that's out of bounds on this turn, and the one that will be on the next. A duel
+  // always has both. A trial soon runs past the forecast, and oil that's unknown forbids nothing.
+  oil: Edge?,
+  next_oil: Edge?,
 }
 
 pub fn Player.other(self) -> Player {
@@ -36,7 +37,9 @@ pub fn Board.is_finished(self) -> Bool {
 
 pub fn Board.stock(self, filling: Filling) -> Int { @supply.count(tile => tile.filling == filling) }
 
-pub fn Board.is_oily(self, square: Square) -> Bool { @sheet.grid.distance(@oil, square) == 0 }
+pub fn Board.is_oily(self, square: Square) -> Bool {
+  @oil is some(edge) and @sheet.grid.distance(edge, square) == 0
+}
 
 pub fn Board.is_open(self, square: Square) -> Bool {
   @sheet.grid.has(square) and @sheet.is_bare(square) and not @is_oily(square)
@@ -75,7 +78,7 @@ pub spec fn is_laid(before: Board, after: Board, filling: Filling, square: Squar
 }
 
 // Makes a move. The oil then moves as was foretold, and `warning` is where it will go after that.
-pub fn Board.play(edit self, move: Move, warning: Edge) {
+pub fn Board.play(edit self, move: Move, warning: Edge?) {
   require @allows(move)
   claim @oil == old @next_oil and @next_oil == warning
   claim @mover != old @mover
@@ -101,6 +104,10 @@ pub fn Board.play(edit self, move: Move, warning: Edge) {
     :fold(fold) => @sheet = @sheet.folded(fold)
   }
 
+  @pass_turn(warning)
+}
+
+pub fn Board.pass_turn(edit self, warning: Edge?) {
   @oil = @next_oil
   @next_oil = warning
   @mover = @mover.other()
@@ -110,8 +117,8 @@ pub fn Board.play(edit self, move: Move, warning: Edge) {
 pub proof fn nobody_is_burned(board: Board, move: Move) {
   require board.allows(move)
   claim if move is :fold(fold) { fold.edge != board.oil }
-  claim if move is :lay(_, square) {
-    match board.oil {
+  claim if move is :lay(_, square) and board.oil is some(edge) {
+    match edge {
       :top => square.row > 0
       :right => square.column < board.sheet.grid.width - 1
       :bottom => square.row < board.sheet.grid.height - 1
@@ -129,7 +136,7 @@ pub proof fn only_the_rules_refuse_a_move(board: Board, move: Move) {
     board.allows(move)
       == (board.stock(filling) > 0
         and board.sheet.layers(square).last() == Layer.dough
-        and grid.distance(board.oil, square) > 0)
+        and if board.oil is some(edge) { grid.distance(edge, square) > 0 })
   }
 
   claim if not board.is_finished() and move is :fold(fold) {

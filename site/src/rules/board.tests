@@ -38,3 +38,12 @@ test "a parcel of four squares is too small to fold" {
   expect board.is_finished() and board.legal_folds().is_empty()
   expect not board.allows(:lay(:egg, at(0, 1)))
 }
+
+test "oil that's unknown forbids nothing" {
+  var board = small_board()
+  board.pass_turn(none)
+  expect board.oil == :top and board.legal_folds().size == 5
+  board.pass_turn(none)
+  expect board.oil is none and board.legal_folds() == board.sheet.grid.folds()
+  expect board.sheet.grid.squares().filter(square => not board.is_open(square)) == [at(2, 0)]
+}

@@ -40,6 +40,8 @@ pub type Game {
     servings(@spectacle.on_record(), :guest, recipe) == copies(@guest.filled, recipe)
       and servings(@spectacle.on_record(), :cook, recipe) == copies(@cook.filled, recipe)
   }
+  // The oil is always at one edge, and foretold at one.
+  claim @spectacle.board.oil is not none and @spectacle.board.next_oil is not none
   // No tile is in two places.
   claim has_each_tile_once(@spectacle.board.sheet, @spectacle.board.supply)
   // A dish is its recipe's two fillings, and they never come apart.
@@ -128,8 +130,9 @@ pub fn Game.play(edit self, move: Move) -> Bool {
   if not @spectacle.board.allows(move) { return false }
   touches = touches_of(@spectacle.board, move)
   served = @served_by(touches)
+  next_oil = @spectacle.board.next_oil else panic("a duel's oil is always foretold")
   @spectacle.record(move, served)
-  @spectacle.board.play(move, deal.edge_after(@spectacle.board.next_oil, edit @rng))
+  @spectacle.board.play(move, deal.edge_after(next_oil, edit @rng))
   @guest.fill(touches)
   @cook.fill(touches)
   proof keeps_the_tiles(old @spectacle.board, move, @spectacle.board, (old @spectacle).on_record())

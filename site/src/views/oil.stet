@@ -1,10 +1,11 @@
 // The spitting oil, and the warning of where it goes next.
 import ../duel
 import ../rules/grid { Edge }
+import ../words
 
 pub view Oil() {
-  <Strip edge={duel.board.next_oil} class="strip simmering"/>
-  <Strip edge={duel.board.oil} class="strip spitting"/>
+  if duel.board.next_oil is some(edge) { <Strip edge={edge} class="strip simmering"/> }
+  if duel.board.oil is some(edge) { <Strip edge={edge} class="strip spitting"/> }
 }
 
 view Strip(edge: Edge, ...div) {
@@ -14,7 +15,7 @@ view Strip(edge: Edge, ...div) {
 
 pub view Forecast() {
   <p class="forecast">
-    <span><i class="spitting"></i>"Oil: {duel.board.oil.name}"</span>
-    <span><i class="simmering"></i>"Next turn: {duel.board.next_oil.name}"</span>
+    <span><i class="spitting"></i>"Oil: {words.oil_name(duel.board.oil)}"</span>
+    <span><i class="simmering"></i>"Next turn: {words.oil_name(duel.board.next_oil)}"</span>
   </p>
 }
