@@ -143,7 +143,7 @@ pub fn Game.play(edit self, move: Move) -> Bool {
   true
 }
 
-fn touches_of(board: Board, move: Move) -> List<Touch> {
+pub fn touches_of(board: Board, move: Move) -> List<Touch> {
   claim if move is :fold(fold) { result == board.sheet.touches(fold) } else { result.is_empty() }
 
   match move {
@@ -158,7 +158,7 @@ fn Game.served_by(self, touches: [Touch]) -> List<Dish> {
 
 // Dishes are listed as on the menu. Listing them as in the hand would tell which was drawn first,
 // and so hint at their prices.
-fn dishes_from(touches: [Touch], hand: [Order], owner: Player) -> List<Dish> {
+pub fn dishes_from(touches: [Touch], hand: [Order], owner: Player) -> List<Dish> {
   claim every recipe: Recipe {
     servings(result, owner, recipe)
         == Int(copies(hand.filter(order => order.is_met_by(touches)), recipe) > 0)

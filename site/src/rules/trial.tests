@@ -1,0 +1,68 @@
+import ./drawn { at }
+import ./game { Game, random_duel }
+import ./grid { Fold }
+
+// A random duel on one of the guest's turns, and the moves that go on to finish it.
+pub fn midway(seed: Int, rounds: u8) -> (Game, List<Move>) {
+  moves = random_duel(seed).spectacle.turns.map(turn => turn.move)
+  made = rounds % moves.size.ceil_div(2) * 2
+  var game = Game(seed)
+  for move in moves[..made] { expect game.play(move) }
+  (game, moves[made..].list())
+}
+
+test "the oil is known for two turns, even if the second is skipped" {
+  var trial = Trial(Game(5).outlook(:guest))
+  expect trial.board().oil == :right and trial.board().next_oil == :left and not trial.can_skip()
+  trial.play(:lay(:chili, at(3, 4)))
+  expect trial.board().oil == :left and trial.board().next_oil is none
+  trial.skip()
+  expect trial.board().legal_folds().size == 28 and trial.board().is_open(at(7, 2))
+  expect not trial.can_skip()
+}
+
+test "her trial fold fills the guest's order, and nothing is drawn in its place" {
+  var trial = Trial(Game(5).outlook(:guest))
+  trial.play(:lay(:chili, at(5, 4)))
+  trial.play(:fold(Fold { edge: :right, depth: 3 }))
+  expect trial.now.spectacle.dishes().map(dish => (dish.owner, dish.recipe)) == [(:guest, :monsoon)]
+  expect trial.now.seat.hand.map(order => order.recipe) == [:spice_island, :cocoa_custard]
+}
+
+test "a trial goes just as the same moves do for real" (seed: u32, rounds: u8) {
+  (start, moves) = midway(seed, rounds)
+  var game = copy start, trial = Trial(start.outlook(:guest))
+  for move in moves {
+    trial.play(move)
+    expect game.play(move)
+    expect trial.board().sheet == game.spectacle.board.sheet
+    expect trial.board().supply == game.spectacle.board.supply
+    expect trial.now.seat.hand == game.guest.hand.filter(order => start.guest.hand.has(order))
+    expect trial.now.seat.filled
+      == game.guest.filled.filter(order => start.guest.price_of(order.recipe) is not none)
+  }
+
+  expect trial.board().is_finished() and not trial.can_skip() and trial.first_move() == moves[0]
+}
+
+test "stepping back undoes each move and skip in turn, and stops at the start" (
+  seed: u32,
+  rounds: u8,
+) {
+  (game, moves) = midway(seed, rounds)
+  var trial = Trial(game.outlook(:guest))
+  var earlier: List<Trial> = [trial]
+  for index, move in moves {
+    earlier.push(trial)
+    trial.play(move)
+    if trial.can_skip() and index % 3 == 0 {
+      earlier.push(trial)
+      trial.skip()
+    }
+  }
+
+  for expected in earlier.reversed() {
+    trial.step_back()
+    expect trial == expected
+  }
+}
