@@ -12,7 +12,11 @@ pub type Verdict = fills(Order) | risk(Recipe) | nothing
 
 pub data Meeting { touch: Touch, verdict: Verdict }
 
-pub data PlacedDish { dish: Dish, square: Square, is_upright: Bool }
+pub data PlacedDish { dish: Dish, square: Square, is_upright: Bool, is_maybe: Bool }
+
+pub fn PlacedDish.owner(self) -> Player? {
+  if @is_maybe { none } else { @dish.owner }
+}
 
 pub fn meetings(outlook: Outlook, fold: Fold) -> List<Meeting> {
   claim result.map(meeting => meeting.touch) == outlook.spectacle.board.sheet.touches(fold)
@@ -75,21 +79,23 @@ fn judge(touch: Touch, touches: [Touch], outlook: Outlook) -> Verdict {
   if is_served { :nothing } else { :risk(recipe) }
 }
 
-// Finds each dish in the sheet. They're listed in the order they were served.
-pub fn placed_dishes(spectacle: Spectacle) -> List<PlacedDish> {
+// Finds each dish in the sheet. They're listed in the order they were served, and then come a
+// trial's maybe dishes.
+pub fn placed_dishes(spectacle: Spectacle, maybes: [Dish] = []) -> List<PlacedDish> {
   sheet = spectacle.board.sheet
   var placed = List<PlacedDish>()
-  for dish in spectacle.dishes() {
+  for dish in spectacle.dishes() + maybes.list() {
+    is_maybe = maybes.has(dish)
     for square in sheet.grid.squares() {
       lie = slice.locate(dish, sheet.tiles(square)) else continue
-      placed.push(PlacedDish { dish, square, is_upright: lie.is_upright })
+      placed.push(PlacedDish { dish, square, is_upright: lie.is_upright, is_maybe })
     }
   }
 
   placed
 }
 
-pub fn turned_over(spectacle: Spectacle, fold: Fold) -> List<PlacedDish> {
-  placed_dishes(spectacle)
+pub fn turned_over(spectacle: Spectacle, fold: Fold, maybes: [Dish] = []) -> List<PlacedDish> {
+  placed_dishes(spectacle, maybes)
     .filter(placed => spectacle.board.sheet.grid.is_lifted(fold, placed.square))
 }

@@ -1,20 +1,36 @@
 // Moves that the guest tries out on a copy of the duel. A trial is given an Outlook and never the
 // Game, so it can't give a secret away, or change the duel.
 import ./board { Board, Move }
-import ./game { Dish, Outlook, Turn, dishes_from, touches_of }
+import ./game { Dish, Outlook, Turn, dishes_from, hand_size, touches_of }
+import ./menu { Recipe }
+import ./preview { Meeting }
 import ./seat { Seat }
+import ./slice
 
-// A turn that was skipped has no move. `before` and `seat` are as the turn found them.
-pub data TrialTurn { before: Board, seat: Seat, move: Move?, served: List<Dish> = [] }
+// A turn that was skipped has no move. The fields above `move` are as the turn found them.
+pub data TrialTurn {
+  before: Board,
+  seat: Seat,
+  maybes: List<Dish>,
+  move: Move?,
+  served: List<Dish> = [],
+}
 
-// `now` is what the guest would know after these turns, leaving out all that can't be foreseen.
-pub type Trial { pub readonly now: Outlook, pub readonly turns: List<TrialTurn> }
+pub type Trial {
+  // What the guest would know after these turns, leaving out all that can't be foreseen.
+  pub readonly now: Outlook,
+  // The dishes that these turns would serve her, if she held them.
+  pub readonly maybes: List<Dish>,
+  pub readonly turns: List<TrialTurn>,
+}
 
 pub fn Trial.new(outlook: Outlook) -> Trial {
-  claim identical(result.now, outlook) and result.turns.is_empty()
+  claim identical(result.now, outlook) and result.turns.is_empty() and result.maybes.is_empty()
 
-  Trial { now: outlook, turns: [] }
+  Trial { now: outlook, maybes: [], turns: [] }
 }
+
+pub fn Trial.outlook(self) -> Outlook { @now }
 
 pub fn Trial.board(self) -> read Board { @now.spectacle.board }
 
@@ -33,10 +49,33 @@ pub fn Trial.play(edit self, move: Move) {
 
   touches = touches_of(@board(), move)
   served = dishes_from(touches, @now.seat.hand, @now.player)
-  @turns.push(TrialTurn { before: @board(), seat: @now.seat, move, served })
+  @turns.push(TrialTurn { before: @board(), seat: @now.seat, maybes: @maybes, move, served })
+  if move is :fold(fold) { add_maybes(edit @maybes, preview.meetings(@outlook(), fold)) }
   @now.spectacle.turns.push(Turn { before: @board(), move, served })
   @now.spectacle.board.play(move, none)
   @now.seat.fill(touches)
+}
+
+fn add_maybes(edit maybes: List<Dish>, meetings: [Meeting]) {
+  // A recipe is added just when the preview warns of it for the first time.
+  claim every recipe: Recipe {
+    listings(maybes, recipe) == max(listings(old maybes, recipe), Int(warns_of(meetings, recipe)))
+  }
+
+  for meeting in meetings {
+    :risk(recipe) = meeting.verdict else continue
+    if maybes.any(dish => dish.recipe == recipe) { continue }
+    (upper, lower) = (meeting.touch.upper, meeting.touch.lower)
+    maybes.push(Dish { recipe, owner: :cook, upper, lower })
+  }
+}
+
+spec fn listings(dishes: [Dish], recipe: Recipe) -> Int {
+  dishes.count(dish => dish.recipe == recipe)
+}
+
+spec fn warns_of(meetings: [Meeting], recipe: Recipe) -> Bool {
+  meetings.any(meeting => meeting.verdict == :risk(recipe))
 }
 
 pub fn Trial.can_skip(self) -> Bool { @board().mover == :cook and not @board().is_finished() }
@@ -49,9 +88,9 @@ pub fn Trial.skip(edit self) {
   claim before.mover != :guest and @board().mover == :guest
   claim @board().oil == before.next_oil and @board().next_oil is none
   claim identical(@board().sheet, before.sheet) and @board().supply == before.supply
-  claim identical(@now.seat, old @now.seat)
+  claim identical(@now.seat, old @now.seat) and @maybes == old @maybes
 
-  @turns.push(TrialTurn { before: @board(), seat: @now.seat, move: none })
+  @turns.push(TrialTurn { before: @board(), seat: @now.seat, maybes: @maybes, move: none })
   @now.spectacle.board.pass_turn(none)
 }
 
@@ -62,6 +101,25 @@ pub fn Trial.step_back(edit self) {
   if turn.move is not none { _ = @now.spectacle.turns.pop() }
   @now.spectacle.board = turn.before
   @now.seat = turn.seat
+  @maybes = turn.maybes
 }
 
 pub fn Trial.first_move(self) -> Move? { @turns.first()?.move }
+
+// How many orders would have been drawn for those that the trial filled. Anyone can count what's
+// left to draw, since each real dish took one from the deck.
+pub fn Trial.face_down(self) -> Int {
+  tried = @turns.sum(turn => turn.served.size)
+  real = @now.spectacle.dishes().size - tried
+  min(tried, max(Recipe.all.size - 2 * hand_size - real, 0))
+}
+
+// What the guest's dishes, real and trial, would pay as they now lie.
+pub fn Trial.takings(self) -> Int {
+  preview.placed_dishes(@now.spectacle)
+    .filter(placed => placed.dish.owner == @now.player)
+    .sum(placed => {
+      price = @now.seat.price_of(placed.dish.recipe) else panic("a dish was never ordered")
+      slice.payment(price, placed.is_upright)
+    })
+}

@@ -1,6 +1,7 @@
 import ./drawn { at }
-import ./game { Game, random_duel }
+import ./game { Game, random_duel, staged }
 import ./grid { Fold }
+import ./slice { CrossSection }
 
 // A random duel on one of the guest's turns, and the moves that go on to finish it.
 pub fn midway(seed: Int, rounds: u8) -> (Game, List<Move>) {
@@ -65,4 +66,51 @@ test "stepping back undoes each move and skip in turn, and stops at the start" (
     trial.step_back()
     expect trial == expected
   }
+}
+
+test "a recipe that she may hold is listed once, however often it's touched, and turns over" {
+  var trial = Trial(staged(["em..em", "em....", "......"], [], []).outlook(:guest))
+  trial.play(:fold(Fold { edge: :left, depth: 1 }))
+  first = copy trial.maybes
+  expect first.map(dish => dish.recipe) == [:classic]
+  trial.skip()
+
+  again = Fold { edge: :left, depth: 4 }
+  expect preview.meetings(trial.now, again).map(meeting => meeting.verdict) == [:risk(:classic)]
+  trial.play(:fold(again))
+  expect trial.maybes == first and trial.takings() == 0 and trial.face_down() == 0
+  [placed] = preview.placed_dishes(trial.now.spectacle, trial.maybes) else panic("not one dish")
+  expect placed.owner() is none and not placed.is_upright and placed.square == at(3, 0)
+}
+
+test "a trial pays what the slicing would for the same orders, and misses no other dish" (
+  seed: u32,
+  rounds: u8,
+) {
+  (start, moves) = midway(seed, rounds)
+  var game = copy start, trial = Trial(start.outlook(:guest))
+  for move in moves {
+    trial.play(move)
+    expect game.play(move)
+  }
+
+  known = CrossSection(game).findings.filter(it => start.guest.price_of(it.dish.recipe) is not none)
+  expect trial.takings() == slice.takings(known, :guest)
+  listed = (trial.now.spectacle.dishes() + trial.maybes).map(dish => dish.recipe)
+  expect Set.of(listed).size == listed.size
+  expect game.spectacle.dishes().all(dish => listed.has(dish.recipe))
+}
+
+test "a filled order gets a face-down card only while the 18 recipes last" {
+  (real_dishes, expected) = each((0, 1), (11, 1), (12, 0), (14, 0))
+  var game = Game(5)
+  expect game.play(:lay(:chili, at(3, 4))) and game.play(:lay(:egg, at(1, 1)))
+  var outlook = game.outlook(:guest)
+  tile = outlook.spectacle.board.supply[0]
+  outlook.spectacle.turns[1].served =
+    List.filled(real_dishes, Dish { recipe: :eclipse, owner: :cook, upper: tile, lower: tile })
+
+  var trial = Trial(outlook)
+  trial.play(:fold(Fold { edge: :left, depth: 4 }))
+  expect trial.now.seat.hand.size == 2 and trial.face_down() == expected
 }
