@@ -15,6 +15,9 @@
 
   --panel: #2a1d47;
   --faint: #c3b2dc;
+  --light-square: var(--dough);
+  --dark-square: #e9c78e;
+  --toast: #cf9a58;
   --banner: 156px;
   --folding-time: 800ms;
   --radius: 0px;
@@ -55,6 +58,10 @@ h1, h2, h3, p, ul, ol { margin: 0; }
   gap: 22px;
   padding: 12px 16px;
 }
+
+/* A scratch sheet is paper, wherever it's drawn. */
+.thinking-ahead { --light-square: var(--white); --dark-square: #ebe2f3; --toast: var(--faint); }
+
 .wing { display: flex; flex-direction: column; gap: 12px; }
 .tools { display: flex; gap: 6px; margin-top: auto; }
 .tools > button { flex: auto; padding-inline: 8px; }
@@ -124,5 +131,5 @@ dialog::backdrop { background: rgb(27 18 48 / 0.75); }
 
 /* A phone has room under the griddle for the bowls or for the preview, but not for both. */
 @media (max-width: 600px) {
-  .stall:has(.fold-card) .bowls { order: 1; }
+  .stall:has(.fold-card) :is(.bowls, .trial-controls) { order: 1; }
 }

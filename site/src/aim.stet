@@ -1,9 +1,9 @@
 // The move that the guest is getting ready to make.
 import widgets/toasts
-import ./duel
 import ./rules/gestures
 import ./rules/grid { Fold, Square }
 import ./rules/menu { Filling }
+import ./shown
 import ./words
 
 pub var held: Filling? = none
@@ -21,14 +21,14 @@ pub live is_dragging = @drag is not none
 // A drag ends with a click on the square where it began, which has to be ignored.
 var was_pulled = false
 
-pub live previewed: Fold? = match duel.motion {
+pub live previewed: Fold? = match shown.motion {
   :announcing(fold) | :folding(fold) => fold
   :still => if @glanced is none { @chosen } else { @glanced }
 }
 
 // Picks a tile up, or puts it back if it's the one that's held.
 pub fn pick(filling: Filling) {
-  if not duel.is_guests_turn or duel.board.stock(filling) == 0 { return }
+  if not shown.can_move or shown.board.stock(filling) == 0 { return }
   was_held = @held == filling
   clear()
   if not was_held { @held = filling }
@@ -37,19 +37,19 @@ pub fn pick(filling: Filling) {
 fn advise(text: Str) { toasts.show(text, duration: 3s) }
 
 pub fn warn_of_oil() {
-  advise("Too hot! The {words.oil_name(duel.board.oil)} edge is spitting oil.")
+  advise("Too hot! The {words.oil_name(shown.board.oil)} edge is spitting oil.")
 }
 
 pub fn press(square: Square, is_by_key: Bool) {
-  if not duel.is_guests_turn or (@was_pulled and not is_by_key) { return }
+  if not shown.can_move or (@was_pulled and not is_by_key) { return }
   filling = @held else return advise("Pick a filling first, or drag the dough to fold it.")
-  if duel.board.is_oily(square) { return warn_of_oil() }
-  if not duel.board.is_open(square) { return advise("A tile has to go on dough.") }
+  if shown.board.is_oily(square) { return warn_of_oil() }
+  if not shown.board.is_open(square) { return advise("A tile has to go on dough.") }
   clear()
-  duel.play(:lay(filling, square))
+  shown.play(:lay(filling, square))
 }
 
-pub fn can_fold(fold: Fold) -> Bool { duel.is_guests_turn and duel.board.allows(:fold(fold)) }
+pub fn can_fold(fold: Fold) -> Bool { shown.can_move and shown.board.allows(:fold(fold)) }
 
 pub fn glance_at(fold: Fold) {
   if can_fold(fold) and @held is none { @glanced = fold }
@@ -65,13 +65,13 @@ pub fn choose(fold: Fold) {
 
 pub fn grab(pointer: Int) {
   @was_pulled = false
-  if duel.is_guests_turn { @drag = Drag { pointer } }
+  if shown.can_move { @drag = Drag { pointer } }
 }
 
 // The pointer is now this many squares from the middle of the one that it grabbed.
 pub fn pull(pointer: Int, square: Square, across: F64, down: F64) {
   if @drag?.pointer != pointer or not (@was_pulled or gestures.is_pull(across, down)) { return }
-  fold = gestures.pulled(duel.board.sheet.grid, square, across, down)
+  fold = gestures.pulled(shown.board.sheet.grid, square, across, down)
   clear()
   if fold is some(suggested) { choose(suggested) }
   @drag = Drag { pointer, fold }
@@ -79,7 +79,7 @@ pub fn pull(pointer: Int, square: Square, across: F64, down: F64) {
 }
 
 pub fn let_go() {
-  if @drag?.fold is some(fold) and fold.edge == duel.board.oil { warn_of_oil() }
+  if @drag?.fold is some(fold) and fold.edge == shown.board.oil { warn_of_oil() }
   @drag = none
 }
 
@@ -88,7 +88,7 @@ pub fn make_fold() {
   fold = @previewed else return
   if not can_fold(fold) { return }
   clear()
-  duel.play(:fold(fold))
+  shown.play(:fold(fold))
 }
 
 pub fn clear() {

@@ -11,6 +11,8 @@ import ./patter
 import ./rules/board { Player }
 import ./rules/game { Game, Outlook }
 import ./rules/preview
+import ./rules/trial { Trial }
+import ./shown
 import ./speaker { BrowserSpeaker, Speaker }
 import ./views/banner { Banner }
 import ./views/bowls { Bowls }
@@ -22,6 +24,7 @@ import ./views/griddle { Griddle }
 import ./views/help { HelpButton, Primer }
 import ./views/orders { Orders }
 import ./views/sound_button { SoundButton }
+import ./views/thinking { TrialControls }
 import ./views/turn_bar { TurnBar }
 
 with Speaker = BrowserSpeaker {}
@@ -39,7 +42,12 @@ claim before mind.choose(_, _, seed) {
 claim never uses hunch.hunches except [mind.choose]
 
 // Nor does a preview show you hers, even when the fold is her own.
-claim before preview.meetings(given, _) { is_outlook_of(:guest, given) }
+claim before preview.meetings(given, _) {
+  is_outlook_of(:guest, given) or any Trial.outlook(_) returned tried { identical(tried, given) }
+}
+
+// A trial starts from your outlook, and so from nothing that you don't know.
+claim before Trial.new(given) { is_outlook_of(:guest, given) }
 
 // She always thinks as hard as a logbook says, even when she has to do without a worker.
 claim before mind.choose(_, effort, _) {
@@ -66,7 +74,7 @@ view Page() {
 }
 
 view Stall() {
-  <main class="stall">
+  <main class="stall" class.thinking-ahead={shown.is_trial}>
     <div class="wing">
       <Orders/>
       <Bowls/>
@@ -74,9 +82,10 @@ view Stall() {
     </div>
     <div class="middle"><TurnBar/><Griddle/></div>
     <div class="wing">
+      <TrialControls/>
       if aim.previewed is some(fold) {
         <FoldCard fold={fold}/>
-      } else if duel.guest.filled.is_empty() {
+      } else if duel.guest.filled.is_empty() and not shown.is_trial {
         <Primer/>
       }
       <Dishes/>

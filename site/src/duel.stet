@@ -16,7 +16,7 @@ const pondering_time = 2s
 const announcing_time = 2600ms
 
 // This matches --folding-time in style.css.
-const folding_time = 800ms
+pub const folding_time = 800ms
 
 live saved = storage.slot<Logbook?>("duel", none)
 live saved_tally = storage.slot("tally", Tally {})

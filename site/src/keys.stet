@@ -5,6 +5,7 @@ import ./duel
 import ./rules/gestures
 import ./rules/grid { Edge, Square }
 import ./rules/menu { Filling }
+import ./shown
 
 // An arrow key pushes away from an edge: the right arrow, from the left one.
 pub type Action = pick(Filling) | push_from(Edge) | look_from(Edge) | fold | cancel
@@ -33,15 +34,15 @@ var last_focused = Square { column: 3, row: 3 }
 
 // This is the one square that Tab stops at. The sheet may have shrunk since it had the focus.
 pub live cursor = Square {
-  column: min(@last_focused.column, duel.board.sheet.grid.width - 1),
-  row: min(@last_focused.row, duel.board.sheet.grid.height - 1),
+  column: min(@last_focused.column, shown.board.sheet.grid.width - 1),
+  row: min(@last_focused.row, shown.board.sheet.grid.height - 1),
 }
 
 pub fn follow_focus(square: Square) { @last_focused = square }
 
 pub fn press(event: KeyEvent) {
   if duel.board.is_finished() { return }
-  usable = commands.filter(command => duel.is_guests_turn or command.id is :look_from(_))
+  usable = commands.filter(command => shown.can_move or command.id is :look_from(_))
   match @listener.press(event, usable) else return {
     :pick(filling) => {
       aim.pick(filling)
@@ -57,12 +58,12 @@ pub fn press(event: KeyEvent) {
 fn focus(square: Square) { Window.focus("square-{square.column}-{square.row}") }
 
 fn push_cursor(edge: Edge) {
-  grid = duel.board.sheet.grid
+  grid = shown.board.sheet.grid
   next = grid.slide(@cursor, edge, grid.distance(edge, @cursor) + 1)
   focus(if grid.has(next) { next } else { @cursor })
 }
 
 fn push_fold(edge: Edge) {
   fold = gestures.pushed(aim.chosen, edge) else return aim.clear()
-  if fold.edge == duel.board.oil { aim.warn_of_oil() } else { aim.choose(fold) }
+  if fold.edge == shown.board.oil { aim.warn_of_oil() } else { aim.choose(fold) }
 }

@@ -1,6 +1,6 @@
 // What a reload keeps.
 import test_tabs { BrowserTab, css, open_blank_tab, open_tab, wait }
-import ./visit { open_script }
+import ./visit { duel_shown, open_script }
 
 with test_tabs
 
@@ -16,11 +16,6 @@ test "the deal on a first visit outlasts a reload" {
   orders = tab.texts(css(".ticket b"))
   tab.reload()
   expect orders.size == 3 and tab.texts(css(".ticket b")) == orders
-}
-
-fn duel_shown(tab: BrowserTab) -> List<Text> {
-  squares = tab.screen().lines().filter(line => line.contains("[A1: ")).map(line => "{line}")
-  squares + tab.texts(css(".ticket p, .bowl, .dish, .forecast"))
 }
 
 type Deed = nothing | lay | fold | new_duel

@@ -4,6 +4,7 @@ import test_tabs { BrowserTab, css, open_tab, wait }
 import ./logbook { Logbook }
 import ./rules/board { Move }
 import ./rules/grid { Fold, Square }
+import ./words
 
 // Opens the page on a known deal, after these moves. The sound is off, since it would move every
 // test to Chromium.
@@ -43,3 +44,24 @@ pub const script: List<Move> = [
 ]
 
 pub fn open_script(moves_made: Int) -> BrowserTab { open_duel(script[..moves_made].list()) }
+
+// Makes these moves by mouse, on whichever sheet is on the griddle.
+pub fn make_moves(tab: BrowserTab, moves: [Move]) {
+  for move in moves {
+    match move {
+      :lay(filling, square) => {
+        tab.click(css(".bowl[aria-label^={filling.name}]"))
+        tab.click(css("#square-{square.column}-{square.row}"))
+      }
+      :fold(fold) => {
+        tab.double_click("Fold {words.fold_name(fold)}")
+        wait(1s)
+      }
+    }
+  }
+}
+
+pub fn duel_shown(tab: BrowserTab) -> List<Text> {
+  squares = tab.screen().lines().filter(line => line.contains("[A1: ")).map(line => "{line}")
+  squares + tab.texts(css(".ticket p, .bowl, .dish, .forecast"))
+}

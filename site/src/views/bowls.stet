@@ -1,7 +1,7 @@
 // The bowls of fillings, which both players share.
 import ../aim
-import ../duel
 import ../rules/menu { Filling }
+import ../shown
 import ./pixels { Food }
 
 pub view Bowls() {
@@ -9,12 +9,12 @@ pub view Bowls() {
     <h2>"Fillings"</h2>
     <div>
       for filling in Filling.all {
-        stock = duel.board.stock(filling)
+        stock = shown.board.stock(filling)
         <button
           class="plain bowl"
           aria-label="{filling.name}, {stock} left"
           aria-pressed={aim.held == filling}
-          disabled={stock == 0 or not duel.is_guests_turn}
+          disabled={stock == 0 or not shown.can_move}
           on.click={aim.pick(filling)}
         >
           <span class="plate"><Food filling={filling}/></span>

@@ -3,6 +3,7 @@ import widgets/dialog
 import ../aim
 import ../ceremony
 import ../duel
+import ../shown
 import ./pixels { Lettering }
 
 var is_asking = false
@@ -10,6 +11,7 @@ var is_asking = false
 fn begin(is_gentle: Bool) {
   @is_asking = false
   aim.clear()
+  shown.drop_trial()
   duel.begin(is_gentle)
   ceremony.reset()
 }

@@ -1,7 +1,7 @@
 // An arrow at each end of every crease, for the two ways that it can be folded.
 import ../aim
-import ../duel
 import ../rules/grid { Fold, Grid }
+import ../shown
 import ../words
 
 // How far the crease is across or down the sheet, as a percentage.
@@ -11,7 +11,7 @@ pub fn crease_position(grid: Grid, fold: Fold) -> F64 {
 }
 
 pub view Creases() {
-  grid = duel.board.sheet.grid
+  grid = shown.board.sheet.grid
 
   <div role="group" aria-label="Folds">
     for fold in grid.folds() key words.fold_name(fold) {

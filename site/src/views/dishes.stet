@@ -1,14 +1,14 @@
 // The dishes that have been served so far.
-import ../duel
 import ../rules/preview { PlacedDish }
 import ../rules/slice
+import ../shown
 import ../words
 
-live placed = preview.placed_dishes(duel.spectacle)
+live placed = preview.placed_dishes(shown.spectacle)
 
 // The cook's prices stay secret until the parcel is sliced.
 fn worth(item: PlacedDish) -> Text {
-  price = duel.guest.price_of(item.dish.recipe) else return "?"
+  price = shown.guest.price_of(item.dish.recipe) else return "?"
   "{slice.payment(price, item.is_upright)}"
 }
 
@@ -35,7 +35,7 @@ pub view Dishes() {
 
 // A flag stands on the sheet over each dish.
 pub view Flags() {
-  grid = duel.board.sheet.grid
+  grid = shown.board.sheet.grid
 
   <div class="flags squares" style.--columns={grid.width} aria-hidden="true">
     for square in grid.squares() key words.square_name(square) {

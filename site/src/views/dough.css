@@ -4,14 +4,14 @@
   position: absolute;
   inset: 0;
   container-type: size;
-  background: var(--dough);
+  background: var(--light-square);
   box-shadow: inset 0 0 0 1px rgb(140 79 43 / 0.3);
 }
-.dark-square { background-color: #e9c78e; }
+.dark-square { background-color: var(--dark-square); }
 
 /* A square that has been folded shows the side that was on the griddle. */
 .toasted {
-  --scorch: linear-gradient(#cf9a58, #cf9a58);
+  --scorch: linear-gradient(var(--toast), var(--toast));
   background-image: var(--scorch), var(--scorch), var(--scorch), var(--scorch);
   background-position: 12% 14%, 84% 26%, 28% 86%, 76% 72%;
   background-size: 18% 6%, 6% 6%, 12% 6%, 6% 6%;
@@ -23,7 +23,7 @@
   content: "";
   position: absolute;
   inset: 0;
-  background: linear-gradient(transparent 76%, var(--dough) 0) 0 0 / 100% 8.333%;
+  background: linear-gradient(transparent 76%, var(--light-square) 0) 0 0 / 100% 8.333%;
 }
 
 /* Stripes would wash out a filling this small. */

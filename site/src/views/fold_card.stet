@@ -1,10 +1,10 @@
 // The preview of a fold in words, with the button that makes it.
 import ../aim
-import ../duel
 import ../rules/board { is_too_small }
 import ../rules/grid { Fold }
 import ../rules/preview { PlacedDish, Verdict }
 import ../rules/sheet { Sheet }
+import ../shown
 import ../words
 import ./dough { Dough }
 import ./marks { Pair }
@@ -24,7 +24,7 @@ fn describe_turn(placed: PlacedDish) -> Text {
 }
 
 pub view FoldCard(fold: Fold) {
-  meetings = preview.meetings(duel.guests_outlook(), fold)
+  meetings = preview.meetings(shown.outlook(), fold)
 
   <section class="fold-card">
     <h2>"What will touch"</h2>
@@ -42,12 +42,12 @@ pub view FoldCard(fold: Fold) {
             </p>
           </div>
         }
-        for placed in preview.turned_over(duel.spectacle, fold) key placed.dish.recipe {
+        for placed in preview.turned_over(shown.spectacle, fold) key placed.dish.recipe {
           <p class="turning" class.good={placed.is_upright == (placed.dish.owner == :cook)}>
             {describe_turn(placed)}
           </p>
         }
-        <Aftermath sheet={duel.board.sheet.folded(fold)}/>
+        <Aftermath sheet={shown.board.sheet.folded(fold)}/>
       </div>
     </div>
   </section>
@@ -79,7 +79,7 @@ view Buttons() {
       <button class="primary" on.click={aim.make_fold()}>"Fold it!"</button>
       <button on.click={aim.clear()}>"Cancel"</button>
     </div>
-  } else if duel.is_guests_turn {
+  } else if shown.can_move {
     <p class="buttons">"Click the arrow to choose it."</p>
   }
 }

@@ -9,6 +9,27 @@
   clip-path: var(--notched);
 }
 
+/* A trial is played on paper, pinned to a drawing board. */
+.scratch {
+  background:
+    conic-gradient(from 90deg at 1px 1px, transparent 25%, #8558ad 0) 0 0 / 16px 16px,
+    var(--plum);
+  box-shadow: none;
+  outline: 3px dashed var(--white);
+  outline-offset: -3px;
+}
+.tag {
+  position: absolute;
+  width: min-content;
+  padding: 0.8cqw 1.4cqw;
+  background: var(--white);
+  color: var(--plum);
+  font-size: max(9px, 2.6cqw);
+  font-weight: 700;
+  line-height: 1.1;
+  text-transform: uppercase;
+}
+
 .overlay { position: absolute; inset: 0; }
 .sheet { position: absolute; inset: 0; margin: auto; }
 

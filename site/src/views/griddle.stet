@@ -1,7 +1,7 @@
 // The griddle, with the sheet in the middle of it.
 import ../aim
-import ../duel
 import ../rules/grid { Fold, Grid }
+import ../shown
 import ./creases { Creases }
 import ./dishes { Flags }
 import ./dough { Dough }
@@ -25,13 +25,14 @@ fn recentering(grid: Grid, fold: Fold) -> (F64, F64) {
 }
 
 pub view Griddle() {
-  in_flight = if duel.motion is :folding(fold) { some(fold) } else { none }
-  grid = duel.board.sheet.grid
+  in_flight = if shown.motion is :folding(fold) { some(fold) } else { none }
+  grid = shown.board.sheet.grid
 
   (across, down) = in_flight.map(fold => recentering(grid, fold)) else (0.0, 0.0)
   zoom = in_flight.map(fold => square_size(grid.folded(fold)) / square_size(grid)) else 1.0
 
-  <section class="griddle" aria-label="The griddle">
+  <section class="griddle" class.scratch={shown.is_trial} aria-label="The griddle">
+    if shown.is_trial { <p class="tag">"Scratch sheet"</p> }
     <div
       class="sheet"
       class.folding={in_flight is not none}
@@ -40,7 +41,7 @@ pub view Griddle() {
       style.width="{square_size(grid) * F64(grid.width)}%"
       style.height="{square_size(grid) * F64(grid.height)}%"
     >
-      <Dough sheet={duel.board.sheet} in_flight={in_flight}/>
+      <Dough sheet={shown.board.sheet} in_flight={in_flight}/>
       <div class="overlay">
         <Oil/>
         <Squares/>

@@ -1,13 +1,13 @@
 // The preview of a fold, drawn over the sheet.
-import ../duel
 import ../rules/grid { Fold, Square }
 import ../rules/preview { Meeting, Verdict }
+import ../shown
 import ../words
 import ./creases { crease_position }
 import ./pixels { Food }
 
 pub view Marks(fold: Fold) {
-  sheet = duel.board.sheet
+  sheet = shown.board.sheet
   grid = sheet.grid
 
   <div
@@ -26,14 +26,14 @@ pub view Marks(fold: Fold) {
         <Mark square={landing} class="mark carried"><Food filling={filling}/></Mark>
       }
     }
-    for meeting in preview.meetings(duel.guests_outlook(), fold) key meeting.touch.upper.id {
+    for meeting in preview.meetings(shown.outlook(), fold) key meeting.touch.upper.id {
       <Mark square={meeting.touch.onto} class="mark met"><Pair meeting={meeting}/></Mark>
     }
   </div>
 }
 
 view Mark(square: Square, children: view(), ...div) {
-  grid = duel.board.sheet.grid
+  grid = shown.board.sheet.grid
   <div
     style.width="{100.0 / F64(grid.width)}%"
     style.left="{100.0 * F64(square.column) / F64(grid.width)}%"

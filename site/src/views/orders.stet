@@ -1,27 +1,23 @@
 // The guest's hand.
 import ../aim
-import ../duel
 import ../rules/plans
 import ../rules/seat { Order }
+import ../shown
 import ./pixels { Food }
 
 pub view Orders() {
   <section class="orders">
     <h2>"Your secret orders"</h2>
     <ul>
-      for order in duel.guest.hand { <Ticket order={order}/> }
+      for order in shown.guest.hand { <Ticket order={order}/> }
     </ul>
-    if duel.guest.hand.is_empty() { <p>"The crowd has nothing left to order."</p> }
+    if shown.guest.hand.is_empty() { <p>"The crowd has nothing left to order."</p> }
   </section>
 }
 
 view Ticket(order: Order) {
   recipe = order.recipe
-  fold = if duel.is_guests_turn {
-    plans.legal_folds_making(duel.board, recipe).first()
-  } else {
-    none
-  }
+  fold = if shown.can_move { plans.legal_folds_making(shown.board, recipe).first() } else { none }
 
   <li class="ticket" class.ready={fold is not none}>
     <span class="recipe"><Food filling={recipe.upper}/><Food filling={recipe.lower}/></span>

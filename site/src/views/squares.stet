@@ -1,14 +1,14 @@
 // A clear button over each square of the sheet.
 import ../aim
-import ../duel
 import ../keys
 import ../rules/grid { Square }
 import ../rules/plans
+import ../shown
 import ../words
 import ./pixels { Food }
 
 pub view Squares() {
-  grid = duel.board.sheet.grid
+  grid = shown.board.sheet.grid
 
   <div class="squares" style.--columns={grid.width} role="group" aria-label="Squares">
     for square in grid.squares() key words.square_name(square) { <SquareButton square={square}/> }
@@ -17,14 +17,14 @@ pub view Squares() {
 
 fn is_promising(square: Square) -> Bool {
   filling = aim.held else return false
-  duel.board.is_open(square)
-    and duel.guest.hand.any(
-      order => plans.lines_up(duel.board.sheet, filling, square, order.recipe)
+  shown.board.is_open(square)
+    and shown.guest.hand.any(
+      order => plans.lines_up(shown.board.sheet, filling, square, order.recipe)
     )
 }
 
 fn was_just_laid(square: Square) -> Bool {
-  turn = duel.spectacle.turns.last() else return false
+  turn = shown.spectacle.turns.last() else return false
   turn.move is :lay(_, laid_on) and laid_on == square
 }
 
@@ -33,9 +33,9 @@ fn follow(event: PointerEvent, square: Square) {
 }
 
 view SquareButton(square: Square) {
-  is_open = duel.board.is_open(square)
+  is_open = shown.board.is_open(square)
 
-  label = words.square_label(duel.board.sheet, square)
+  label = words.square_label(shown.board.sheet, square)
 
   <button
     class="plain square"
@@ -45,7 +45,7 @@ view SquareButton(square: Square) {
     aria-description={if is_promising(square) { "lines up an order" } else { none }}
     id="square-{square.column}-{square.row}"
     aria-label={label}
-    data-tip={if duel.board.sheet.tiles(square).size > 1 { label } else { none }}
+    data-tip={if shown.board.sheet.tiles(square).size > 1 { label } else { none }}
     tabindex={if square == keys.cursor { 0 } else { -1 }}
     on.focus={keys.follow_focus(square)}
     on.click={aim.press(square, event.click_count == 0)}

@@ -8,6 +8,7 @@
 }
 .prompt { padding: 2px 8px; background: var(--panel); font-weight: 700; white-space: nowrap; }
 .yours { background: var(--gold); color: var(--night); }
+.on-trial { background: var(--white); color: var(--plum); }
 
 @container (max-width: 480px) {
   .prompt { font-size: 13px; }

@@ -1,19 +1,23 @@
 // The line above the griddle, which says whose turn it is and what to do next.
 import ../aim
-import ../duel
+import ../shown
 import ./oil { Forecast }
 
 fn prompt() -> Text {
-  if duel.motion is :folding(_) { return "Over it goes…" }
-  if duel.motion is :announcing(_) { return "She’s about to fold" }
-  if not duel.is_guests_turn { return "She’s thinking…" }
+  if shown.motion is :folding(_) { return "Over it goes…" }
+  if shown.motion is :announcing(_) { return "She’s about to fold" }
+  if shown.board.is_finished() { return "The trial is over" }
+  if not shown.can_move { return "She’s thinking…" }
   if aim.held is some(filling) { return "Lay the {filling.name}" }
-  "Your turn: lay or fold"
+  if not shown.is_trial { return "Your turn: lay or fold" }
+  if shown.board.mover == :guest { "Trial: your turn" } else { "Trial: move for her" }
 }
 
 pub view TurnBar() {
   <div class="turn-bar">
-    <p class="prompt" class.yours={duel.is_guests_turn} role="status">{prompt()}</p>
+    <p class="prompt" class.yours={shown.can_move} class.on-trial={shown.is_trial} role="status">
+      {prompt()}
+    </p>
     <Forecast/>
   </div>
 }
