@@ -6,12 +6,19 @@ import ./shown
 pub table Control | label: Str {
   open            | "Think ahead"
   leave           | "Back to the duel"
+  skip            | "Skip her turn"
+  step_back       | "Step back"
+  play_first      | "Play my first move"
 }
 
 pub fn can_use(control: Control) -> Bool {
+  trial = shown.scratch else return control == :open and duel.is_guests_turn
+  is_still = shown.motion is :still
   match control {
-    :open => duel.is_guests_turn and not shown.is_trial
-    :leave => shown.is_trial
+    :open => false
+    :leave => true
+    :skip => is_still and trial.can_skip()
+    :step_back | :play_first => is_still and not trial.turns.is_empty()
   }
 }
 
@@ -23,5 +30,17 @@ pub fn press(control: Control) {
   match control {
     :open => shown.open_trial()
     :leave => shown.drop_trial()
+    :skip => shown.skip_turn()
+    :step_back => shown.step_back()
+    :play_first => play_first_move()
+  }
+}
+
+fn play_first_move() {
+  move = shown.scratch?.first_move() else panic("a trial began with no move")
+  shown.drop_trial()
+  match move {
+    :lay(_, _) => shown.play(move)
+    :fold(fold) => aim.choose(fold)
   }
 }

@@ -24,7 +24,7 @@ import ./views/griddle { Griddle }
 import ./views/help { HelpButton, Primer }
 import ./views/orders { Orders }
 import ./views/sound_button { SoundButton }
-import ./views/thinking { TrialControls }
+import ./views/thinking { TrialControls, TrialTurns }
 import ./views/turn_bar { TurnBar }
 
 with Speaker = BrowserSpeaker {}
@@ -89,6 +89,7 @@ view Stall() {
         <Primer/>
       }
       <Dishes/>
+      if shown.scratch is some(trial) { <TrialTurns trial={trial}/> }
     </div>
   </main>
 }

@@ -43,3 +43,11 @@ pub fn drop_trial() {
   @scratch_motion = :still
   @scratch = none
 }
+
+pub fn skip_turn() {
+  if edit @scratch is some(it) { it.skip() }
+}
+
+pub fn step_back() {
+  if edit @scratch is some(it) { it.step_back() }
+}

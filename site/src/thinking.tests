@@ -81,3 +81,82 @@ test "there's no thinking ahead while a real flap is in the air, or on her turn"
   wait(1s)
   expect prompt(tab) == "She’s thinking…" and tab.is_disabled("Think ahead")
 }
+
+fn forecast(tab: BrowserTab) -> List<Text> { tab.texts(css(".forecast span")) }
+fn hand(tab: BrowserTab) -> List<Text> { tab.texts(css(".ticket b")) }
+fn turns(tab: BrowserTab) -> List<Text> { tab.texts(css(".trial-turns li")) }
+
+test "the oil forbids an edge for two turns, and only her turn can be skipped" {
+  tab = open_trial(0, 0)
+  expect tab.count(css(".arrow.from-right:disabled")) == 7 and tab.is_disabled("Skip her turn")
+  tab.click("chili, 4 left")
+  tab.click("H3: dough")
+  expect tab.is_visible("Too hot! The right edge is spitting oil.")
+  tab.click("D5: dough")
+  expect tab.is_enabled("chili, 3 left") and forecast(tab) == ["Oil: left", "Next turn: unknown"]
+  expect tab.count(css(".arrow.from-left:disabled")) == 7 and tab.count(css(".strip")) == 1
+
+  tab.click("Skip her turn")
+  expect forecast(tab) == ["Oil: unknown", "Next turn: unknown"] and tab.count(css(".strip")) == 0
+  expect tab.count(css(".arrow:enabled")) == 28 and tab.is_disabled("Skip her turn")
+  tab.click("egg, 4 left")
+  tab.click("H3: dough")
+  expect tab.is_visible("H3: egg") and tab.count(css(".toast")) == 1
+  tab.click("Step back")
+
+  tab.click("Ready: show Monsoon")
+  expect tab.texts(css(".meeting b")) == ["chili onto banana"]
+  tab.click("Fold it!")
+  expect tab.is_disabled("Step back") and tab.is_disabled("Play my first move")
+  wait(1s)
+  expect tab.texts(css(".dish")) == ["Monsoon yours 8"]
+  expect hand(tab) == ["Spice Island", "Cocoa Custard"]
+  expect turns(tab)
+    == ["You lay chili on D5.", "Her turn is skipped.", "You fold 4 columns from the left."]
+}
+
+test "stepping back undoes the turns one by one, as far as the start" {
+  set_time_limit(3m)
+  tab = open_trial(0, 7)
+  expect turns(tab)[3] == "She folds 4 rows from the top." and tab.is_disabled("Skip her turn")
+  for _ in 0..5 { tab.click("Step back") }
+  expect tab.count(css(".square")) == 64
+  expect tab.is_visible("D5: chili") and tab.is_visible("F1: banana")
+  expect turns(tab) == ["You lay chili on D5.", "She lays banana on F1."]
+  expect hand(tab) == ["Monsoon", "Spice Island", "Cocoa Custard"] and tab.count(css(".dish")) == 0
+
+  for _ in 0..2 { tab.click("Step back") }
+  expect tab.texts(css(".stock")) == ["4", "4", "4", "4", "4", "4"]
+  expect forecast(tab) == ["Oil: right", "Next turn: left"]
+  expect tab.is_disabled("Step back") and tab.is_disabled("Play my first move")
+}
+
+test "playing a first move that's a tile lays it for real, and does no more" {
+  tab = open_trial(0, 1)
+  tab.click("Skip her turn")
+  make_moves(tab, script[2..3])
+  tab.click("Play my first move")
+  expect saved_log(tab).moves == script[..1] and prompt(tab) == "She’s thinking…"
+  expect tab.is_visible("D5: chili") and hand(tab) == ["Monsoon", "Spice Island", "Cocoa Custard"]
+  wait(1m)
+  expect is_real(tab) and saved_log(tab).moves.size == 2
+}
+
+test "playing a first move that's a fold only previews it" {
+  tab = open_trial(4, 7)
+  tab.click("Play my first move")
+  wait(1m)
+  expect is_real(tab) and saved_log(tab).moves == script[..4]
+  tab.click("Fold it!")
+  expect saved_log(tab).moves == script[..5]
+}
+
+test "a trial goes on by itself while another tab plays the duel" {
+  tab = open_trial(0, 1)
+  other = open_tab("/")
+  make_moves(other, script[1..2])
+  make_moves(tab, script[1..3])
+  expect saved_log(tab).moves == script[1..2] and turns(tab).size == 3
+  tab.click("Back to the duel")
+  expect is_real(tab) and tab.is_visible("F1: dough") and saved_log(tab).moves == script[1..2]
+}
