@@ -1,7 +1,7 @@
 // What's on the griddle: the duel itself, or a trial on a scratch copy of it.
 import ./duel { Motion }
 import ./rules/board { Move }
-import ./rules/game { Outlook }
+import ./rules/game { Dish, Outlook }
 import ./rules/trial { Trial }
 
 pub var scratch: Trial? = none
@@ -11,6 +11,7 @@ pub live is_trial = @scratch is not none
 pub live spectacle = if @scratch is some(it) { it.now.spectacle } else { duel.spectacle }
 pub live board = @spectacle.board
 pub live guest = if @scratch is some(it) { it.now.seat } else { duel.guest }
+pub live maybes: List<Dish> = @scratch?.maybes else []
 pub live motion = if @is_trial { @scratch_motion } else { duel.motion }
 
 // In a trial, the guest moves for the cook too.

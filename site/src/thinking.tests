@@ -110,7 +110,8 @@ test "the oil forbids an edge for two turns, and only her turn can be skipped" {
   expect tab.is_disabled("Step back") and tab.is_disabled("Play my first move")
   wait(1s)
   expect tab.texts(css(".dish")) == ["Monsoon yours 8"]
-  expect hand(tab) == ["Spice Island", "Cocoa Custard"]
+  expect hand(tab) == ["Spice Island", "Cocoa Custard", "Face down"]
+  expect not tab.screen().contains("Pili Pili Fire")
   expect turns(tab)
     == ["You lay chili on D5.", "Her turn is skipped.", "You fold 4 columns from the left."]
 }
@@ -159,4 +160,41 @@ test "a trial goes on by itself while another tab plays the duel" {
   expect saved_log(tab).moves == script[1..2] and turns(tab).size == 3
   tab.click("Back to the duel")
   expect is_real(tab) and tab.is_visible("F1: dough") and saved_log(tab).moves == script[1..2]
+}
+
+test "a touch that she may hold is a maybe dish, whether it's hers, undealt or face down" {
+  set_time_limit(3m)
+  tab = open_trial(0, 4)
+  tab.click("Fold 3 columns from the right")
+  expect tab.texts(css(".meeting p span"))
+    == ["She may hold Kachumbari", "She may hold Pili Pili Fire"]
+  expect tab.texts(css(".turning.maybe:not(.good)"))
+    == ["The maybe dish Midnight Dhow turns right way up."]
+  tab.click("Fold it!")
+  wait(1s)
+  make_moves(tab, script[5..])
+  expect tab.texts(css(".dish")) == [
+    "Monsoon yours, upside down 4",
+    "Midnight Dhow maybe",
+    "Kachumbari maybe, upside down",
+    "Pili Pili Fire maybe",
+  ]
+  expect tab.count(css(".flags .owned-by-nobody")) == 3 and tab.count(css(".owned-by-cook")) == 0
+  expect prompt(tab) == "Trial over: your dishes would pay 4"
+}
+
+test "a trial's end adds up the guest's real and trial dishes" {
+  set_time_limit(3m)
+  tab = open_trial(4, 5)
+  expect tab.texts(css(".dish")).has("Pili Pili Fire yours 8") and forecast(tab)[0] == "Oil: bottom"
+  make_moves(tab, script[5..])
+  expect tab.texts(css(".dish")) == [
+    "Monsoon yours, upside down 4",
+    "Midnight Dhow hers ?",
+    "Pili Pili Fire yours 8",
+    "Kachumbari maybe, upside down",
+  ]
+  expect prompt(tab) == "Trial over: your dishes would pay 12"
+  expect tab.texts(css(".ending"))
+    == ["Too small to fold. Your dishes would pay 12 coins in all. Maybe dishes don’t count."]
 }

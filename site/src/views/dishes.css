@@ -16,7 +16,7 @@ ul { display: grid; gap: 2px; padding: 0; list-style: none; }
 .flags { pointer-events: none; }
 .flags > div { display: flex; flex-wrap: wrap; align-content: start; gap: 1px; padding: 3px; }
 
-/* The two players' flags differ in shape as well as in color. */
+/* Yours, hers and a maybe dish's flags differ in shape as well as in color. */
 .flag { display: block; flex: none; width: 16px; height: 16px; box-shadow: 0 0 0 1px var(--night); }
 .flag::after {
   content: "";
@@ -27,4 +27,5 @@ ul { display: grid; gap: 2px; padding: 0; list-style: none; }
 }
 .owned-by-guest { background: #17794a; }
 .owned-by-cook { background: var(--red); border-radius: 50%; }
+.owned-by-nobody { background: var(--plum); outline: 1px dashed var(--white); border-radius: 5px; }
 .overturned { rotate: 180deg; }

@@ -4,16 +4,22 @@ import ../rules/slice
 import ../shown
 import ../words
 
-live placed = preview.placed_dishes(shown.spectacle)
+live placed = preview.placed_dishes(shown.spectacle, shown.maybes)
 
 // The cook's prices stay secret until the parcel is sliced.
 fn worth(item: PlacedDish) -> Text {
+  if item.is_maybe { return "" }
   price = shown.guest.price_of(item.dish.recipe) else return "?"
   "{slice.payment(price, item.is_upright)}"
 }
 
 fn condition(item: PlacedDish) -> Text {
-  whose = if item.dish.owner == :guest { "yours" } else { "hers" }
+  whose = match item.owner() {
+    some(:guest) => "yours"
+    some(:cook) => "hers"
+    none => "maybe"
+  }
+
   if item.is_upright { "{whose}" } else { "{whose}, upside down" }
 }
 
@@ -49,5 +55,8 @@ pub view Flags() {
 }
 
 view Flag(item: PlacedDish) {
-  <i class="flag owned-by-{item.dish.owner.name}" class.overturned={not item.is_upright}></i>
+  <i
+    class="flag owned-by-{item.owner()?.name else "nobody"}"
+    class.overturned={not item.is_upright}
+  ></i>
 }

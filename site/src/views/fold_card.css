@@ -12,6 +12,7 @@
 .meeting b { display: block; color: var(--white); }
 .meeting, .leaves { color: var(--faint); }
 .turning { color: #ff9d94; }
+.maybe { color: var(--faint); }
 .good { color: #7ee6a9; }
 .leaves strong { color: var(--gold); }
 

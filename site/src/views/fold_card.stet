@@ -18,9 +18,18 @@ fn explain(verdict: Verdict) -> Text {
 }
 
 fn describe_turn(placed: PlacedDish) -> Text {
-  whose = if placed.dish.owner == :guest { "Your" } else { "Her" }
+  whose = match placed.owner() {
+    some(:guest) => "Your"
+    some(:cook) => "Her"
+    none => "The maybe dish"
+  }
+
   way = if placed.is_upright { "upside down" } else { "right way up" }
   "{whose} {placed.dish.recipe.title} turns {way}."
+}
+
+fn is_welcome(turning: PlacedDish) -> Bool {
+  turning.owner() is some(owner) and turning.is_upright == (owner == :cook)
 }
 
 pub view FoldCard(fold: Fold) {
@@ -42,8 +51,9 @@ pub view FoldCard(fold: Fold) {
             </p>
           </div>
         }
-        for placed in preview.turned_over(shown.spectacle, fold) key placed.dish.recipe {
-          <p class="turning" class.good={placed.is_upright == (placed.dish.owner == :cook)}>
+        for placed in preview.turned_over(shown.spectacle, fold, shown.maybes)
+            key placed.dish.recipe {
+          <p class="turning" class.good={is_welcome(placed)} class.maybe={placed.is_maybe}>
             {describe_turn(placed)}
           </p>
         }

@@ -13,6 +13,14 @@ ul { display: grid; gap: 8px; padding: 0; list-style: none; }
   line-height: 1.25;
 }
 .ready { background: #b9f2cf; }
+.ticket.face-down {
+  place-content: center;
+  min-height: 68px;
+  border: 3px solid var(--white);
+  background: repeating-conic-gradient(var(--plum) 0 25%, var(--panel) 0 50%) 0 0 / 16px 16px;
+  color: var(--white);
+}
+.face-down b { padding: 2px 6px; background: var(--night); }
 .ticket p { flex: 1; display: grid; }
 .ticket p span { font-size: 12px; }
 
@@ -61,6 +69,7 @@ ul { display: grid; gap: 8px; padding: 0; list-style: none; }
     padding: 5px 6px;
     border: 0;
   }
+  .ticket.face-down { min-height: 50px; font-size: 11px; }
   .ticket p { flex-basis: 100%; order: 1; font-size: 11px; }
   .ticket p span { position: absolute; clip-path: inset(50%); }
   .recipe { --food: 24px; display: flex; align-items: center; gap: 2px; }

@@ -6,12 +6,17 @@ import ../shown
 import ./pixels { Food }
 
 pub view Orders() {
+  face_down = shown.scratch?.face_down() else 0
+
   <section class="orders">
     <h2>"Your secret orders"</h2>
     <ul>
       for order in shown.guest.hand { <Ticket order={order}/> }
+      for _ in 0..face_down { <li class="ticket face-down"><b>"Face down"</b></li> }
     </ul>
-    if shown.guest.hand.is_empty() { <p>"The crowd has nothing left to order."</p> }
+    if shown.guest.hand.is_empty() and face_down == 0 {
+      <p>"The crowd has nothing left to order."</p>
+    }
   </section>
 }
 

@@ -12,3 +12,4 @@ button:disabled { opacity: 0.45; cursor: default; }
 ol { padding-left: 4ch; }
 li { margin: 0; }
 li::marker { color: var(--plum); }
+.ending { padding-top: 6px; font-weight: 700; }

@@ -44,6 +44,12 @@ pub view TrialTurns(trial: Trial) {
       <ol>
         for index, turn in trial.turns key index { <li>{describe(turn)}</li> }
       </ol>
+      if trial.board().is_finished() {
+        <p class="ending">
+          "Too small to fold. Your dishes would pay {trial.takings()} coins in all."
+          if not trial.maybes.is_empty() { " Maybe dishes don’t count." }
+        </p>
+      }
     </div>
   </section>
 }

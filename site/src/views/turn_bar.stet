@@ -6,7 +6,10 @@ import ./oil { Forecast }
 fn prompt() -> Text {
   if shown.motion is :folding(_) { return "Over it goes…" }
   if shown.motion is :announcing(_) { return "She’s about to fold" }
-  if shown.board.is_finished() { return "The trial is over" }
+  if shown.scratch is some(trial) and shown.board.is_finished() {
+    return "Trial over: your dishes would pay {trial.takings()}"
+  }
+
   if not shown.can_move { return "She’s thinking…" }
   if aim.held is some(filling) { return "Lay the {filling.name}" }
   if not shown.is_trial { return "Your turn: lay or fold" }
@@ -18,6 +21,6 @@ pub view TurnBar() {
     <p class="prompt" class.yours={shown.can_move} class.on-trial={shown.is_trial} role="status">
       {prompt()}
     </p>
-    <Forecast/>
+    if not shown.board.is_finished() { <Forecast/> }
   </div>
 }
