@@ -1,5 +1,6 @@
 // Plays the whole duel from the keyboard.
 import widgets/shortcuts { Command }
+import ./ahead { Control }
 import ./aim
 import ./duel
 import ./rules/gestures
@@ -8,7 +9,7 @@ import ./rules/menu { Filling }
 import ./shown
 
 // An arrow key pushes away from an edge: the right arrow, from the left one.
-pub type Action = pick(Filling) | push_from(Edge) | look_from(Edge) | fold | cancel
+pub type Action = pick(Filling) | push_from(Edge) | look_from(Edge) | fold | cancel | think(Control)
 
 pub const commands: List<Command<Action>> = [
   Command { id: :push_from(:left), label: "Fold or move right", keys: "right" },
@@ -27,6 +28,11 @@ pub const commands: List<Command<Action>> = [
   Command { id: :pick(:chili), label: "Pick up chili", keys: "4" },
   Command { id: :pick(:banana), label: "Pick up banana", keys: "5" },
   Command { id: :pick(:chocolate), label: "Pick up chocolate", keys: "6" },
+  Command { id: :think(:open), label: Control.open.label, keys: "t" },
+  Command { id: :think(:skip), label: Control.skip.label, keys: "s" },
+  Command { id: :think(:step_back), label: Control.step_back.label, keys: "z" },
+  Command { id: :think(:leave), label: Control.leave.label, keys: "b" },
+  Command { id: :think(:play_first), label: Control.play_first.label, keys: "p" },
 ]
 
 var listener = shortcuts.Listener()
@@ -40,9 +46,17 @@ pub live cursor = Square {
 
 pub fn follow_focus(square: Square) { @last_focused = square }
 
+fn can_use(action: Action) -> Bool {
+  match action {
+    :look_from(_) => true
+    :think(control) => ahead.can_use(control)
+    else => shown.can_move
+  }
+}
+
 pub fn press(event: KeyEvent) {
   if duel.board.is_finished() { return }
-  usable = commands.filter(command => shown.can_move or command.id is :look_from(_))
+  usable = commands.filter(command => can_use(command.id))
   match @listener.press(event, usable) else return {
     :pick(filling) => {
       aim.pick(filling)
@@ -52,6 +66,7 @@ pub fn press(event: KeyEvent) {
     :look_from(edge) => push_cursor(edge)
     :fold => aim.make_fold()
     :cancel => aim.clear()
+    :think(control) => ahead.press(control)
   }
 }
 

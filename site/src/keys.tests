@@ -80,3 +80,25 @@ test "the keys reach every square without changing the move, whatever is going o
 
   expect tab.texts(css(".prompt, .fold-name")) == before
 }
+
+test "a trial can be opened, played, skipped, undone and made real from the keyboard" {
+  tab = open_script(0)
+  press_all(tab, "s z b p t s p 4 down enter t s s right right right right f z")
+  wait(1s)
+  expect tab.count(css(".trial-turns li")) == 3 and tab.texts(css(".dish")) == ["Monsoon yours 8"]
+  press_all(tab, "z z")
+  expect prompt(tab) == "Trial: move for her" and saved_log(tab).moves.is_empty()
+  press_all(tab, "p t")
+  expect prompt(tab) == "She’s thinking…" and saved_log(tab).moves == script[..1]
+}
+
+test "the keys still work once a trial has stopped" {
+  tab = open_script(6)
+  press_all(tab, "t right f")
+  wait(1s)
+  press_all(tab, "s 1 left f shift+up shift+left")
+  expect prompt(tab) == "Trial over: your dishes would pay 12"
+  expect tab.is_focused(css("#square-0-0")) and tab.count(css(".trial-turns li")) == 1
+  press_all(tab, "b")
+  expect prompt(tab) == "Your turn: lay or fold"
+}
