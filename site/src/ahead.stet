@@ -1,6 +1,8 @@
 // What the guest can do about thinking ahead, by a button or a key.
 import ./aim
 import ./duel
+import ./rules/menu { Recipe }
+import ./rules/plans { FoldPair }
 import ./shown
 
 pub table Control | label: Str {
@@ -43,4 +45,13 @@ fn play_first_move() {
     :lay(_, _) => shown.play(move)
     :fold(fold) => aim.choose(fold)
   }
+}
+
+pub fn two_folds_offered(recipe: Recipe) -> FoldPair? {
+  if can_use(:open) { plans.two_folds_making(duel.board, recipe) } else { none }
+}
+
+pub fn show_two_folds(pair: FoldPair) {
+  shown.open_trial_after(pair.first)
+  aim.choose(pair.second)
 }

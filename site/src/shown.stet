@@ -2,6 +2,7 @@
 import ./duel { Motion }
 import ./rules/board { Move }
 import ./rules/game { Dish, Outlook }
+import ./rules/grid { Fold }
 import ./rules/trial { Trial }
 
 pub var scratch: Trial? = none
@@ -38,6 +39,14 @@ action try_out(move: Move) {
 }
 
 pub fn open_trial() { @scratch = Trial(duel.guests_outlook()) }
+
+// Opens a trial in which this fold has been made, and her turn skipped.
+pub fn open_trial_after(fold: Fold) {
+  var begun = Trial(duel.guests_outlook())
+  begun.play(:fold(fold))
+  begun.skip()
+  @scratch = begun
+}
 
 pub fn drop_trial() {
   try_out.stop()

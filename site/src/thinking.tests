@@ -1,5 +1,7 @@
 // Thinking ahead on a scratch sheet.
 import test_tabs { BrowserTab, css, open_tab, wait }
+import ./rules/board { Move }
+import ./rules/grid { Fold }
 import ./visit { duel_shown, make_moves, open_script, prompt, saved_log, script }
 
 with test_tabs
@@ -198,3 +200,45 @@ test "a trial's end adds up the guest's real and trial dishes" {
   expect tab.texts(css(".ending"))
     == ["Too small to fold. Your dishes would pay 12 coins in all. Maybe dishes don’t count."]
 }
+
+// Takes up an order's offer, and gives the turns that were tried and the fold that's previewed.
+fn two_folds(tab: BrowserTab, title: Str) -> Text {
+  tab.click("Two folds: show {title}")
+  expect tab.has_text(css(".meeting.good"), title) and tab.count(css(".two-folds")) == 0
+  (turns(tab) + tab.texts(css(".fold-name"))).join(" ")
+}
+
+test "an order that's two folds away offers them, and one that's farther doesn't" {
+  tab = open_script(0)
+  expect tab.count(css(".ticket:first-child button")) == 0
+  expect two_folds(tab, "Spice Island")
+    == "You fold 1 row from the top. Her turn is skipped. Folding 4 rows from the bottom"
+  expect tab.texts(css(".leaves")) == ["Leaves 8 × 4."]
+  tab.click("Fold it!")
+  wait(1s)
+  expect tab.texts(css(".dish")).has("Spice Island yours 6")
+
+  tab.click("Back to the duel")
+  expect two_folds(tab, "Cocoa Custard")
+    == "You fold 3 rows from the top. Her turn is skipped. Folding 2 columns from the left"
+  expect tab.texts(css(".leaves")) == ["Leaves 6 × 5."]
+
+  tab.click("Play my first move")
+  wait(1m)
+  expect is_real(tab) and tab.count(css(".square")) == 64 and saved_log(tab).moves.is_empty()
+  expect tab.texts(css(".fold-name")) == ["Folding 3 rows from the top"]
+  tab.click("Fold it!")
+  expect saved_log(tab).moves == [Move.fold(Fold { edge: :top, depth: 3 })]
+}
+
+test "the first of two folds keeps clear of the oil, and a ready order doesn't offer two" {
+  tab = open_script(2)
+  expect tab.is_visible("Ready: show Monsoon") and not tab.is_visible("Two folds: show Monsoon")
+  expect two_folds(tab, "Spice Island")
+    == "You fold 7 rows from the bottom. Her turn is skipped. Folding 4 rows from the top"
+  tab.click("Back to the duel")
+  expect two_folds(tab, "Cocoa Custard")
+    == "You fold 6 columns from the right. Her turn is skipped. Folding 5 rows from the bottom"
+}
+
+test "two folds aren't offered on her turn" { expect open_script(1).count(css(".two-folds")) == 0 }

@@ -1,5 +1,5 @@
-// Looks one fold ahead. The cook uses this to read her guest, and the page uses it for hints.
-import ./board { Board }
+// Looks a fold or two ahead. The cook uses this to read her guest, and the page uses it for hints.
+import ./board { Board, is_too_small }
 import ./grid { Fold, Square }
 import ./menu { Filling, Recipe }
 import ./seat { makes }
@@ -18,6 +18,28 @@ pub fn legal_folds_making(board: Board, recipe: Recipe) -> List<Fold> {
   }
 
   board.legal_folds().filter(fold => board.sheet.touches(fold).any(touch => makes(touch, recipe)))
+}
+
+pub data FoldPair { first: Fold, second: Fold }
+
+// The best two folds for a recipe that no one fold will make. The rival's turn between them is
+// skipped, and the oil for the second isn't known yet, so it forbids nothing.
+pub fn two_folds_making(board: Board, recipe: Recipe) -> FoldPair? {
+  if not legal_folds_making(board, recipe).is_empty() { return none }
+  var best: FoldPair? = none
+  var most = 0
+
+  // Folds are listed in the order that breaks ties, so only a roomier pair replaces an earlier one.
+  for first in board.legal_folds() {
+    sheet = board.sheet.folded(first)
+    if is_too_small(sheet.grid) { continue }
+    for second in folds_making(sheet, recipe) {
+      area = sheet.grid.folded(second).area()
+      if area > most { (best, most) = (FoldPair { first, second }, area) }
+    }
+  }
+
+  best
 }
 
 // Whether a tile laid here would be one fold away from making the recipe.

@@ -51,7 +51,9 @@ ul { display: grid; gap: 8px; padding: 0; list-style: none; }
   font-size: 11px;
   font-weight: 700;
   line-height: 18px;
+  white-space: nowrap;
 }
+.two-folds span { background: var(--plum); }
 
 @media (prefers-reduced-motion: no-preference) {
   .ticket { animation: arrive 400ms steps(5); }
@@ -76,5 +78,5 @@ ul { display: grid; gap: 8px; padding: 0; list-style: none; }
   .recipe::before { content: "on"; font-size: 11px; }
   .recipe > :global(:first-child) { order: -1; margin: 0; }
   .price { width: 22px; height: 22px; font-size: 14px; }
-  .show span { top: -10px; right: 0; line-height: 14px; }
+  .show span { top: -10px; right: 0; padding: 0 3px; font-size: min(11px, 3vw); line-height: 14px; }
 }

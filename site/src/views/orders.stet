@@ -1,4 +1,5 @@
 // The guest's hand.
+import ../ahead
 import ../aim
 import ../rules/plans
 import ../rules/seat { Order }
@@ -21,6 +22,8 @@ pub view Orders() {
 }
 
 view Ticket(order: Order) {
+  live two_folds = ahead.two_folds_offered(order.recipe)
+
   recipe = order.recipe
   fold = if shown.can_move { plans.legal_folds_making(shown.board, recipe).first() } else { none }
 
@@ -37,6 +40,14 @@ view Ticket(order: Order) {
         on.click={aim.choose(ready)}
       >
         <span>"Ready: show"</span>
+      </button>
+    } else if @two_folds is some(pair) {
+      <button
+        class="plain show two-folds"
+        aria-label="Two folds: show {recipe.title}"
+        on.click={ahead.show_two_folds(pair)}
+      >
+        <span>"Two folds: show"</span>
       </button>
     }
   </li>
