@@ -18,6 +18,7 @@
   --light-square: var(--dough);
   --dark-square: #e9c78e;
   --toast: #cf9a58;
+  --hatching: #f0d9bd 0 6px, #e3c39f 0 12px;
   --banner: 156px;
   --folding-time: 800ms;
   --radius: 0px;
@@ -60,7 +61,12 @@ h1, h2, h3, p, ul, ol { margin: 0; }
 }
 
 /* A scratch sheet is paper, wherever it's drawn. */
-.thinking-ahead { --light-square: var(--white); --dark-square: #ebe2f3; --toast: var(--faint); }
+.thinking-ahead {
+  --light-square: #ece6f7;
+  --dark-square: #ded4ef;
+  --toast: var(--faint);
+  --hatching: #e4daf4 0 6px, #cdbde6 0 12px;
+}
 
 .wing { display: flex; flex-direction: column; gap: 12px; }
 .tools { display: flex; gap: 6px; margin-top: auto; }
@@ -125,7 +131,8 @@ dialog::backdrop { background: rgb(27 18 48 / 0.75); }
   .wing { display: contents; }
   .orders { order: -2; }
   .middle { order: -1; }
-  .primer, .tools { order: 1; }
+  .trial-turns { order: 1; }
+  .primer, .tools { order: 2; }
   :is(.orders, .bowls, .fold-card) h2 { position: absolute; clip-path: inset(50%); }
 }
 

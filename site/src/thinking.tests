@@ -242,3 +242,36 @@ test "the first of two folds keeps clear of the oil, and a ready order doesn't o
 }
 
 test "two folds aren't offered on her turn" { expect open_script(1).count(css(".two-folds")) == 0 }
+
+test "on a phone a trial is played by taps and drags, with its buttons in reach" {
+  set_time_limit(3m)
+  tab = open_script(0)
+  tab.resize(360, 740)
+  for label in ["Think ahead", "chili, 4 left", "D5: dough", "Skip her turn"] { tab.tap(label) }
+  button = tab.bounding_box("Step back")
+  expect button.y + button.height <= 740.0 and not tab.overflows_horizontally(css("html"))
+  tab.tap("chocolate, 4 left")
+  expect not tab.overflows_horizontally(css(".turn-bar"))
+
+  tab.finger_down("D5: chili", 15.0, 15.0)
+  tab.finger_move("E5: banana", 15.0, 15.0)
+  tab.finger_up()
+  tab.tap("Fold it!")
+  wait(1s)
+  expect tab.texts(css(".dish")) == ["Monsoon yours 8"] and saved_log(tab).moves.is_empty()
+}
+
+test "the keys go on working when the focused button is disabled or goes" {
+  set_time_limit(3m)
+  tab = open_trial(0, 1)
+
+  // A tap moves this test to Chromium, which has its own ways with the focus.
+  tab.tap("Skip her turn")
+  tab.press("z")
+  expect turns(tab) == ["You lay chili on D5."]
+  tab.press("b")
+  tab.press_in("Two folds: show Spice Island", "enter")
+  tab.press("f")
+  wait(1s)
+  expect turns(tab).size == 3
+}

@@ -1,6 +1,6 @@
 .marks, .flap, .landing { position: absolute; inset: 0; pointer-events: none; }
 .flap {
-  background: repeating-linear-gradient(45deg, #f0d9bd 0 6px, #e3c39f 0 12px);
+  background: repeating-linear-gradient(45deg, var(--hatching));
   mix-blend-mode: multiply;
 }
 .landing {
