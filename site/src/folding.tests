@@ -145,3 +145,12 @@ test "on a sheet that isn't square, the flap, its landing, its arrow and the oil
   arrow = tab.bounding_box("Fold 3 rows from the top")
   expect (arrow.y + arrow.height / 2.0 - tab.bounding_box("A4: dough").y).abs() < 1.0
 }
+
+test "each column has its letter and each row its number" {
+  tab = open_duel(script[..3].list() + [:lay(:egg, at(0, 1))])
+  expect tab.texts(css(".letters span")).join("") == "ABCD"
+  expect tab.texts(css(".numbers span")).join("") == "12345678"
+  square = tab.bounding_box(css(".square[aria-label^=D7]"))
+  expect (tab.bounding_box(css(".letters span", text: "D")).x - square.x).abs() < 1.0
+  expect (tab.bounding_box(css(".numbers span", text: "7")).y - square.y).abs() < 1.0
+}

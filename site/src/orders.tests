@@ -1,6 +1,6 @@
-import test_tabs { css, wait }
+import test_tabs { BrowserTab, css, wait }
 import ./rules/drawn { at }
-import ./visit { open_duel, open_script, script }
+import ./visit { make_moves, open_duel, open_script, script }
 
 with test_tabs
 
@@ -59,4 +59,51 @@ test "resting on a thick square lists its fillings from the top down" {
   tab.hover("B4: dough over banana on chocolate")
   wait(1s)
   expect tab.texts(css("[role=tooltip]")) == ["B4: dough over banana on chocolate"]
+}
+
+fn tooltips(tab: BrowserTab) -> List<Text> {
+  wait(1s)
+  tab.texts(css("[role=tooltip]"))
+}
+
+test "pointing at a green + names every order that it lines up, in a duel or a trial" {
+  tab = open_script(0)
+  if each(false, true) { tab.click("Think ahead") }
+  tab.click("chili, 4 left")
+  tab.hover("D5: dough")
+  expect tooltips(tab) == ["Lines up Monsoon"]
+  tab.hover("A1: dough")
+  expect tooltips(tab).is_empty()
+  tab.click("chocolate, 4 left")
+  tab.hover("C6: dough")
+  expect tooltips(tab) == ["Lines up Spice Island and Cocoa Custard"]
+}
+
+test "the focused green + names its orders, and follows the filling that's held" {
+  tab = open_script(0)
+  tab.press("4")
+  tab.press("down")
+  expect tooltips(tab) == ["Lines up Monsoon"]
+  tab.press("3")
+  expect tooltips(tab).is_empty()
+  tab.press("4")
+  expect tooltips(tab) == ["Lines up Monsoon"]
+}
+
+test "a square in the oil names no order, and a green + on a thick one gives its layers too" {
+  tab = open_script(4)
+  tab.click("chocolate, 4 left")
+  tab.hover("A1: dough over chili on banana")
+  expect tooltips(tab) == ["A1: dough over chili on banana"]
+  tab.click("chili, 3 left")
+  tab.hover("D3: dough")
+  expect tooltips(tab) == ["Lines up Pili Pili Fire"]
+  tab.hover("A4: dough")
+  expect tooltips(tab).is_empty()
+
+  tab.click("Think ahead")
+  make_moves(tab, [:lay(:egg, at(3, 0))])
+  tab.click("chocolate, 4 left")
+  tab.hover("A1: dough over chili on banana")
+  expect tooltips(tab) == ["A1: dough over chili on banana. Lines up Cocoa Custard"]
 }

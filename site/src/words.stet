@@ -3,7 +3,9 @@ import ./rules/grid { Edge, Fold, Square }
 import ./rules/sheet { Sheet }
 
 // Squares are named as on a map, with a letter for the column.
-pub fn square_name(square: Square) -> Text { "{Char("ABCDEFGH"[square.column])}{square.row + 1}" }
+pub fn square_name(square: Square) -> Text { column_name(square.column) + row_name(square.row) }
+pub fn column_name(column: Int) -> Text { "{Char("ABCDEFGH"[column])}" }
+pub fn row_name(row: Int) -> Text { "{row + 1}" }
 
 pub fn square_label(sheet: Sheet, square: Square) -> Text {
   fillings = sheet.tiles(square).reversed().map(tile => "{tile.filling.name}").join(" on ")

@@ -33,6 +33,18 @@
 .overlay { position: absolute; inset: 0; }
 .sheet { position: absolute; inset: 0; margin: auto; }
 
+.ruler {
+  position: absolute;
+  display: flex;
+  font-size: max(10px, 2.4cqw);
+  font-weight: 700;
+  line-height: 1;
+  pointer-events: none;
+}
+.ruler span { flex: 1; display: grid; place-content: center; }
+.letters { inset: auto 0 calc(100% + 6px); }
+.numbers { inset: 0 calc(100% + 7px) 0 auto; flex-direction: column; }
+
 @media (prefers-reduced-motion: no-preference) {
   .folding { animation: recenter var(--folding-time) ease-in-out forwards; }
   .folding .overlay { opacity: 0; }

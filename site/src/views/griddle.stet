@@ -2,6 +2,7 @@
 import ../aim
 import ../rules/grid { Fold, Grid }
 import ../shown
+import ../words
 import ./creases { Creases }
 import ./dishes { Flags }
 import ./dough { Dough }
@@ -43,6 +44,7 @@ pub view Griddle() {
     >
       <Dough sheet={shown.board.sheet} in_flight={in_flight}/>
       <div class="overlay">
+        <Rulers grid={grid}/>
         <Oil/>
         <Squares/>
         if aim.previewed is some(fold) { <Marks fold={fold}/> }
@@ -51,4 +53,14 @@ pub view Griddle() {
       </div>
     </div>
   </section>
+}
+
+// A screen reader hears each square's name from its button instead.
+view Rulers(grid: Grid) {
+  <div class="ruler letters" aria-hidden="true">
+    for column in 0..grid.width { <span>{words.column_name(column)}</span> }
+  </div>
+  <div class="ruler numbers" aria-hidden="true">
+    for row in 0..grid.height { <span>{words.row_name(row)}</span> }
+  </div>
 }

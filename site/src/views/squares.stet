@@ -15,12 +15,19 @@ pub view Squares() {
   </div>
 }
 
-fn is_promising(square: Square) -> Bool {
-  filling = aim.held else return false
-  shown.board.is_open(square)
-    and shown.guest.hand.any(
-      order => plans.lines_up(shown.board.sheet, filling, square, order.recipe)
-    )
+// Names the orders that the held tile would line up from this square, if there are any.
+fn promise_of(square: Square) -> Text? {
+  filling = try aim.held
+  if not shown.board.is_open(square) { return none }
+  titles = shown.guest.hand
+    .filter(order => plans.lines_up(shown.board.sheet, filling, square, order.recipe))
+    .map(order => "{order.recipe.title}")
+  if titles.is_empty() { none } else { "Lines up {titles.join(" and ")}" }
+}
+
+fn tip(square: Square, label: Text, promise: Text?) -> Text? {
+  if shown.board.sheet.tiles(square).size <= 1 { return promise }
+  if promise is some(it) { "{label}. {it}" } else { label }
 }
 
 fn was_just_laid(square: Square) -> Bool {
@@ -36,16 +43,17 @@ view SquareButton(square: Square) {
   is_open = shown.board.is_open(square)
 
   label = words.square_label(shown.board.sheet, square)
+  promise = promise_of(square)
 
   <button
     class="plain square"
     class.closed={aim.held is not none and not is_open}
-    class.promising={is_promising(square)}
+    class.promising={promise is not none}
     class.just-laid={was_just_laid(square)}
-    aria-description={if is_promising(square) { "lines up an order" } else { none }}
+    aria-description={promise}
     id="square-{square.column}-{square.row}"
     aria-label={label}
-    data-tip={if shown.board.sheet.tiles(square).size > 1 { label } else { none }}
+    data-tip={tip(square, label, promise)}
     tabindex={if square == keys.cursor { 0 } else { -1 }}
     on.focus={keys.follow_focus(square)}
     on.click={aim.press(square, event.click_count == 0)}
