@@ -1,6 +1,6 @@
 import test_tabs { BrowserTab, becomes_true, css, wait }
 import ./rules/board { Move }
-import ./rules/grid { Fold }
+import ./rules/grid { Edge, Fold }
 import ./rules/drawn { at }
 import ./visit { open_duel, open_script, prompt, saved_log, script }
 import ./words
@@ -153,4 +153,36 @@ test "each column has its letter and each row its number" {
   square = tab.bounding_box(css(".square[aria-label^=D7]"))
   expect (tab.bounding_box(css(".letters span", text: "D")).x - square.x).abs() < 1.0
   expect (tab.bounding_box(css(".numbers span", text: "7")).y - square.y).abs() < 1.0
+}
+
+test "an overhang's preview ends with the sheet, and says how much lies beyond" {
+  set_time_limit(3m)
+  tab = open_script(4)
+  tab.click("Fold 2 columns from the right")
+  expect tab.count(css(".overhang")) == 0
+  tab.click("Fold 3 columns from the right")
+  expect tab.texts(css(".overhang")) == ["Overhangs by 2 columns"]
+  expect_to_cover(tab, ".landing", "A1", "A4")
+
+  // The banana comes down on A4, and the egg beyond the edge.
+  expect tab.attribute(css(".carried svg"), "data-filling") == "banana"
+}
+
+test "nothing in a preview crosses the griddle's frame, whichever edge overhangs" {
+  set_time_limit(3m)
+  tab = open_script(0)
+  tab.resize(each(360, 1280), 800)
+
+  // This leaves the whole sheet with no oil.
+  for label in ["Think ahead", "egg, 4 left", "A1: dough", "Skip her turn"] { tab.click(label) }
+  for edge in Edge.all {
+    tab.click("Fold {words.fold_name(Fold { edge, depth: 7 })}")
+    expect tab.has_text(css(".overhang"), "Overhangs by 6 ")
+    frame = tab.bounding_box(css(".griddle"))
+    for selector in [".landing", ".overhang", ".overhang b"] {
+      drawn = tab.bounding_box(css(selector))
+      expect frame.x < drawn.x and drawn.x + drawn.width < frame.x + frame.width
+      expect frame.y < drawn.y and drawn.y + drawn.height < frame.y + frame.height
+    }
+  }
 }

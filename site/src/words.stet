@@ -20,14 +20,16 @@ pub fn square_label(sheet: Sheet, square: Square) -> Text {
   "{square_name(square)}: {contents}"
 }
 
-pub fn fold_name(fold: Fold) -> Text {
-  lines = if fold.edge.is_sideways() {
-    fold.depth.with_noun("column", "columns")
+pub fn lines_along(edge: Edge, count: Int) -> Text {
+  if edge.is_sideways() {
+    count.with_noun("column", "columns")
   } else {
-    fold.depth.with_noun("row", "rows")
+    count.with_noun("row", "rows")
   }
+}
 
-  "{lines} from the {fold.edge.name}"
+pub fn fold_name(fold: Fold) -> Text {
+  "{lines_along(fold.edge, fold.depth)} from the {fold.edge.name}"
 }
 
 pub fn oil_name(oil: Edge?) -> Text { oil?.name else "unknown" }

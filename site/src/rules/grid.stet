@@ -96,6 +96,9 @@ pub fn Grid.mirror(self, fold: Fold, square: Square) -> Square {
   @slide(square, fold.edge, 2 * fold.depth - 1 - @distance(fold.edge, square))
 }
 
+// How many of the flap's rows or columns come down beyond the far edge.
+pub fn Grid.overhang(self, fold: Fold) -> Int { max(2 * fold.depth - @span(fold.edge), 0) }
+
 // A flap of more than half the sheet overhangs the rest, and so sets the new size.
 pub fn Grid.folded(self, fold: Fold) -> Grid {
   require @has_crease(fold)

@@ -39,6 +39,7 @@
   font-size: max(10px, 2.4cqw);
   font-weight: 700;
   line-height: 1;
+  text-shadow: 1px 1px var(--night);
   pointer-events: none;
 }
 .ruler span { flex: 1; display: grid; place-content: center; }

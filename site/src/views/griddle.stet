@@ -44,10 +44,10 @@ pub view Griddle() {
     >
       <Dough sheet={shown.board.sheet} in_flight={in_flight}/>
       <div class="overlay">
-        <Rulers grid={grid}/>
         <Oil/>
         <Squares/>
         if aim.previewed is some(fold) { <Marks fold={fold}/> }
+        <Rulers grid={grid}/>
         <Flags/>
         <Creases/>
       </div>

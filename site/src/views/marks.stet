@@ -9,20 +9,25 @@ import ./pixels { Food }
 pub view Marks(fold: Fold) {
   sheet = shown.board.sheet
   grid = sheet.grid
+  overhang = grid.overhang(fold)
 
   <div
     class="marks from-{fold.edge.name}"
     style.--crease="{crease_position(grid, fold)}%"
     style.--flap="{100.0 * F64(fold.depth) / F64(grid.span(fold.edge))}%"
+    style.--landing="{100.0 * F64(fold.depth - overhang) / F64(grid.span(fold.edge))}%"
     aria-hidden="true"
   >
     <div class="flap"></div>
     <div class="landing"></div>
+    if overhang > 0 {
+      <div class="overhang"><b>"Overhangs by {words.lines_along(fold.edge, overhang)}"</b></div>
+    }
     for square in grid.squares() key words.square_name(square) {
       if not grid.is_lifted(fold, square) { continue }
       filling = sheet.tiles(square).last()?.filling else continue
       landing = grid.mirror(fold, square)
-      if sheet.tiles(landing).is_empty() {
+      if grid.has(landing) and sheet.tiles(landing).is_empty() {
         <Mark square={landing} class="mark carried"><Food filling={filling}/></Mark>
       }
     }
