@@ -186,3 +186,18 @@ test "nothing in a preview crosses the griddle's frame, whichever edge overhangs
     }
   }
 }
+
+test "each filling on the flap is drawn again above the hatching" {
+  tab = open_script(4)
+  tab.click("Fold 1 row from the top")
+  expect tab.count(css(".flap ~ .lifted")) == 2
+  for selector in [
+    ".buried [data-filling=chili]",
+    ".lowest [data-filling=banana]",
+    ".buried [data-filling=onion]",
+  ] {
+    expect tab.count(css(".lifted {selector}")) == 1
+  }
+
+  expect_to_cover(tab, ".lifted:has([data-filling=onion])", "B1", "B1")
+}

@@ -26,6 +26,11 @@
   background: linear-gradient(transparent 76%, var(--light-square) 0) 0 0 / 100% 8.333%;
 }
 
+/* A flap's hatching stops short of each filling, and a dotted edge takes the place of its stripes. */
+.on-flap { background: var(--light-square); box-shadow: 0 0 0 2px var(--light-square); }
+.on-flap.buried { outline: 2px dotted var(--cocoa); outline-offset: 1px; }
+.on-flap.buried::after { content: none; }
+
 /* Stripes would wash out a filling this small. */
 @container (max-width: 30px) {
   .buried::after { content: none; }

@@ -30,23 +30,27 @@ view FlyingPiece(sheet: Sheet, square: Square, fold: Fold) {
   </div>
 }
 
-// A square shows its highest filling, since that's the one that a fold would touch. Its lowest is
-// in the corner, since that one would come to the top if the square were turned over.
 view Face(sheet: Sheet, square: Square) {
-  tiles = sheet.tiles(square)
-
   <div
     class="face"
     class.dark-square={(square.column + square.row) % 2 == 1}
     class.toasted={sheet.layers(square).count(layer => layer is :dough) > 1}
   >
-    if tiles.last() is some(highest) {
-      <div class="filling" class.buried={sheet.is_bare(square)}>
-        <Food filling={highest.filling}/>
-      </div>
-    }
-    if tiles.size > 1 {
-      <span class="lowest"><Food filling={tiles[0].filling}/></span>
-    }
+    <Fillings sheet={sheet} square={square}/>
   </div>
+}
+
+// A square shows its highest filling, since that's the one that a fold would touch. Its lowest is
+// in the corner, since that one would come to the top if the square were turned over.
+pub view Fillings(sheet: Sheet, square: Square, is_on_flap: Bool = false) {
+  tiles = sheet.tiles(square)
+
+  if tiles.last() is some(highest) {
+    <div class="filling" class.buried={sheet.is_bare(square)} class.on-flap={is_on_flap}>
+      <Food filling={highest.filling}/>
+    </div>
+  }
+  if tiles.size > 1 {
+    <span class="lowest"><Food filling={tiles[0].filling}/></span>
+  }
 }

@@ -4,6 +4,7 @@ import ../rules/preview { Meeting, Verdict }
 import ../shown
 import ../words
 import ./creases { crease_position }
+import ./dough { Fillings }
 import ./pixels { Food }
 
 pub view Marks(fold: Fold) {
@@ -26,6 +27,9 @@ pub view Marks(fold: Fold) {
     for square in grid.squares() key words.square_name(square) {
       if not grid.is_lifted(fold, square) { continue }
       filling = sheet.tiles(square).last()?.filling else continue
+      <Mark square={square} class="mark lifted">
+        <Fillings sheet={sheet} square={square} is_on_flap={true}/>
+      </Mark>
       landing = grid.mirror(fold, square)
       if grid.has(landing) and sheet.tiles(landing).is_empty() {
         <Mark square={landing} class="mark carried"><Food filling={filling}/></Mark>
