@@ -63,20 +63,33 @@ test "the slice draws each filling where it lies, in eight colors" {
   tab = open_script(7)
   tab.click("Skip to the crown")
   drawn = [
-    ("egg", 6, 22), ("chili", 36, 22), ("mince", 36, 30), ("banana", 96, 6), ("chili", 96, 14),
-    ("onion", 96, 22), ("chocolate", 96, 30), ("banana", 96, 38),
+    ("egg", 7, 32), ("chili", 40, 32), ("mince", 40, 44), ("banana", 106, 8), ("chili", 106, 20),
+    ("onion", 106, 32), ("chocolate", 106, 44), ("banana", 106, 56),
   ]
   expect tab.count(css(".morsel")) == drawn.size
   for (name, x, y) in drawn {
     expect tab.count(css(".morsel[data-filling={name}] > [transform='translate({x} {y})']")) == 1
   }
 
-  expect tab.attribute(css(".rosette[transform='translate(111 38)'] > rect"), "fill")
+  expect tab.attribute(css(".rosette[transform='translate(121 54)'] > rect"), "fill")
     == Ink.red.color
-  expect tab.attribute(css(".rosette[transform='translate(111 14)'] > g > path"), "d")
+  expect tab.attribute(css(".rosette[transform='translate(121 18)'] > g > path"), "d")
     == lettering.write("4", :white).patches[0].path
   inked = Ink.all.sum(ink => tab.count(css(".platter [fill='{ink.color}']")))
   expect Ink.all.size == 8 and inked == tab.count(css(".platter path, .platter rect"))
+}
+
+test "the slice has a line between its squares, and dough between its layers" {
+  tab = open_script(7)
+  tab.click("Skip to the crown")
+
+  // These are the gap between the egg and the chili beside it, and the one under that chili.
+  for (ink, run) in [
+    (Ink.dough, "M4 34h34"), (:cocoa, "M38 34h1v"), (:dough, "M39 34h32"), (:dough, "M39 39h32"),
+    (:gold, "M39 40h32"), (:gold, "M39 42h32"), (:dough, "M39 43h32"),
+  ] {
+    expect tab.count(css(".platter [fill='{ink.color}'][d*='{run}']")) == 1
+  }
 }
 
 test "the cook keeps her crown when she takes more" {

@@ -3,9 +3,11 @@ import math { tau }
 import ../rules/menu { Filling }
 import ./sprite { Sprite }
 
-// The fillings take up this width, which three or four columns share evenly.
-pub const inner_width = 120
-pub const layer_height = 8
+// The squares take up this width, which three or four columns share evenly.
+pub const inner_width = 132
+
+// This has room for a seam of filling, and for the dough above and below it.
+pub const layer_height = 12
 pub const crust = 6
 pub const width = inner_width + 2 * crust
 
@@ -36,20 +38,29 @@ pub fn whole(layers: Int) -> Sprite {
   })
 }
 
-pub fn cut_open(layers: Int) -> Sprite {
+// A dark line divides each square from the next, and a toasted sheet of dough each layer.
+pub fn cut_open(layers: Int, columns: Int) -> Sprite {
   painted(width, height(layers), (x, y) => {
     depth = inset(x, y, layers)
-    is_flake = y % 4 == 1 and (x + y * 5) % 19 < 12
+    is_divider = is_between(x, inner_width / columns, columns)
+    is_sheet = [y - 1, y, y + 1].any(row => is_between(row, layer_height, layers))
+    is_toasted = is_between(y, layer_height, layers) and (x + y * 5) % 7 < 4
     if depth < 0 {
       '.'
-    } else if depth < 2 {
+    } else if depth < 2 or is_divider or is_toasted {
       'b'
-    } else if depth < 4 or is_flake {
+    } else if depth < 4 or is_sheet {
       'y'
     } else {
       'd'
     }
   })
+}
+
+// Whether a pixel is on the line between two of `count` cells that lie side by side in the crust.
+fn is_between(pixel: Int, cell_size: Int, count: Int) -> Bool {
+  reach = pixel + 1 - crust
+  0 < reach < cell_size * count and reach % cell_size == 0
 }
 
 // Sunbeams that fan out from the middle of the bottom row.
@@ -157,8 +168,8 @@ const chocolate = """
 
 test "a parcel is the same size whole and cut open" {
   layers = each(0, 1, 30)
-  (outside, inside) = (whole(layers), cut_open(layers))
-  expect (outside.width, outside.height) == (132, 12 + 8 * layers)
+  (outside, inside) = (whole(layers), cut_open(layers, each(3, 4)))
+  expect (outside.width, outside.height) == (144, 12 + 12 * layers)
   expect (inside.width, inside.height) == (outside.width, outside.height)
 }
 

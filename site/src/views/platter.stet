@@ -16,6 +16,9 @@ live layers = max(ceremony.section.layers, fewest_layers)
 live height = max(parcel.height(@layers) + 42, 92)
 live column_width = parcel.inner_width / ceremony.section.columns
 
+// A filling's grain repeats every ten pixels. What's left over keeps it clear of the dividers.
+live seam_width = @column_width / 10 * 10
+
 pub view Platter() {
   table_top = @height - 12
 
@@ -53,14 +56,14 @@ fn left_of(column: Int) -> Int { crust + column * @column_width }
 fn top_of(layer: Int) -> Int { crust + (layer - 1) * layer_height }
 
 view Inside() {
-  <Stamp sprite={parcel.cut_open(@layers)}/>
+  <Stamp sprite={parcel.cut_open(@layers, ceremony.section.columns)}/>
   for index, morsel in ceremony.section.morsels key index {
     if morsel.layer > ceremony.layers_shown { continue }
     <g class="morsel" data-filling={morsel.filling.name}>
       <Stamp
-        sprite={parcel.seam(morsel.filling, @column_width)}
-        x={left_of(morsel.column)}
-        y={top_of(morsel.layer)}
+        sprite={parcel.seam(morsel.filling, @seam_width)}
+        x={left_of(morsel.column) + (@column_width - @seam_width) / 2}
+        y={top_of(morsel.layer) + 2}
       />
     </g>
   }
