@@ -140,3 +140,8 @@ dialog::backdrop { background: rgb(27 18 48 / 0.75); }
 @media (max-width: 600px) {
   .stall:has(.fold-card) :is(.bowls, .trial-controls) { order: 1; }
 }
+
+@media (max-width: 440px) {
+  [role="tablist"] { gap: 3px; }
+  [role="tab"] { padding-inline: 7px; font-size: 12px; }
+}

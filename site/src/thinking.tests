@@ -275,3 +275,15 @@ test "the keys go on working when the focused button is disabled or goes" {
   wait(1s)
   expect turns(tab).size == 3
 }
+
+test "the help explains thinking ahead, lists its keys, and fits a phone" {
+  tab = open_script(0)
+  tab.resize(360, 740)
+  tab.click("Help")
+  tab.click(css("[role=tab]", text: "Think ahead"))
+  expect tab.has_text(css("dialog"), "puts a scratch copy of the duel on the griddle")
+  expect not tab.overflows_horizontally(css("dialog"))
+  expect not tab.overflows_horizontally(css("[role=tablist]"))
+  tab.click("Keys")
+  expect tab.has_text(css("dialog"), "Play my first move")
+}

@@ -9,6 +9,7 @@ import ./pixels { Food, Lettering }
 
 table Topic | title: Str {
   rules     | "Rules"
+  thinking  | "Think ahead"
   recipes   | "Recipes"
   keyboard  | "Keys"
 }
@@ -24,6 +25,7 @@ pub view Primer() {
         <b>"Stay upright. "</b>
         "At {parcel_area} squares the parcel is sliced. Upside-down dishes pay half."
       </li>
+      <li><b>"Think ahead. "</b>"Try a plan on a scratch sheet. She won’t see it."</li>
     </ul>
   </section>
 }
@@ -51,6 +53,7 @@ pub view HelpButton() {
       <tabs.Panel id="help">
         match @topic {
           :rules => <Rules/>
+          :thinking => <Thinking/>
           :recipes => <Recipes/>
           :keyboard => <Keyboard/>
         }
@@ -78,8 +81,9 @@ view Rules() {
       title="A touch"
       text={"""
         Where two squares meet, their highest fillings touch. The dough is so thin that a
-        buried, striped filling still counts. The little picture in a square’s corner is its
-        lowest filling, which comes to the top if that square is folded over.
+        buried filling still counts. It’s striped, or on a flap has a dotted edge. The little
+        picture in a square’s corner is its lowest filling, which comes to the top if that square
+        is folded over.
         """}
     />
     <Rule
@@ -103,6 +107,54 @@ view Rules() {
         At {parcel_area} squares or fewer, the parcel is sliced. Each dish pays its price if
         it’s the right way up, and half if it isn’t, so watch which way its flag points. The
         most coins wins.
+        """}
+    />
+  </ul>
+}
+
+view Thinking() {
+  <ul>
+    <Rule
+      title="A trial"
+      text={"""
+        On your turn, “Think ahead” puts a scratch copy of the duel on the griddle. Move for
+        yourself and for her in turn. You may skip her turn, but not your own. Nothing there is
+        real, and she never learns what you tried.
+        """}
+    />
+    <Rule
+      title="The oil"
+      text={"""
+        The first turn has the present oil, and the second the foretold edge, even if you skip it.
+        Later oil is unknown, and forbids nothing, though the real oil may spoil your plan.
+        """}
+    />
+    <Rule
+      title="Orders"
+      text={"""
+        Anyone’s fold fills your orders. Their replacements stay face down, and can’t be filled. A
+        touch that she may hold is listed as a “maybe” dish, with no owner or price.
+        """}
+    />
+    <Rule
+      title="The end"
+      text={"""
+        At {parcel_area} squares or fewer, the trial stops and says what your dishes would pay.
+        Maybe dishes don’t count.
+        """}
+    />
+    <Rule
+      title="Leaving"
+      text={"""
+        “Step back” undoes a turn, and “Back to the duel” drops the trial. So does “Play my first
+        move”, which then lays that tile for real, or previews that fold and waits for “Fold it!”
+        """}
+    />
+    <Rule
+      title="Two folds"
+      text={"""
+        An order offers “Two folds: show” if a fold, a skip and another fold would fill it. That
+        opens the trial, with the second fold previewed. In the real duel, she won’t skip!
         """}
     />
   </ul>
