@@ -49,6 +49,10 @@ claim before preview.meetings(given, _) {
 // A trial starts from your outlook, and so from nothing that you don't know.
 claim before Trial.new(given) { is_outlook_of(:guest, given) }
 
+// Your only way to make a real move is one that won't while a trial is on the griddle. A new duel
+// is listed because it stops the move that's under way.
+claim never uses duel.play except [shown.play_for_real, duel.begin]
+
 // She always thinks as hard as a logbook says, even when she has to do without a worker.
 claim before mind.choose(_, effort, _) {
   any Logbook.effort(_) returned asked { effort == asked }

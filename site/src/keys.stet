@@ -54,10 +54,13 @@ fn can_use(action: Action) -> Bool {
   }
 }
 
+fn action_of(event: KeyEvent) -> Action? {
+  @listener.press(event, commands.filter(command => can_use(command.id)))
+}
+
 pub fn press(event: KeyEvent) {
   if duel.board.is_finished() { return }
-  usable = commands.filter(command => can_use(command.id))
-  match @listener.press(event, usable) else return {
+  match action_of(event) else return {
     :pick(filling) => {
       aim.pick(filling)
       focus(@cursor)

@@ -23,7 +23,13 @@ pub fn outlook() -> Outlook {
 }
 
 pub fn play(move: Move) {
-  if @scratch is none { duel.play(move) } else { try_out(move) }
+  if @scratch is none { play_for_real(move) } else { try_out(move) }
+}
+
+fn play_for_real(move: Move) {
+  proved require @scratch is none
+
+  duel.play(move)
 }
 
 action try_out(move: Move) {

@@ -62,11 +62,14 @@ pub fn Board.legal_folds(self) -> List<Fold> {
   @sheet.grid.folds().filter(fold => @allows(:fold(fold)))
 }
 
-// One tile of this filling has gone from its bowl to the top of this square, and nothing else on
-// the sheet or in the bowls has changed.
+// The first tile of this filling has gone from its bowl to the top of this square, and nothing else
+// on the sheet or in the bowls has changed.
 pub spec fn is_laid(before: Board, after: Board, filling: Filling, square: Square) -> Bool {
   some(:tile(laid)) = after.sheet.layers(square).last() else return false
+  position = before.supply.find_where(tile => tile.filling == filling) else return false
   laid.filling == filling
+    and laid == before.supply[position]
+    and after.supply == before.supply[..position] + before.supply[position + 1..]
     and after.sheet.grid == before.sheet.grid
     and after.sheet.layers(square) == before.sheet.layers(square) + [Layer.tile(laid)]
     and every other: Square {

@@ -108,3 +108,25 @@ pub proof fn the_preview_is_exact(sheet: Sheet, fold: Fold, onto: Square) {
     landed[seam - 1] == touch.lower and landed[seam] == touch.upper
   }
 }
+
+pub proof fn a_sheet_is_its_layers(one: Sheet, other: Sheet) {
+  require one.grid == other.grid
+  require every square: Square { one.layers(square) == other.layers(square) }
+  claim one == other
+
+  prove every row in 0..one.grid.height {
+    every column in 0..one.grid.width { one.rows[row][column] == other.rows[row][column] }
+  } by {
+    are_alike_at(one, other, Square { column, row })
+  }
+
+  prove every row in 0..one.grid.height { one.rows[row] == other.rows[row] }
+}
+
+proof fn are_alike_at(one: Sheet, other: Sheet, square: Square) {
+  require one.grid == other.grid and one.grid.has(square)
+  require every place: Square { one.layers(place) == other.layers(place) }
+  claim one.rows[square.row][square.column] == other.rows[square.row][square.column]
+
+  prove one.layers(square) == other.layers(square)
+}

@@ -1,11 +1,13 @@
 // Moves that the guest tries out on a copy of the duel. A trial is given an Outlook and never the
 // Game, so it can't give a secret away, or change the duel.
-import ./board { Board, Move }
+import ./board { Board, Move, is_laid }
 import ./game { Dish, Outlook, Turn, dishes_from, hand_size, touches_of }
 import ./menu { Recipe }
 import ./preview { Meeting }
 import ./seat { Seat }
 import ./slice
+
+part proofs/trying
 
 // A turn that was skipped has no move. The fields above `move` are as the turn found them.
 pub data TrialTurn {
@@ -41,6 +43,11 @@ pub fn Trial.play(edit self, move: Move) {
   spec before = old @now.spectacle.board
   spec held = old @now.seat.hand
   spec foretold = touches_of(before, move)
+  claim if move is :lay(filling, square) { is_laid(before, @board(), filling, square) }
+  claim if move is :fold(fold) {
+    @board().sheet == before.sheet.folded(fold) and @board().supply == before.supply
+  }
+
   claim @board().mover != before.mover
   claim @board().oil == before.next_oil and @board().next_oil is none
   claim @now.seat.hand == held.filter(order => not order.is_met_by(foretold))
