@@ -127,6 +127,4 @@ proof fn are_alike_at(one: Sheet, other: Sheet, square: Square) {
   require one.grid == other.grid and one.grid.has(square)
   require every place: Square { one.layers(place) == other.layers(place) }
   claim one.rows[square.row][square.column] == other.rows[square.row][square.column]
-
-  prove one.layers(square) == other.layers(square)
 }
