@@ -1,7 +1,9 @@
 // Thinking ahead on a scratch sheet.
 import test_tabs { BrowserTab, css, open_tab, wait }
 import ./rules/board { Move }
-import ./rules/grid { Fold }
+import ./rules/game { Game }
+import ./rules/grid { Edge, Fold }
+import ./rules/trial { Trial }
 import ./visit { duel_shown, make_moves, open_script, prompt, saved_log, script }
 
 with test_tabs
@@ -286,4 +288,53 @@ test "the help explains thinking ahead, lists its keys, and fits a phone" {
   expect not tab.overflows_horizontally(css("[role=tablist]"))
   tab.click("Keys")
   expect tab.has_text(css("dialog"), "Play my first move")
+}
+
+test "no button appears where Play my first move has just been pressed" {
+  set_time_limit(3m)
+  tab = open_trial(4, 5)
+  tab.resize(each(360, 800, 1280), 1200)
+  pressed = tab.bounding_box("Play my first move")
+  tab.click("Play my first move")
+  for label in ["Think ahead", "Fold it!"] {
+    button = tab.bounding_box(label)
+    expect button.y + button.height <= pressed.y or button.y >= pressed.y + pressed.height
+  }
+}
+
+// Lays every tile, and then folds one row or column at a time.
+fn longest_trial() -> List<Move> {
+  var trial = Trial(Game(5).outlook(:guest))
+  while not trial.board().is_finished() {
+    board = copy trial.board()
+    if board.supply.first() is some(tile) {
+      square = board.sheet.grid.squares().first_where(it => board.is_open(it)) else panic("no room")
+      trial.play(:lay(tile.filling, square))
+    } else {
+      edge: Edge = if board.sheet.grid.width > board.sheet.grid.height { :left } else { :top }
+      trial.play(:fold(Fold { edge, depth: 1 }))
+    }
+  }
+
+  trial.turns.filter_map(turn => turn.move)
+}
+
+test "the longest trial, with all her turns skipped, can be played and taken back" {
+  set_time_limit(3m)
+  tab = open_trial(0, 0)
+  before = duel_shown(tab)
+  for move in longest_trial() {
+    make_moves(tab, [move])
+    tab.press("s")
+  }
+
+  expect turns(tab).size == 71 and prompt(tab).starts_with("Trial over")
+  for _ in 0..71 { tab.press("z") }
+  expect duel_shown(tab) == before and turns(tab).is_empty()
+}
+
+test "clicking at random in a trial never breaks the page" {
+  set_time_limit(3m)
+  tab = open_trial(4, each(5, 7))
+  expect tab.run_random_steps(40) succeeds
 }

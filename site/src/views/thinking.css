@@ -1,5 +1,6 @@
-.trial-controls { display: flex; flex-wrap: wrap; gap: 6px; }
-button { flex: 1 0 40%; padding-inline: 2px; font-size: 13px; }
+.trial-controls { display: grid; grid-template-columns: 1fr 1fr; gap: 6px; margin-bottom: 2px; }
+button { padding: 0 2px; font-size: 13px; line-height: 1.1; white-space: normal; }
+button:only-child { grid-column: 1 / -1; }
 button:disabled { opacity: 0.45; cursor: default; }
 
 .notes {

@@ -9,8 +9,10 @@ pub view TrialControls() {
     // One button leads in and out, so that it keeps the keyboard's focus.
     <ControlButton control={if shown.is_trial { :leave } else { :open }}/>
     if shown.is_trial {
-      <ControlButton control={:play_first}/>
       <ControlButton control={:step_back}/>
+
+      // On the second row, a double click can't go on to press "Think ahead" or "Fold it!".
+      <ControlButton control={:play_first}/>
       <ControlButton control={:skip}/>
     }
   </div>
