@@ -13,7 +13,9 @@ only been tried in Chromium.
 ## How to play
 
 - **Lay a tile:** pick a filling, and then a square. A green + marks a square that lines up an order.
-- **Or fold:** drag the dough or press an arrow, look at what will touch, and press "Fold it!".
+  Point at it, or focus it, to see which.
+- **Or fold:** drag the dough or press an arrow, look at what will touch, and press "Fold it!". If
+  the flap overhangs, the griddle says by how much, and the small picture beside it shows the rest.
 - **From the keyboard,** 1 to 6 pick a filling, the arrows move it or choose a fold, Enter lays and F
   folds. Shift and an arrow looks at the next square, and lists its layers if it's thick.
 - **Think ahead** (T) tries out moves on a scratch sheet. There, S skips her turn, Z steps back, B goes
@@ -125,12 +127,23 @@ tested.
 - Wherever the page asks the cook for a move, it gives her the cook's outlook. The seed for her
   search is a random draw, and not one read from the duel. That the page then plays her move
   unchanged is only tested.
-- Every preview is worked out from your outlook.
+- Every trial starts from your outlook, and every preview is worked out from your outlook or a
+  trial's.
 
 The compiler checks that her remarks are given only the public record, and that neither they nor her
 search read the page's vars. It also keeps the game's var private to `duel`. That module gives the
-views only your outlook, apart from one call that panics unless the duel is over. Claims about a
-page rest on Stet's experimental model of one.
+views, trials and "Two folds" only your outlook, apart from one call that panics unless the duel is
+over. Claims about a page rest on Stet's experimental model of one.
+
+**Thinking ahead** (`rules/trial`, `rules/proofs/trying`, `rules/plans`, `shown` and `app`)
+
+- Any run of moves that can be made for real can be tried. It gives the same sheet, bowls and
+  touches, and fills the same orders of those you held. Any oil that the trial knows is the real oil.
+- A trial draws no order, and foretells no more oil. A skip passes her turn and moves the oil, and
+  leaves the sheet, the bowls and your orders alone. Stepping back undoes a move or a skip exactly.
+- The page starts no real move of yours while a trial is on the griddle.
+- Two folds are found just when no one legal fold makes the recipe, but a legal fold that doesn't end
+  the duel and then any fold would. No other such pair leaves more squares.
 
 **What's saved** (`logbook` and `app`)
 
@@ -149,7 +162,10 @@ page rest on Stet's experimental model of one.
   saved text.
 - The layer and column at which the slice shows each filling and dish.
 - The preview's remarks on what turns over, the list of dishes during a duel, and the hints.
-- The cook's guesses, and her fast copy of the rules.
+- A trial's maybe dishes, its face-down cards and what it would pay. That the save, the tally and her
+  remarks stay as they were, and that she waits.
+- How "Two folds" breaks ties. Its answers are compared with a model that plays every such trial.
+ her fast copy of the rules.
 - Her strength. With a tenth of her usual thinking, she wins at least 15 of 20 set duels against a
   simple computer player. On the page, she punishes a set blunder six times in six for the crown, and
   less than half the time when she's gentle. She hasn't been measured against people.
@@ -160,7 +176,7 @@ page rest on Stet's experimental model of one.
 ## What's checked as it runs
 
 The page checks that a move is still legal when its flap lands, and that the duel is over before
-a view is given both hands. It panics if not.
+a view is given both hands. It also checks that a turn that's skipped is hers. It panics if not.
 
 ## The code
 
@@ -169,13 +185,15 @@ It's all in `site/src`.
 | Where | What |
 |-|-|
 | `rules/` | The game, as plain values and functions |
-| `rules/proofs/` | The proofs about secrets, and the lemmas that the rules' claims rest on |
+| `rules/proofs/` | The proofs about secrets and trials, and the lemmas that the rules' claims rest on |
 | `cook/` | How she guesses and chooses |
 | `art/` | The pictures and the font, as text in eight inks |
 | `duel`, `aim`, `keys`, `ceremony` | The page's state |
+| `shown`, `ahead` | Whether the griddle has the duel or a trial, and the controls for thinking ahead |
 | `logbook`, `patter`, `band`, `speaker` | What's saved, what she says, and the sounds |
 | `views/` | The markup, with a style sheet beside each file |
 
 The page uses Stet's look, icons, dialog, tabs, toasts, tooltips and shortcuts. It leaves out
 extra/data_table, since the recipes and scores are short lists of pictures with nothing to sort or
-filter.
+filter. It leaves out extra/undo too, since a trial has no redo, and already keeps its turns to list
+them.
