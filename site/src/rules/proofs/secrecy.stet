@@ -30,6 +30,10 @@ pub fn a_move_shows_only_what_it_serves(
 
   proof are_served_alike(Recipe.all, touches, one.guest.hand, other.guest.hand, :guest)
   proof are_served_alike(Recipe.all, touches, one.cook.hand, other.cook.hand, :cook)
+
+  // The move's dishes are the only part of the record that's worked out from the hands.
+  (served, other_served) = (one.served_by(touches), other.served_by(touches))
+  prove if were_alike { identical(served, other_served) }
   _ = one.play(move)
   _ = other.play(move)
   prove if were_alike { identical(one.rng, other.rng) }
