@@ -165,7 +165,7 @@ over. Claims about a page rest on Stet's experimental model of one.
 - A trial's maybe dishes, its face-down cards and what it would pay. That the save, the tally and her
   remarks stay as they were, and that she waits.
 - How "Two folds" breaks ties. Its answers are compared with a model that plays every such trial.
- her fast copy of the rules.
+- The cook's guesses, and her fast copy of the rules.
 - Her strength. With a tenth of her usual thinking, she wins at least 15 of 20 set duels against a
   simple computer player. On the page, she punishes a set blunder six times in six for the crown, and
   less than half the time when she's gentle. She hasn't been measured against people.
