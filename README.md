@@ -10,12 +10,22 @@ only been tried in Chromium.
     stet prove --thorough
     stet test --thorough --scripts
 
+## An open question
+
+**Should a last fold's preview name the crown even when that gives her secrets away?** The ticket asks
+for one of three sentences every time. But the winner can depend on her prices, which rule 7 keeps
+until the slicing, or on whether the fold fills an order in her hand. A guest could read those off by
+pointing at each fold in turn. So in just those cases the preview says "The crown would depend on her
+secrets." That's about three last folds in ten, in duels between her and a simple computer player.
+
 ## How to play
 
 - **Lay a tile:** pick a filling, and then a square. A green + marks a square that lines up an order.
   Point at it, or focus it, to see which.
 - **Or fold:** drag the dough or press an arrow, look at what will touch, and press "Fold it!". If
   the flap overhangs, the griddle says by how much, and the small picture beside it shows the rest.
+- **The last fold's preview** says what your dishes would pay and, if you could know it, who would be
+  crowned.
 - **From the keyboard,** 1 to 6 pick a filling, the arrows move it or choose a fold, Enter lays and F
   folds. Shift and an arrow looks at the next square, and lists its layers if it's thick.
 - **Think ahead** (T) tries out moves on a scratch sheet. There, S skips her turn, Z steps back, B goes
@@ -46,6 +56,26 @@ only been tried in Chromium.
 
 The duel, your tally and the sound setting are kept in the browser. A fold is kept from the moment
 that its flap lifts.
+
+### The last fold
+
+Two rules always hold:
+
+1. **Whatever a preview says of the ending, the slicing bears out** if that fold is made.
+2. **Looking at a last fold changes nothing.** The duel, its save and the tally stay as they were.
+
+Its preview, yours or hers, begins with "This is the last fold!", and goes on:
+
+- **"Your dishes would pay 12 coins."** That counts each as it would lie after the fold, including any
+  that the fold serves. A trial counts your real and trial dishes, and says nothing of the crown.
+- **"You would win the crown.", "She would keep the crown." or "You would share the crown."** It says
+  so when every deal that fits what you've seen would end that way. It counts her draws, and knows
+  that she wasn't holding a recipe that touched without being served. It reads nothing into her
+  choice of moves.
+- **Otherwise, "The crown would depend on her secrets."**
+
+At 390 × 800 and at 1366 × 768, all that is on screen with "Fold it!". A screen reader hears it with
+the rest of the preview.
 
 ### Thinking ahead
 
