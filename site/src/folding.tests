@@ -68,7 +68,8 @@ test "the preview tells of dishes that will turn over, and of the last fold" {
 
   late = open_script(6)
   late.click("Fold 1 column from the left")
-  expect late.texts(css(".leaves")) == ["Leaves 2 × 2. This is the last fold!"]
+  expect late.texts(css(".leaves")) == ["Leaves 2 × 2."]
+  expect late.texts(css(".last-fold strong")) == ["This is the last fold!"]
 }
 
 test "only a dish that turns in the guest's favor is marked as good news" {

@@ -105,6 +105,19 @@ pub fn takings(findings: [Finding], player: Player) -> Int {
   findings.filter(finding => finding.dish.owner == player).sum(finding => finding.coins())
 }
 
+// The recipes of those dishes that lie upside down in this sheet.
+pub fn overturned(dishes: [Dish], sheet: Sheet) -> List<Recipe> {
+  stacks = sheet.grid.squares().map(square => sheet.tiles(square))
+  dishes
+    .filter(dish => not stacks.any(tiles => locate(dish, tiles) is some(lie) and lie.is_upright))
+    .map(dish => dish.recipe)
+}
+
+// What these filled orders would pay, if those recipes ended upside down.
+pub fn worth(filled: [Order], upside_down: [Recipe]) -> Int {
+  filled.sum(order => payment(order.price, not upside_down.has(order.recipe)))
+}
+
 // What a customer owes for a filled order, going only by how its two tiles lie in the sheet.
 spec fn owed(order: Order, game: Game) -> Int {
   is_upright = any dish in game.spectacle.on_record() {

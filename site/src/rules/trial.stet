@@ -123,10 +123,5 @@ pub fn Trial.face_down(self) -> Int {
 
 // What the guest's dishes, real and trial, would pay as they now lie.
 pub fn Trial.takings(self) -> Int {
-  preview.placed_dishes(@now.spectacle)
-    .filter(placed => placed.dish.owner == @now.player)
-    .sum(placed => {
-      price = @now.seat.price_of(placed.dish.recipe) else panic("a dish was never ordered")
-      slice.payment(price, placed.is_upright)
-    })
+  slice.worth(@now.seat.filled, slice.overturned(@now.spectacle.dishes(), @board().sheet))
 }

@@ -14,7 +14,7 @@
 .turning { color: #ff9d94; }
 .maybe { color: var(--faint); }
 .good { color: #7ee6a9; }
-.leaves strong { color: var(--gold); }
+.last-fold strong { color: var(--gold); }
 
 .aftermath { display: flex; align-items: center; gap: 12px; }
 .miniature { position: relative; flex: none; }

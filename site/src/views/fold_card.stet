@@ -1,6 +1,7 @@
 // The preview of a fold in words, with the button that makes it.
 import ../aim
 import ../rules/board { is_too_small }
+import ../rules/ending
 import ../rules/grid { Fold }
 import ../rules/preview { PlacedDish, Verdict }
 import ../rules/sheet { Sheet }
@@ -34,6 +35,7 @@ fn is_welcome(turning: PlacedDish) -> Bool {
 
 pub view FoldCard(fold: Fold) {
   meetings = preview.meetings(shown.outlook(), fold)
+  folded = shown.board.sheet.folded(fold)
 
   <section class="fold-card">
     <h2>"What will touch"</h2>
@@ -41,6 +43,7 @@ pub view FoldCard(fold: Fold) {
       <p class="fold-name">"Folding {words.fold_name(fold)}"</p>
       <Buttons/>
       <div class="outcome" aria-live="polite">
+        if is_too_small(folded.grid) { <LastFold fold={fold}/> }
         if meetings.is_empty() { <p>"No fillings will touch."</p> }
         for meeting in meetings key meeting.touch.upper.id {
           <div class="meeting" class.good={meeting.verdict is :fills(_)}>
@@ -57,10 +60,18 @@ pub view FoldCard(fold: Fold) {
             {describe_turn(placed)}
           </p>
         }
-        <Aftermath sheet={shown.board.sheet.folded(fold)}/>
+        <Aftermath sheet={folded}/>
       </div>
     </div>
   </section>
+}
+
+// This comes straight after "Fold it!", so that no list of touches can push it off the screen.
+view LastFold(fold: Fold) {
+  <p class="last-fold" aria-atomic="true">
+    <strong>"This is the last fold!"</strong>
+    " Your dishes would pay {ending.takings(shown.outlook(), fold)} coins."
+  </p>
 }
 
 // A small picture of the folded sheet. It shows an overhang that wouldn't fit on the griddle.
@@ -76,10 +87,7 @@ view Aftermath(sheet: Sheet) {
     >
       <Dough sheet={sheet} in_flight={none}/>
     </div>
-    <p class="leaves">
-      "Leaves {grid.width} × {grid.height}."
-      if is_too_small(grid) { <strong>" This is the last fold!"</strong> }
-    </p>
+    <p class="leaves">"Leaves {grid.width} × {grid.height}."</p>
   </div>
 }
 

@@ -1,0 +1,85 @@
+// What a last fold's preview says of the ending.
+import test_tabs { BrowserTab, becomes_true, css, wait }
+import ./rules/board { Move }
+import ./rules/grid { Edge, Fold, Side }
+import ./visit { duel_shown, make_moves, open_duel, open_script, prompt, script }
+
+with test_tabs
+
+fn open_after(folds: [(Edge, Side)]) -> BrowserTab {
+  open_duel(folds.map(((edge, depth)) => Move.fold(Fold { edge, depth })))
+}
+
+// This looks only in the part of the preview that a screen reader announces.
+fn expect_ending(tab: BrowserTab, sentences: Str) {
+  expect tab.texts(css(".outcome[aria-live=polite] .last-fold"))
+    == ["This is the last fold! {sentences}"]
+}
+
+fn expect_slicing(tab: BrowserTab, yours: Int, hers: Int) {
+  expect becomes_true(5s, () => tab.is_visible("Skip to the crown"))
+  tab.click("Skip to the crown")
+  expect tab.texts(css(".takings")) == ["{yours} coins", "{hers} coins"]
+}
+
+test "looking at a winning last fold changes nothing, and making it wins" {
+  tab = open_script(6)
+  (before, saved) = (duel_shown(tab), tab.stored(:local, "duel"))
+  tab.click("Fold 1 column from the left")
+  expect_ending(tab, "Your dishes would pay 12 coins.")
+  wait(1m)
+  expect prompt(tab) == "Your turn: lay or fold" and duel_shown(tab) == before
+  expect tab.stored(:local, "duel") == saved and tab.stored(:local, "tally") is none
+  tab.click("Fold it!")
+  expect_slicing(tab, 12, 6)
+}
+
+test "a dish that the last fold turns back pays in full, by pointer or by key" {
+  tab = open_script(6)
+  if each(true, false) { tab.hover("Fold 1 row from the bottom") } else { tab.press("up") }
+  expect tab.texts(css(".turning.good")).has("Your Monsoon turns right way up.")
+  expect_ending(tab, "Your dishes would pay 16 coins.")
+}
+
+test "a dish that the last fold serves is counted" {
+  tab = open_after([(:left, 4), (:right, 2), (:bottom, 4), (:bottom, 1)])
+  tab.click("Fold 2 rows from the bottom")
+  expect tab.has_text(css(".meeting.good"), "Your Spice Island, for 6!")
+  expect_ending(tab, "Your dishes would pay 6 coins.")
+  tab.click("Fold it!")
+  expect_slicing(tab, 6, 0)
+}
+
+test "a last fold that turns your dish over can lose" {
+  tab = open_after([(:top, 4), (:right, 5), (:bottom, 2), (:bottom, 1)])
+  tab.click("Fold 2 columns from the right")
+  expect tab.texts(css(".turning")).has("Your Spice Island turns upside down.")
+  expect_ending(tab, "Your dishes would pay 3 coins.")
+  tab.click("Fold it!")
+  expect_slicing(tab, 3, 8)
+}
+
+test "a last fold can tie, and a fold that isn't the last says nothing of the ending" {
+  tab = open_after([(:bottom, 6), (:bottom, 3), (:right, 4), (:top, 1)])
+  tab.click("Fold 1 row from the bottom")
+  expect_ending(tab, "Your dishes would pay 0 coins.")
+  tab.click("Fold 3 columns from the right")
+  expect tab.texts(css(".leaves")) == ["Leaves 3 × 2."]
+  for words in ["last fold", "would pay", "crown"] {
+    expect not tab.has_text(css(".fold-card"), words)
+  }
+}
+
+test "her last fold's preview tells the guest's ending" {
+  tab = open_after([(:top, 4), (:right, 5), (:bottom, 3), (:top, 2), (:bottom, 1)])
+  expect becomes_true(3s, () => prompt(tab) == "She’s about to fold")
+  expect_ending(tab, "Your dishes would pay 0 coins.")
+}
+
+test "a trial's last fold counts real and trial dishes, and crowns nobody" {
+  tab = open_script(4)
+  tab.click("Think ahead")
+  make_moves(tab, script[4..6])
+  tab.click("Fold 1 column from the left")
+  expect_ending(tab, "Your dishes would pay 12 coins.")
+}

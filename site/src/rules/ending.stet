@@ -1,0 +1,17 @@
+// How the duel would end after a last fold, from only what the guest knows.
+import ./game { Outlook, Spectacle }
+import ./grid { Fold }
+import ./menu { Recipe }
+import ./slice
+
+// What the player's dishes would pay after this fold, including any that it serves.
+pub fn takings(outlook: Outlook, fold: Fold) -> Int {
+  touches = outlook.spectacle.board.sheet.touches(fold)
+  served = outlook.seat.hand.filter(order => order.is_met_by(touches))
+  slice.worth(outlook.seat.filled + served, upside_down_after(outlook.spectacle, fold))
+}
+
+// A dish that the fold itself serves is never among these, since it lands the right way up.
+fn upside_down_after(spectacle: Spectacle, fold: Fold) -> List<Recipe> {
+  slice.overturned(spectacle.dishes(), spectacle.board.sheet.folded(fold))
+}
