@@ -71,10 +71,11 @@ pub fn deck(edit rng: Rng) -> List<Order> {
   claim result.size == Recipe.all.size
 
   recipes = rng.sample(Recipe.all, Recipe.all.size)
-
-  // Prices go round in turn, so that both opening hands are worth the same.
-  List.filled_by(recipes.size, i => Order { recipe: recipes[i], price: prices[i % prices.size] })
+  List.filled_by(recipes.size, i => Order { recipe: recipes[i], price: price_at(i) })
 }
+
+// Prices go round the deck in turn, so that both opening hands are worth the same.
+pub fn price_at(position: Int) -> Int { prices[position % prices.size] }
 
 // The oil never spits at the same edge twice running.
 pub fn edge_after(edge: Edge, edit rng: Rng) -> Edge {
