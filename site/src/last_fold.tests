@@ -26,7 +26,7 @@ test "looking at a winning last fold changes nothing, and making it wins" {
   tab = open_script(6)
   (before, saved) = (duel_shown(tab), tab.stored(:local, "duel"))
   tab.click("Fold 1 column from the left")
-  expect_ending(tab, "Your dishes would pay 12 coins.")
+  expect_ending(tab, "Your dishes would pay 12 coins. You would win the crown.")
   wait(1m)
   expect prompt(tab) == "Your turn: lay or fold" and duel_shown(tab) == before
   expect tab.stored(:local, "duel") == saved and tab.stored(:local, "tally") is none
@@ -38,14 +38,14 @@ test "a dish that the last fold turns back pays in full, by pointer or by key" {
   tab = open_script(6)
   if each(true, false) { tab.hover("Fold 1 row from the bottom") } else { tab.press("up") }
   expect tab.texts(css(".turning.good")).has("Your Monsoon turns right way up.")
-  expect_ending(tab, "Your dishes would pay 16 coins.")
+  expect_ending(tab, "Your dishes would pay 16 coins. You would win the crown.")
 }
 
 test "a dish that the last fold serves is counted" {
   tab = open_after([(:left, 4), (:right, 2), (:bottom, 4), (:bottom, 1)])
   tab.click("Fold 2 rows from the bottom")
   expect tab.has_text(css(".meeting.good"), "Your Spice Island, for 6!")
-  expect_ending(tab, "Your dishes would pay 6 coins.")
+  expect_ending(tab, "Your dishes would pay 6 coins. You would win the crown.")
   tab.click("Fold it!")
   expect_slicing(tab, 6, 0)
 }
@@ -54,7 +54,7 @@ test "a last fold that turns your dish over can lose" {
   tab = open_after([(:top, 4), (:right, 5), (:bottom, 2), (:bottom, 1)])
   tab.click("Fold 2 columns from the right")
   expect tab.texts(css(".turning")).has("Your Spice Island turns upside down.")
-  expect_ending(tab, "Your dishes would pay 3 coins.")
+  expect_ending(tab, "Your dishes would pay 3 coins. She would keep the crown.")
   tab.click("Fold it!")
   expect_slicing(tab, 3, 8)
 }
@@ -62,7 +62,7 @@ test "a last fold that turns your dish over can lose" {
 test "a last fold can tie, and a fold that isn't the last says nothing of the ending" {
   tab = open_after([(:bottom, 6), (:bottom, 3), (:right, 4), (:top, 1)])
   tab.click("Fold 1 row from the bottom")
-  expect_ending(tab, "Your dishes would pay 0 coins.")
+  expect_ending(tab, "Your dishes would pay 0 coins. You would share the crown.")
   tab.click("Fold 3 columns from the right")
   expect tab.texts(css(".leaves")) == ["Leaves 3 × 2."]
   for words in ["last fold", "would pay", "crown"] {
@@ -73,7 +73,7 @@ test "a last fold can tie, and a fold that isn't the last says nothing of the en
 test "her last fold's preview tells the guest's ending" {
   tab = open_after([(:top, 4), (:right, 5), (:bottom, 3), (:top, 2), (:bottom, 1)])
   expect becomes_true(3s, () => prompt(tab) == "She’s about to fold")
-  expect_ending(tab, "Your dishes would pay 0 coins.")
+  expect_ending(tab, "Your dishes would pay 0 coins. She would keep the crown.")
 }
 
 test "a trial's last fold counts real and trial dishes, and crowns nobody" {
@@ -82,4 +82,61 @@ test "a trial's last fold counts real and trial dishes, and crowns nobody" {
   make_moves(tab, script[4..6])
   tab.click("Fold 1 column from the left")
   expect_ending(tab, "Your dishes would pay 12 coins.")
+}
+
+test "the crown isn't named when that would give away her price" {
+  // Her one dish ends the right way up, and may be worth 4, 6 or 8.
+  tab = open_after([(:left, 4), (:right, 3), (:bottom, 4), (:top, 2)])
+  tab.click("Fold 1 row from the top")
+  expect_ending(tab, "Your dishes would pay 6 coins. The crown would depend on her secrets.")
+  tab.click("Fold it!")
+  expect_slicing(tab, 6, 6)
+}
+
+test "a last fold reads the same whether or not she holds what it would make" {
+  (arrow, hers) = each(("Fold 1 row from the top", 0), ("Fold 1 column from the right", 8))
+  tab = open_after([(:bottom, 4), (:right, 4), (:right, 1), (:bottom, 2)])
+  tab.click(arrow)
+  expect_ending(tab, "Your dishes would pay 0 coins. The crown would depend on her secrets.")
+  tab.click("Fold it!")
+  expect_slicing(tab, 0, hers)
+}
+
+test "nor does her own preview give her hand away" {
+  tab = open_after([(:left, 2), (:right, 2), (:bottom, 4), (:left, 2), (:bottom, 1)])
+  expect becomes_true(3s, () => prompt(tab) == "She’s about to fold")
+  expect_ending(tab, "Your dishes would pay 0 coins. The crown would depend on her secrets.")
+}
+
+test "the crown is named when counting her draws settles it" {
+  // One of her two dishes turns over. Two 4s would pay just 6, but she has held only one.
+  tab = open_after([(:top, 4), (:right, 5), (:left, 4), (:bottom, 2)])
+  tab.click("Fold 1 row from the bottom")
+  expect_ending(tab, "Your dishes would pay 6 coins. She would keep the crown.")
+  tab.click("Fold it!")
+  expect_slicing(tab, 6, 10)
+}
+
+fn expect_in_reach(tab: BrowserTab, height: Int) {
+  // The banner is still at the top, so nothing has scrolled.
+  expect tab.bounding_box(css(".banner")).y == 0.0 and not tab.overflows_horizontally(css("html"))
+  for target in ["Fold it!", css(".last-fold")] {
+    box = tab.bounding_box(target)
+    expect box.y + box.height <= F64(height)
+  }
+}
+
+test "the ending is on screen with Fold it!, on a phone and on a laptop" {
+  set_time_limit(3m)
+  (width, height) = each((390, 800), (1366, 768))
+  tab = open_script(6)
+  tab.resize(width, height)
+  tab.tap("Fold 1 row from the bottom")
+  expect_ending(tab, "Your dishes would pay 16 coins. You would win the crown.")
+  expect_in_reach(tab, height)
+
+  tab.press("t")
+  tab.tap("Fold 1 row from the bottom")
+  expect_ending(tab, "Your dishes would pay 16 coins.")
+  expect_in_reach(tab, height)
 }

@@ -138,3 +138,16 @@ test "the crown is named just when every deal that fits would end the same way" 
     }
   }
 }
+
+test "whichever last fold she has to choose from, its preview says that she keeps the crown" {
+  var game = Game(5)
+  for (edge, depth) in [(Edge.top, 4), (:right, 5), (:bottom, 3), (:top, 2), (:bottom, 1)] {
+    expect game.play(:fold(Fold { edge, depth }))
+  }
+
+  folds = game.spectacle.board.legal_folds()
+  expect folds.size == 8 and last_folds(game.spectacle.board) == folds
+  for fold in folds {
+    expect takings(game.outlook(:guest), fold) == 0 and crown(game.outlook(:guest), fold) == :kept
+  }
+}

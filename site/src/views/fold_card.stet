@@ -1,7 +1,8 @@
 // The preview of a fold in words, with the button that makes it.
 import ../aim
+import ../duel
 import ../rules/board { is_too_small }
-import ../rules/ending
+import ../rules/ending { Crown }
 import ../rules/grid { Fold }
 import ../rules/preview { PlacedDish, Verdict }
 import ../rules/sheet { Sheet }
@@ -31,6 +32,13 @@ fn describe_turn(placed: PlacedDish) -> Text {
 
 fn is_welcome(turning: PlacedDish) -> Bool {
   turning.owner() is some(owner) and turning.is_upright == (owner == :cook)
+}
+
+table foretell(crown: Crown?) -> Str {
+  some(:won) => "You would win the crown."
+  some(:kept) => "She would keep the crown."
+  some(:shared) => "You would share the crown."
+  none => "The crown would depend on her secrets."
 }
 
 pub view FoldCard(fold: Fold) {
@@ -71,6 +79,7 @@ view LastFold(fold: Fold) {
   <p class="last-fold" aria-atomic="true">
     <strong>"This is the last fold!"</strong>
     " Your dishes would pay {ending.takings(shown.outlook(), fold)} coins."
+    if not shown.is_trial { " {foretell(ending.crown(duel.guests_outlook(), fold))}" }
   </p>
 }
 
