@@ -140,3 +140,11 @@ test "the ending is on screen with Fold it!, on a phone and on a laptop" {
   expect_ending(tab, "Your dishes would pay 16 coins.")
   expect_in_reach(tab, height)
 }
+
+test "the help says what a last fold's preview tells, in a duel and in a trial" {
+  tab = open_script(0)
+  tab.click("Help")
+  expect tab.has_text(css("dialog"), "what your dishes would pay, and who would be crowned")
+  tab.click(css("[role=tab]", text: "Think ahead"))
+  expect tab.has_text(css("dialog"), "a trial crowns nobody")
+}

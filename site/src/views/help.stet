@@ -109,6 +109,13 @@ view Rules() {
         most coins wins.
         """}
     />
+    <Rule
+      title="The last fold"
+      text={"""
+        Its preview says what your dishes would pay, and who would be crowned. If that depends on
+        her secret prices or orders, you’ll have to wait for the slicing.
+        """}
+    />
   </ul>
 }
 
@@ -140,7 +147,7 @@ view Thinking() {
       title="The end"
       text={"""
         At {parcel_area} squares or fewer, the trial stops and says what your dishes would pay.
-        Maybe dishes don’t count.
+        So does the last fold’s preview, but a trial crowns nobody. Maybe dishes don’t count.
         """}
     />
     <Rule
