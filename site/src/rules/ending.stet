@@ -5,6 +5,8 @@ import ./menu { Recipe }
 import ./reckoning
 import ./slice
 
+part proofs/foretelling
+
 pub type Crown = won | kept | shared
 
 // What the player's dishes would pay after this fold, including any that it serves.

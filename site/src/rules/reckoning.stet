@@ -58,7 +58,7 @@ fn Reckoning.after(self, turn: Turn, upside_down: [Recipe]) -> Reckoning {
     for split in splits(guess.hand, touched, served) {
       if split.filled.size != served.size { continue }
       coins = guess.coins + slice.worth(split.filled, upside_down)
-      guesses.add(Guess { hand: split.kept + drawn, coins })
+      guesses.add(Guess { hand: split.kept + copy drawn, coins })
     }
   }
 

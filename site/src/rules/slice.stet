@@ -107,15 +107,42 @@ pub fn takings(findings: [Finding], player: Player) -> Int {
 
 // The recipes of those dishes that lie upside down in this sheet.
 pub fn overturned(dishes: [Dish], sheet: Sheet) -> List<Recipe> {
-  stacks = sheet.grid.squares().map(square => sheet.tiles(square))
-  dishes
-    .filter(dish => not stacks.any(tiles => locate(dish, tiles) is some(lie) and lie.is_upright))
-    .map(dish => dish.recipe)
+  claim every recipe: Recipe {
+    result.has(recipe) == any dish in dishes {
+      dish.recipe == recipe and not sheet.has_on(dish.upper, dish.lower)
+    }
+  }
+
+  dishes.filter(dish => not lies_upright(dish, sheet)).map(dish => dish.recipe)
+}
+
+fn lies_upright(dish: Dish, sheet: Sheet) -> Bool {
+  claim result == sheet.has_on(dish.upper, dish.lower)
+
+  squares = sheet.grid.squares()
+  for at, square in squares {
+    invariant every passed in squares[..at] {
+      not rests_on(sheet.tiles_at(passed), dish.upper, dish.lower)
+    }
+
+    tiles = sheet.tiles(square)
+    for height in 1..tiles.size {
+      if tiles[height - 1] == dish.lower and tiles[height] == dish.upper { return true }
+    }
+  }
+
+  false
 }
 
 // What these filled orders would pay, if those recipes ended upside down.
 pub fn worth(filled: [Order], upside_down: [Recipe]) -> Int {
+  claim result == due(filled, upside_down)
+
   filled.sum(order => payment(order.price, not upside_down.has(order.recipe)))
+}
+
+pub spec fn due(filled: [Order], upside_down: [Recipe]) -> Int {
+  filled.sum(order => if upside_down.has(order.recipe) { order.price / 2 } else { order.price })
 }
 
 // What a customer owes for a filled order, going only by how its two tiles lie in the sheet.

@@ -35,10 +35,10 @@ fn is_welcome(turning: PlacedDish) -> Bool {
 }
 
 table foretell(crown: Crown?) -> Str {
-  some(:won) => "You would win the crown."
-  some(:kept) => "She would keep the crown."
+  some(:won)    => "You would win the crown."
+  some(:kept)   => "She would keep the crown."
   some(:shared) => "You would share the crown."
-  none => "The crown would depend on her secrets."
+  none          => "The crown would depend on her secrets."
 }
 
 pub view FoldCard(fold: Fold) {

@@ -113,3 +113,39 @@ proof fn same_recipes_are_same_orders(paid: [Order], filled: [Order], order: Ord
 
   prove filled.count_of(order) <= copies(filled, order.recipe)
 }
+
+// `worth` is what the slicing pays, if it's told truly which dishes lie upside down.
+pub proof fn is_paid_its_worth(
+  game: Game,
+  section: CrossSection,
+  player: Player,
+  upside_down: [Recipe],
+) {
+  require section == CrossSection(game)
+  require every recipe: Recipe {
+    upside_down.has(recipe) == any dish in game.spectacle.on_record() {
+      dish.recipe == recipe and not game.spectacle.board.sheet.has_on(dish.upper, dish.lower)
+    }
+  }
+
+  claim takings(section.findings, player) == due(game.seat_of(player).filled, upside_down)
+
+  each_filled_order_is_paid_once(game, section, player)
+  prove every order in game.seat_of(player).filled {
+    owed(order, game) == if upside_down.has(order.recipe) { order.price / 2 } else { order.price }
+  } by {
+    prove copies(game.seat_of(player).filled, order.recipe) > 0
+    prove servings(game.spectacle.on_record(), player, order.recipe) > 0
+    prove every dish in game.spectacle.on_record() {
+      every other in game.spectacle.on_record() { other.recipe != dish.recipe or other == dish }
+    } by {
+      is_the_only_dish(dish, game)
+    }
+  }
+
+  sum_same(
+    game.seat_of(player).filled,
+    order => owed(order, game),
+    order => if upside_down.has(order.recipe) { order.price / 2 } else { order.price },
+  )
+}
