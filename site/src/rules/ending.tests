@@ -130,7 +130,7 @@ test "the crown is named just when every deal that fits would end the same way" 
         totals.add(filled.sum(it => if halved.has(it.recipe) { it.price / 2 } else { it.price }))
       }
 
-      expect reckoning.cooks_takings(outlook, fold, halved) == totals
+      expect Set.of(reckoning.cooks_takings(outlook, fold, halved)) == totals
       yours = slice.takings(findings, :guest)
       expect (crown(outlook, fold) == :won) == totals.all(hers => yours > hers)
       expect (crown(outlook, fold) == :kept) == totals.all(hers => yours < hers)
