@@ -9,6 +9,7 @@ import ./keys
 import ./logbook { Logbook }
 import ./patter
 import ./rules/board { Player }
+import ./rules/ending
 import ./rules/game { Game, Outlook }
 import ./rules/preview
 import ./rules/trial { Trial }
@@ -42,9 +43,11 @@ claim before mind.choose(_, _, seed) {
 claim never uses hunch.hunches except [mind.choose]
 
 // Nor does a preview show you hers, even when the fold is her own.
-claim before preview.meetings(given, _) {
-  is_outlook_of(:guest, given) or any Trial.outlook(_) returned tried { identical(tried, given) }
-}
+claim before preview.meetings(given, _) { is_yours_or_a_trials(given) }
+claim before ending.takings(given, _) { is_yours_or_a_trials(given) }
+
+// The crown is foretold from your outlook alone, so it can't hint at her prices either.
+claim before ending.crown(given, _) { is_outlook_of(:guest, given) }
 
 // A trial starts from your outlook, and so from nothing that you don't know.
 claim before Trial.new(given) { is_outlook_of(:guest, given) }
@@ -60,6 +63,10 @@ claim before mind.choose(_, effort, _) {
 
 spec fn is_outlook_of(owner: Player, given: Outlook) -> Bool {
   any Game.outlook(_, player) returned outlook { player == owner and identical(outlook, given) }
+}
+
+spec fn is_yours_or_a_trials(given: Outlook) -> Bool {
+  is_outlook_of(:guest, given) or any Trial.outlook(_) returned tried { identical(tried, given) }
 }
 
 view Page() {

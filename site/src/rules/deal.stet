@@ -69,6 +69,7 @@ spec fn is_made_from(sheet: Sheet, tiles: [Tile]) -> Bool {
 pub fn deck(edit rng: Rng) -> List<Order> {
   claim every recipe: Recipe { copies(result, recipe) <= 1 }
   claim result.size == Recipe.all.size
+  claim every position, order in result { order.price == price_at(position) }
 
   recipes = rng.sample(Recipe.all, Recipe.all.size)
   List.filled_by(recipes.size, i => Order { recipe: recipes[i], price: price_at(i) })

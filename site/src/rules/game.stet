@@ -8,6 +8,7 @@ import ./seat { Order, Seat, copies, makes }
 import ./sheet { Sheet, Touch }
 import ./stack { Tile }
 
+part proofs/drawing
 part proofs/secrecy
 part proofs/serving
 
@@ -69,6 +70,7 @@ fn Spectacle.record(edit self, move: Move, take served: List<Dish>) {
   claim @on_record() == (old self).on_record() + old served
   claim @turns.size == old @turns.size + 1 and @turns[..old @turns.size] == old @turns
   claim @turns.last() is some(turn) and turn.before == @board and turn.move == move
+  claim @turns.last() is some(turn) and turn.served == old served
 
   @turns.push(Turn { before: @board, move, served })
 }
@@ -120,6 +122,7 @@ pub fn Game.play(edit self, move: Move) -> Bool {
     @spectacle.turns.last() is some(turn)
       and turn.before == old @spectacle.board
       and turn.move == move
+      and turn.served == (old self).served_by(foretold)
       and @spectacle.turns[..@spectacle.turns.size - 1] == old @spectacle.turns
   }
 

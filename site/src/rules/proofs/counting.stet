@@ -26,7 +26,7 @@ pub spec fn is_hidden(orders: [Order], outlook: Outlook) -> Bool {
   }
 }
 
-spec fn met(orders: [Order], touches: [Touch]) -> [Order] {
+pub spec fn met(orders: [Order], touches: [Touch]) -> [Order] {
   orders.filter(order => order.is_met_by(touches))
 }
 
