@@ -175,15 +175,6 @@ fn Guess.after(
     coins: @coins + slice.worth(split.filled, upside_down),
   })
 
-  prove every split in ways {
-    if split.filled.size == served.size {
-      any guess in found {
-        guess.hand == split.kept + drawn
-          and guess.coins == @coins + slice.due(split.filled, upside_down)
-      }
-    }
-  }
-
   prove every before: Seat {
     every after: Seat {
       if @is_true_to(before, upside_down) and moves_on(before, touched, served, drawn, after) {
@@ -191,12 +182,10 @@ fn Guess.after(
       }
     }
   } by {
-    prove can_split(@hand, before.hand, touched, served)
     prove every split in ways {
       if split.is_true_to(before.hand, touched) { has_the_truth(found, after, upside_down) }
     } by {
       prove fits(split.kept + drawn, after.hand)
-      prove slice.due(after.filled, upside_down) == @coins + slice.due(split.filled, upside_down)
     }
   }
 
@@ -236,7 +225,6 @@ fn splits(hand: [Card], touched: [Recipe], fillable: [Recipe]) -> List<Split> {
   } by {
     spec rest = orders[..orders.size - 1]
     the_rest_are_distinct(orders)
-    prove can_split(hand[..hand.size - 1], rest, touched, fillable)
     prove any split in earlier { split.is_true_to(rest, touched) }
     prove every split in earlier {
       if split.is_true_to(rest, touched) {
@@ -284,7 +272,6 @@ fn can_be_dealt(hand: [Card], recipes: [Recipe]) -> Bool {
     } by {
       spec rest = orders[..orders.size - 1]
       the_rest_are_distinct(orders)
-      prove fits(hand[..hand.size - 1], rest)
       prove not is_dealt_from(rest, others)
     }
   }

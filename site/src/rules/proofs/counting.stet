@@ -118,9 +118,6 @@ proof fn the_rest_are_distinct(orders: [Order]) {
   spec rest = orders[..orders.size - 1]
   claim are_distinct(rest)
   claim every order in rest { order.recipe != orders[orders.size - 1].recipe }
-
-  prove orders == rest + [orders[orders.size - 1]]
-  prove copies(rest, orders[orders.size - 1].recipe) == 0
 }
 
 proof fn takes_one_more(

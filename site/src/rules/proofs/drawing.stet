@@ -9,16 +9,14 @@ pub fn replay_with_seats(seed: Int, moves: [Move]) -> (Game, List<Seat>) {
 
   var game = Game(seed)
   var seats: List<Seat> = [game.cook]
-  prove game.is_dealt_in_turn()
   prove are_priced_from(game.cook.hand, 15)
   for move in moves {
+    // This is why the guest can tell the price of each order that she draws.
     invariant game.is_dealt_in_turn()
     invariant explains(seats, game.spectacle.turns) and seats.last() == game.cook
 
     if not game.spectacle.board.allows(move) { continue }
-    spec earlier = game.spectacle.turns
     play_in_turn(edit game, move)
-    proof explains_one_more(seats, earlier, game.cook, game.spectacle.turns)
     seats.push(game.cook)
   }
 
@@ -44,8 +42,6 @@ fn play_in_turn(edit game: Game, move: Move) {
   served = before.served_by(touches)
   _ = game.play(move)
   spec turn = game.spectacle.turns[game.spectacle.turns.size - 1]
-  prove game.spectacle.turns == before.spectacle.turns + [turn]
-  prove turn.served == served
   proof is_served_what_is_met(before, touches, served, :guest)
   proof is_served_what_is_met(before, touches, served, :cook)
   proof draws_in_turn(before, turn, touches, game)
@@ -94,14 +90,6 @@ proof fn draws_in_turn(before: Game, turn: Turn, touches: [Touch], after: Game) 
   prove are_priced_from(drawn(cook_kept, before.deck[..top]), top)
   prove after.cook.hand[cook_kept.size..] == drawn(cook_kept, before.deck[..top])
   prove every order in cook_met { served_to(turn.served, :cook).has(order.recipe) }
-}
-
-proof fn explains_one_more(seats: [Seat], earlier: [Turn], seat: Seat, turns: [Turn]) {
-  require explains(seats, earlier) and turns.size > 0 and turns == earlier + [turns[turns.size - 1]]
-  require follows(seats[earlier.size], turns[earlier.size], left_after(earlier), seat)
-  claim explains(seats + [seat], turns)
-
-  prove every i in 0..=earlier.size { turns[..i] == earlier[..i] }
 }
 
 pub proof fn her_hand_is_hidden(game: Game) {

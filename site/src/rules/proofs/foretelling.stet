@@ -33,7 +33,6 @@ pub fn the_slicing_crowns_as_foretold(seed: Int, moves: [Move], fold: Fold) -> B
     hers,
   )
   prove yours == takings(outlook, fold)
-  prove reckoning.cooks_takings(outlook, fold, upside_down_after(outlook.spectacle, fold)).has(hers)
   CrossSection(after).winner() == match foretold {
     :won => some(Player.guest)
     :kept => some(Player.cook)

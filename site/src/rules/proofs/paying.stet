@@ -142,10 +142,4 @@ pub proof fn is_paid_its_worth(
       is_the_only_dish(dish, game)
     }
   }
-
-  sum_same(
-    game.seat_of(player).filled,
-    order => owed(order, game),
-    order => if upside_down.has(order.recipe) { order.price / 2 } else { order.price },
-  )
 }
