@@ -1,8 +1,10 @@
 // What a last fold's preview says of the ending.
 import test_tabs { BrowserTab, becomes_true, css, wait }
 import ./rules/board { Move }
+import ./rules/ending { endgames, last_folds }
 import ./rules/grid { Edge, Fold, Side }
 import ./visit { duel_shown, make_moves, open_duel, open_script, prompt, script }
+import ./words
 
 with test_tabs
 
@@ -139,6 +141,21 @@ test "the ending is on screen with Fold it!, on a phone and on a laptop" {
   tab.tap("Fold 1 row from the bottom")
   expect_ending(tab, "Your dishes would pay 16 coins.")
   expect_in_reach(tab, height)
+}
+
+test "the ending is still on screen when a dozen dishes have used up the deck" {
+  set_time_limit(3m)
+  (width, height) = each((390, 800), (1366, 768))
+  game =
+    endgames(5, true).last_where(it => it.spectacle.board.mover == :guest) else panic("no turn")
+  expect game.spectacle.dishes().size >= 12
+  tab = open_duel(game.spectacle.turns.map(turn => turn.move))
+  tab.resize(width, height)
+  for fold in last_folds(game.spectacle.board) {
+    tab.tap("Fold {words.fold_name(fold)}")
+    expect tab.has_text(css(".last-fold"), "crown")
+    expect_in_reach(tab, height)
+  }
 }
 
 test "the help says what a last fold's preview tells, in a duel and in a trial" {

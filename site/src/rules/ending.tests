@@ -46,12 +46,12 @@ fn hungry_move(board: Board, wanted: [Order], edit rng: Rng) -> Move {
   best
 }
 
-fn last_folds(board: Board) -> List<Fold> {
+pub fn last_folds(board: Board) -> List<Fold> {
   board.legal_folds().filter(fold => is_too_small(board.sheet.grid.folded(fold)))
 }
 
 // The duel as it stood, on each turn when either player could have ended it.
-fn endgames(seed: Int, is_feast: Bool) -> List<Game> {
+pub fn endgames(seed: Int, is_feast: Bool) -> List<Game> {
   finished = if is_feast { feast(seed) } else { random_duel(seed) }
   var game = Game(seed), found = List<Game>()
   for turn in finished.spectacle.turns {

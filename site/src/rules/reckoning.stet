@@ -58,6 +58,7 @@ pub fn cooks_takings(outlook: Outlook, fold: Fold, upside_down: [Recipe]) -> Lis
   totals
 }
 
+// Her totals if this guess is right, for each way in which unseen recipes could make up her hand.
 fn Guess.totals(self, touches: [Touch], unseen: [Recipe], upside_down: [Recipe]) -> List<Int> {
   claim every seat: Seat {
     if @is_true_to(seat, upside_down) and is_dealt_from(seat.hand, unseen) {
@@ -120,6 +121,8 @@ fn reckon(turns: [Turn], upside_down: [Recipe]) -> List<Guess> {
   guesses
 }
 
+// Keeps the guesses that explain one more turn. Those that come out alike are merged, or else each
+// dish of hers could triple their number.
 fn guess_again(guesses: [Guess], turn: Turn, deck_size: Int, upside_down: [Recipe]) -> List<Guess> {
   claim every before: Seat {
     every after: Seat {
