@@ -148,6 +148,12 @@ tested.
 - The slicing finds every dish once. A player is paid for each order that they filled, and for
   nothing else: its price if it lies the right way up, and half if it doesn't. The most coins wins.
 
+**The last fold** (`rules/ending`, `reckoning` and `rules/proofs/foretelling`)
+
+- What it says that your dishes would pay is what the slicing pays you after that fold.
+- After any deal and any moves, a crown that it names is the one that the slicing gives. That it
+  names one whenever you could know is only tested.
+
 **Secrets** (`rules/proofs/secrecy` and `app`)
 
 - What the game tells a player, which is their outlook, doesn't depend on the other's hand and
@@ -158,7 +164,7 @@ tested.
   search is a random draw, and not one read from the duel. That the page then plays her move
   unchanged is only tested.
 - Every trial starts from your outlook, and every preview is worked out from your outlook or a
-  trial's.
+  trial's. A last fold's crown is worked out from your outlook alone.
 
 The compiler checks that her remarks are given only the public record, and that neither they nor her
 search read the page's vars. It also keeps the game's var private to `duel`. That module gives the
@@ -192,6 +198,10 @@ over. Claims about a page rest on Stet's experimental model of one.
   saved text.
 - The layer and column at which the slice shows each filling and dish.
 - The preview's remarks on what turns over, the list of dishes during a duel, and the hints.
+- That a last fold's crown is held back only when it depends on her secrets. That's compared with a
+  model that deals her every hand that fits.
+- The last fold's sentences, that they're on screen, and that looking at them changes nothing. They're
+  in the preview's live region, but no screen reader has been tried.
 - A trial's maybe dishes, its face-down cards and what it would pay. That the save, the tally and her
   remarks stay as they were, and that she waits.
 - How "Two folds" breaks ties. Its answers are compared with a model that plays every such trial.
@@ -215,7 +225,7 @@ It's all in `site/src`.
 | Where | What |
 |-|-|
 | `rules/` | The game, as plain values and functions |
-| `rules/proofs/` | The proofs about secrets and trials, and the lemmas that the rules' claims rest on |
+| `rules/proofs/` | The proofs about secrets, trials and the last fold, and the lemmas that the rules' claims rest on |
 | `cook/` | How she guesses and chooses |
 | `art/` | The pictures and the font, as text in eight inks |
 | `duel`, `aim`, `keys`, `ceremony` | The page's state |
