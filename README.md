@@ -118,8 +118,8 @@ It goes like this:
 
 ## What's proved
 
-These hold for every deal and move, in any call that returns. That the page never panics is only
-tested.
+These hold for every deal and move. They leave three things to the tests: that the page never crashes
+or hangs, that it draws what the rules work out, and that it makes the fold that you previewed.
 
 **Moves** (`rules/grid`, `stack`, `sheet`, `board` and `game`)
 
@@ -127,15 +127,16 @@ tested.
   layers, and the lifted one's are on top and reversed. The bowls stay as they were.
 - Laying moves one tile of the chosen filling from its bowl to the top of the chosen square. It
   changes no other square or bowl, and fills no order.
-- A move is allowed just when rules 1, 4, 5 and 6 allow it, and one that isn't changes nothing. After
-  a move the turn passes, and the oil goes where it was foretold.
-- An unfinished duel has a legal fold, and every move leaves fewer tiles and squares in all, so a
+- Until the duel is over, you may fold any edge but the oily one, along any crease. Or you may lay a
+  tile from the bowls on dough that's clear of the oil. Any other move is refused, and changes
+  nothing.
+- After a move the turn passes, and the oil goes where it was foretold.
+- An unfinished duel always has a legal fold. Every move uses up a tile or shrinks the sheet, so a
   duel can't go on forever. The move that the cook chooses is legal (`cook/mind`).
 
 **The preview** (`rules/sheet` and `preview`)
 
-- Its list has a touch exactly where the folded sheet has two fillings newly together, and names
-  those two.
+- It lists every pair of fillings that the fold will bring together, and no other.
 - It names just those orders of yours that the fold will fill, and warns of every order of hers that
   it will.
 
@@ -150,26 +151,27 @@ tested.
 
 **The last fold** (`rules/ending`, `reckoning` and `rules/proofs/foretelling`)
 
-- What it says that your dishes would pay is what the slicing pays you after that fold.
-- After any deal and any moves, a crown that it names is the one that the slicing gives. That it
-  names one whenever you could know is only tested.
+- In the real duel, the slicing pays you just the coins that the preview said. A trial's figure is
+  only tested, and leaves out any face-down order that the same moves would really fill.
+- If the preview says who would be crowned, the slicing agrees. That it says so whenever you could
+  know is only tested.
 
 **Secrets** (`rules/proofs/secrecy` and `app`)
 
-- What the game tells a player, which is their outlook, doesn't depend on the other's hand and
-  prices, the deck, or the oil after next.
-- All that a move's public record shows of the hands is which recipes it filled for whom. It doesn't
-  show their prices, which was drawn first, or what else is held.
-- Wherever the page asks the cook for a move, it gives her the cook's outlook. The seed for her
-  search is a random draw, and not one read from the duel. That the page then plays her move
-  unchanged is only tested.
+- A player is told only their own orders and what the crowd has seen. That's called their *outlook*.
+  It leaves out the other's hand and prices, the deck, and the oil after next.
+- All that the crowd sees of the hands is which recipes each move filled, and for whom. A player can
+  still reason from that: a touch that serves nothing shows that nobody held that recipe, and
+  counting draws can settle a price.
+- The cook chooses her move from her own outlook. Her luck is drawn afresh, so it tells her nothing
+  of the deal. That the page then plays her move unchanged is only tested.
 - Every trial starts from your outlook, and every preview is worked out from your outlook or a
   trial's. A last fold's crown is worked out from your outlook alone.
 
-The compiler checks that her remarks are given only the public record, and that neither they nor her
-search read the page's vars. It also keeps the game's var private to `duel`. That module gives the
-views, trials and "Two folds" only your outlook, apart from one call that panics unless the duel is
-over. Claims about a page rest on Stet's experimental model of one.
+The compiler also checks that her remarks are given only what the crowd has seen, and that neither
+they nor her thinking can read the page's state. Only the module `duel` holds both hands. Until the
+duel is over, it gives the views, trials and "Two folds" just your outlook. Claims about what the page
+does rest on Stet's experimental model of a page.
 
 **Thinking ahead** (`rules/trial`, `rules/proofs/trying`, `rules/plans`, `shown` and `app`)
 
@@ -178,14 +180,16 @@ over. Claims about a page rest on Stet's experimental model of one.
 - A trial draws no order, and foretells no more oil. A skip passes her turn and moves the oil, and
   leaves the sheet, the bowls and your orders alone. Stepping back undoes a move or a skip exactly.
 - The page starts no real move of yours while a trial is on the griddle.
-- Two folds are found just when no one legal fold makes the recipe, but a legal fold that doesn't end
-  the duel and then any fold would. No other such pair leaves more squares.
+- "Two folds" finds a pair just when no one legal fold would fill the order, but two in a row would.
+  The first is legal and doesn't end the duel, and the second ignores her turn and the oil. No other
+  such pair leaves more squares.
 
 **What's saved** (`logbook` and `app`)
 
-- A saved duel is replayed in order, up to its first move that isn't legal.
-- The cook always thinks at the strength that a logbook gives: gently if it says so, and otherwise
-  for the crown. That it's the logbook of the button that you pressed is only tested.
+- A saved duel's moves are replayed in order, up to the first that isn't legal. That they're replayed
+  on the same deal is only tested.
+- The cook is asked to play gently if a duel is marked as gentle, and otherwise for the crown. That
+  the mark is the one that you chose, and that she plays as asked, are only tested.
 - Counting a finished duel adds one to the wins, the losses or the ties, as its slicing decides, and
   leaves the others. An unfinished duel adds nothing, and nor does a deal that has been counted. That
   the page has every duel counted is only tested.
