@@ -59,3 +59,56 @@ README.md names or implies the first five. I tried each.
 6. **At other sizes the last fold's warning is off the screen,** along with "Fold it!" or just below
    it. I saw that at 360 × 640, 768 × 1024 and 844 × 390. A second tap on the arrow still folds, so a
    guest can end the duel without seeing the warning. The ticket names only the two sizes that work.
+
+## 2027-01-08, at d6f38b6
+
+One bug, in which fold is on show when the mouse and the keys are used together. This review looked
+where the one above didn't, and doesn't repeat its findings. Moves are written and set up as there.
+
+### What I tried
+
+All but the last line was on the built page in Chromium.
+
+- A mouse left resting on the griddle while the keys are used, and drags that end off the sheet.
+- 138 positions from crowded duels, against a model that I wrote separately: the green + for every
+  filling in stock, "Ready" and "Two folds", and the marks and small picture of 1,864 previews. Also
+  where 46 slices, of up to 20 layers, draw each filling and dish. All were right.
+- Every shape of sheet, at eight sizes from 320 × 568 to 2560 × 1440. No arrow, square or button was
+  covered at its middle, and nothing scrolled sideways. Double taps on a trial's buttons, at four
+  sizes, made no real move by accident.
+- Her worker missing, refused, cut off or slow, the network gone, and a processor six times slower.
+- Help and New duel open as her last fold lands. Leaving and coming back, and a frozen tab, with a
+  flap in the air. Damaged saves, an older tally, blocked storage, Caps Lock and Ctrl+F.
+- 662 of her gentle choices in crowded duels, in a test that I didn't commit. None panicked.
+
+### Bugs
+
+**1. With the mouse at rest on the griddle, "Play my first move" can preview another fold, and F then
+makes that one for real.**
+
+- **Input:** at 1366 × 768, on seed 5, after the real moves left 4, right 2, bottom 4 and bottom 1.
+  Leave the mouse over the arrow for top 1, and don't touch it again. Press T, Up, Up and F, which
+  tries bottom 2. When that has landed, press P and then F.
+- **Right answer:** P previews bottom 2, since README.md and Help say that it previews the trial's
+  first fold. F makes it, and you win by 6 to 0. That's what the same keys do with the mouse elsewhere.
+- **What it did:** P previewed top 1, which was never tried, and offered no "Fold it!". F made top 1,
+  the duel ended 0 to 0, and the tally counted a tie. The preview did name top 1, so only a guest who
+  reads it again would notice.
+- **It also happens to a guest who makes the trial by mouse.** At the start of seed 5, try top 2,
+  point at the scratch sheet's arrow for top 2, and press P and F. The real move is top 3.
+- **A drag can end the same way.** At the start of seed 5, drag A4 to the right, and let go just past
+  the sheet, over the arrow for bottom 4. The preview is of left 4 until you let go, and then of
+  bottom 4, which F makes.
+
+### For the owner to decide
+
+1. **The preview warns of orders that she can't hold.** On seed 5, play chili on D5, banana on F1,
+   left 4, top 4, right 3 and chili on C2, and preview top 1. It says "She may hold Kachumbari". But
+   right 3 put onion onto chili without serving it, and she hasn't drawn since. The claim allows this
+   warning, though the last fold's crown does use such reasoning. It could put a guest off a safe fold.
+2. **She waits for as long as her worker's script takes to arrive.** It's fetched on her first turn.
+   When I held that request for 90 seconds, the page said "She’s thinking…" for 91, with no other word.
+   When the request fails outright, she moves in the usual time.
+3. **In forced colors, as with Windows' high contrast, the griddle loses its marks.** The dishes' flags
+   and the red strip of oil vanish, and a green + shows only against a filling. Next turn's dashed edge
+   stays, so the only edge that's marked is one that's still allowed. The words beside it stay right.
