@@ -1,9 +1,7 @@
-import test_tabs { BrowserTab, css, wait }
-import ./visit { open_script, saved_log }
+import test_tabs { css, wait }
+import ./visit { open_script, previewed, saved_log }
 
 with test_tabs
-
-fn previewed(tab: BrowserTab) -> List<Text> { tab.texts(css(".fold-name")) }
 
 test "dragging one filling onto another previews that fold, and letting go doesn't make it" {
   tab = open_script(2)

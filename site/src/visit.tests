@@ -3,7 +3,8 @@ import json
 import test_tabs { BrowserTab, css, open_tab, wait }
 import ./logbook { Logbook }
 import ./rules/board { Move }
-import ./rules/grid { Fold, Square }
+import ./rules/grid { Edge, Fold, Side, Square }
+import ./rules/menu { Filling }
 import ./words
 
 // Opens the page on a known deal, after these moves. The sound is off, since it would move every
@@ -16,11 +17,28 @@ pub fn open_duel(moves: List<Move> = [], is_gentle: Bool = true, seed: Int = 5) 
   tab
 }
 
+// Reads moves that are written as "chili on D5, left 4".
+pub fn written(moves: Str) -> List<Move> {
+  moves.split_text(", ").list().map(move => read_move(move) else panic("{move} isn't a move"))
+}
+
+fn read_move(text: Str) -> Move? {
+  match text.words().list() {
+    [filling, "on", name] =>
+      :lay(try Filling.from_name(filling), Square { column: name[0] - 'A', row: name[1] - '1' })
+    [edge, depth] =>
+      :fold(Fold { edge: try Edge.from_name(edge), depth: try Side.of(try depth.to_int()) })
+    else => none
+  }
+}
+
 pub fn saved_log(tab: BrowserTab) -> Logbook {
   json.try_decode<Logbook>(tab.stored(:local, "duel") else "") else panic("no duel is saved")
 }
 
 pub fn prompt(tab: BrowserTab) -> Text { tab.texts(css(".prompt")).join("") }
+
+pub fn previewed(tab: BrowserTab) -> List<Text> { tab.texts(css(".fold-name")) }
 
 // A whole duel on that deal, worked out by hand. The sheet starts like this:
 //
