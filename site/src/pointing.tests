@@ -1,5 +1,6 @@
 // Which fold is on show when the mouse is used along with the keys, buttons and drags.
-import test_tabs { BrowserTab, css, wait }
+import random { Rng }
+import test_tabs { BoundingBox, BrowserTab, css, wait }
 import ./rules/board { Move }
 import ./visit { make_moves, open_duel, previewed, saved_log, written }
 
@@ -76,4 +77,86 @@ test "nor does an arrow take over because the page was loaded under the mouse" {
 
   tab.click("Fold 2 rows from the top")
   expect_chosen(tab, "2 rows from the top")
+}
+
+// A point, in pixels from the griddle's top left corner.
+type Point = (F64, F64)
+
+fn middle_of(tab: BrowserTab, box: BoundingBox) -> Point {
+  griddle = tab.bounding_box(css(".griddle"))
+  (box.x + box.width / 2.0 - griddle.x, box.y + box.height / 2.0 - griddle.y)
+}
+
+fn any_of(tab: BrowserTab, selector: Str, edit rng: Rng) -> Point {
+  boxes = tab.bounding_boxes(css(selector))
+  middle_of(tab, boxes[rng.below(boxes.size)])
+}
+
+// The selector of the arrow that's at this point, if one is.
+fn arrow_at(tab: BrowserTab, point: Point) -> Text? {
+  griddle = tab.bounding_box(css(".griddle"))
+  (x, y) = (griddle.x + point.0, griddle.y + point.1)
+  index = try tab.bounding_boxes(css(".arrow"))
+    .find_where(box => box.x <= x < box.x + box.width and box.y <= y < box.y + box.height)
+  ".arrow:nth-child({index + 1})"
+}
+
+// What a preview would call the fold of the arrow that matches, or nothing if none does.
+fn fold_of(tab: BrowserTab, selector: Str) -> List<Text> {
+  if tab.count(css(selector)) == 0 { return [] }
+  [tab.name_of(css(selector)).replace("Fold ", "Folding ")]
+}
+
+fn chosen(tab: BrowserTab) -> List<Text> { fold_of(tab, ".arrow[aria-pressed=true]") }
+
+// The mouse takes the preview to an arrow by moving onto it, and gives it back by leaving.
+fn move_mouse(tab: BrowserTab, edit mouse: Point, to: Point) {
+  (left, reached) = (arrow_at(tab, mouse), arrow_at(tab, to))
+  (was_shown, was_chosen) = (previewed(tab), chosen(tab))
+  tab.point_at(css(".griddle"), to.0, to.1)
+  mouse = to
+  pointed = if reached is some(arrow) { fold_of(tab, "{arrow}:enabled") } else { [] }
+  expect chosen(tab) == was_chosen
+  expect previewed(tab)
+    == if reached == left { was_shown } else if pointed.is_empty() { was_chosen } else { pointed }
+}
+
+// Uses the keys, a button or a drag. It makes no real move, so it stays the guest's turn.
+fn act(tab: BrowserTab, edit mouse: Point, edit rng: Rng) {
+  match rng.below(6) {
+    0 => tab.press(["left", "right", "up", "down"][rng.below(4)])
+    1 => tab.press(["p", "p", "z", "b", "escape"][rng.below(5)])
+    2 | 3 => for key in ["t", ["left", "up"][rng.below(2)], "up", "f"] { tab.press(key) }
+    4 => if tab.is_visible("Two folds: show Spice Island") {
+      tab.press_in("Two folds: show Spice Island", "enter")
+    }
+    else => {
+      move_mouse(tab, edit mouse, any_of(tab, ".square", edit rng))
+      tab.pointer_down()
+      mouse = any_of(tab, ".arrow", edit rng)
+      tab.point_at(css(".griddle"), mouse.0, mouse.1)
+      tab.pointer_up()
+    }
+  }
+}
+
+test "whatever is done, only moving the mouse onto an arrow shows a fold that wasn't chosen" {
+  set_time_limit(3m)
+  var rng = random.new(each(0..6))
+  tab = open_on_laptop()
+  var mouse = (20.0, 20.0)
+  tab.point_at(css(".griddle"), mouse.0, mouse.1)
+  for _ in 0..15 {
+    if rng.below(3) > 0 { move_mouse(tab, edit mouse, any_of(tab, ".arrow", edit rng)) }
+    (was_shown, was_chosen) = (previewed(tab), chosen(tab))
+    act(tab, edit mouse, edit rng)
+    wait(1s)
+
+    // A key that does nothing leaves the preview as it was.
+    is_as_it_was = chosen(tab) == was_chosen and previewed(tab) == was_shown
+    expect previewed(tab) == chosen(tab) or is_as_it_was
+    move_mouse(tab, edit mouse, (mouse.0 + 2.0, mouse.1))
+    expect tab.is_visible("Fold it!")
+      == (not chosen(tab).is_empty() and previewed(tab) == chosen(tab))
+  }
 }
