@@ -57,6 +57,16 @@ secrets." That's about three last folds in ten, in duels between her and a simpl
 The duel, your tally and the sound setting are kept in the browser. A fold is kept from the moment
 that its flap lifts.
 
+### The preview
+
+**A fold that you've chosen stays on show until you do something to change it.**
+
+- **However a fold is chosen,** it's then the one on show, with "Fold it!".
+- **An arrow takes over the preview** only when the mouse moves onto it, with no drag under way. One
+  that turns up under the mouse doesn't, even if the mouse then stirs within it. Clicking an arrow
+  chooses it. A page that has just loaded can't tell where the mouse was, so its first move never
+  displaces a chosen fold.
+
 ### The last fold
 
 Two rules always hold:
@@ -206,6 +216,7 @@ does rest on Stet's experimental model of a page.
   model that deals her every hand that fits.
 - The last fold's sentences, that they're on screen, and that looking at them changes nothing. They're
   in the preview's live region, but no screen reader has been tried.
+- That a chosen fold stays on show. That's tried on random runs of pointing, keys, trials and drags.
 - A trial's maybe dishes, its face-down cards and what it would pay. That the save, the tally and her
   remarks stay as they were, and that she waits.
 - How "Two folds" breaks ties. Its answers are compared with a model that plays every such trial.

@@ -8,9 +8,12 @@ import ./words
 
 pub var held: Filling? = none
 
-// A fold is previewed while the pointer is over its arrow, and stays once it has been chosen.
+// A fold is previewed when the mouse moves onto its arrow, and stays once it has been chosen.
 pub var chosen: Fold? = none
 var glanced: Fold? = none
+
+// The page hears each move after the arrow does, so to an arrow this is where the mouse came from.
+var last_move: PointerEvent? = none
 
 // The pointer is down on a square, and `fold` is what it suggests, even if that isn't allowed.
 data Drag { pointer: Int, fold: Fold? = none }
@@ -51,8 +54,27 @@ pub fn press(square: Square, is_by_key: Bool) {
 
 pub fn can_fold(fold: Fold) -> Bool { shown.can_move and shown.board.allows(:fold(fold)) }
 
-pub fn glance_at(fold: Fold) {
-  if can_fold(fold) and @held is none { @glanced = fold }
+pub fn follow_mouse(move: PointerEvent) {
+  if not move.touch { @last_move = move }
+}
+
+// The pointer has moved, and is over this fold's arrow.
+pub fn glance_at(fold: Fold, move: PointerEvent) {
+  is_hovering = not move.touch and move.pressure == 0.0 and not @is_dragging
+  if is_hovering and can_fold(fold) and @held is none and has_moved_onto(move) { @glanced = fold }
+}
+
+// A browser's "pointerenter" won't do, since it also comes when an arrow turns up under the mouse.
+fn has_moved_onto(move: PointerEvent) -> Bool {
+  // The page may have loaded under the mouse, so its first move can't displace a chosen fold.
+  before = @last_move else return @chosen is none
+  is_inside(move, move) and not is_inside(move, before)
+}
+
+// Whether `point` is in the element that heard `move`, as that's now laid out.
+fn is_inside(move: PointerEvent, point: PointerEvent) -> Bool {
+  0.0 <= move.x + (point.client_x - move.client_x) < move.width
+    and 0.0 <= move.y + (point.client_y - move.client_y) < move.height
 }
 
 pub fn look_away() { @glanced = none }

@@ -72,6 +72,7 @@ spec fn is_yours_or_a_trials(given: Outlook) -> Bool {
 view Page() {
   <div
     class="page dark"
+    on.pointermove={aim.follow_mouse(event)}
     on.pointerup={band.wake()}
     on.keyup={band.wake()}
     on.keydown={keys.press(event)}

@@ -79,6 +79,22 @@ test "nor does an arrow take over because the page was loaded under the mouse" {
   expect_chosen(tab, "2 rows from the top")
 }
 
+test "a mouse that creeps from one arrow to the next previews each, even in a small window" {
+  set_time_limit(3m)
+  tab = open_duel()
+  tab.resize(360, 640)
+  tab.hover("Fold 7 columns from the left")
+  for depth in reverse 2..7 {
+    name = "{depth} columns from the left"
+    box = tab.bounding_box("Fold {name}")
+    for step in 0..6 {
+      tab.point_at(css(".page"), (box.x + box.width).floor() + 2.0 - F64(step), box.y + 10.0)
+    }
+
+    expect previewed(tab) == ["Folding {name}"]
+  }
+}
+
 // A point, in pixels from the griddle's top left corner.
 type Point = (F64, F64)
 

@@ -1,9 +1,11 @@
 .arrow, .arrow:hover, .arrow[aria-pressed] {
+  /* With a gap of under a pixel, an arrow would take some of its neighbor's mouse moves. */
+  --size: calc(9.75cqw - 1.5px);
   position: absolute;
   display: grid;
   place-content: center;
-  width: 9.5cqw;
-  height: 9.5cqw;
+  width: var(--size);
+  height: var(--size);
   min-width: 0;
   min-height: 0;
   background: none;
@@ -16,8 +18,8 @@
 .arrow.previewed svg { scale: 1.6; }
 .arrow:focus-visible { outline-offset: -6px; }
 
-.from-left, .from-right { left: calc(var(--crease) - 4.75cqw); }
-.from-top, .from-bottom { top: calc(var(--crease) - 4.75cqw); }
+.from-left, .from-right { left: calc(var(--crease) - var(--size) / 2); }
+.from-top, .from-bottom { top: calc(var(--crease) - var(--size) / 2); }
 .from-left { bottom: 100%; }
 .from-right { top: 100%; }
 .from-top { right: 100%; }

@@ -22,7 +22,7 @@ pub view Creases() {
         aria-label="Fold {words.fold_name(fold)}"
         aria-pressed={aim.chosen == fold}
         disabled={not aim.can_fold(fold)}
-        on.pointerenter={aim.glance_at(fold)}
+        on.pointermove={aim.glance_at(fold, event)}
         on.pointerleave={aim.look_away()}
         on.click={
           if aim.chosen == fold and aim.previewed == fold {
