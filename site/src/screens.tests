@@ -1,6 +1,8 @@
 // What's on screen without scrolling.
-import test_tabs { BrowserTab, css }
-import ./visit { open_script }
+import test_tabs { BoundingBox, BrowserTab, becomes_true, css, wait }
+import ./rules/ending { endgames, last_folds }
+import ./visit { open_duel, open_script, prompt, written }
+import ./words
 
 with test_tabs
 
@@ -37,4 +39,71 @@ test "a full sheet is on every screen, with its arrows and Fold it!" {
   tab.tap("Fold 4 columns from the left")
   expect tab.count(css(".square")) == 64 and tab.count(css(".arrow")) == 28
   expect_on_screen(tab, screen, [css(".square, .arrow"), "Fold it!"])
+}
+
+fn are_apart(a: BoundingBox, b: BoundingBox) -> Bool {
+  a.x + a.width <= b.x or b.x + b.width <= a.x or a.y + a.height <= b.y or b.y + b.height <= a.y
+}
+
+// What matters to a last fold is on screen, and scrolling down reaches the rest, with none covered.
+fn expect_last_fold_in_view(tab: BrowserTab, screen: (Int, Int)) {
+  expect tab.has_text(css(".last-fold"), "This is the last fold!")
+  expect_on_screen(tab, screen, [css(".griddle, .square, .arrow, .fold-card button, .last-fold")])
+  page = tab.bounding_box(css(".page"))
+  parts = tab.bounding_boxes(css(".bubble, .orders, .turn-bar, .griddle, .fold-card, .bowls"))
+    + tab.bounding_boxes(css(".trial-controls, .trial-turns, .dishes, .tools"))
+  for index, box in parts {
+    expect box.x >= 0.0 and box.y >= 0.0 and box.y + box.height <= page.height
+    expect parts[..index].all(other => are_apart(box, other))
+  }
+}
+
+test "any last fold of yours is in view, real or in a trial, and choosing it moves nothing" {
+  set_time_limit(3m)
+  screen = screens[each(0..screens.size)]
+
+  // These are crowded duels, with sheets of three shapes and orders whose names take two lines.
+  for seed in [0, 2, 5] {
+    game = endgames(seed, true).last_where(it => it.spectacle.board.mover == :guest)
+      else panic("no turn")
+    tab = open_duel(game.spectacle.turns.map(turn => turn.move), seed: seed)
+    tab.resize(screen.0, screen.1)
+    for key in ["escape", "t"] {
+      tab.press(key)
+      sheet = tab.bounding_boxes(css(".square, .arrow"))
+      for fold in last_folds(game.spectacle.board) {
+        tab.tap("Fold {words.fold_name(fold)}")
+        expect tab.is_visible("Fold it!") and tab.bounding_boxes(css(".square, .arrow")) == sheet
+        expect_last_fold_in_view(tab, screen)
+      }
+    }
+
+    tab.close()
+  }
+}
+
+test "her last fold is in view too, with the longest sentence that it can have" {
+  set_time_limit(3m)
+  screen = screens[each(0..screens.size)]
+  tab = open_duel(written("left 2, right 2, bottom 4, left 2, bottom 1"))
+  tab.resize(screen.0, screen.1)
+  expect becomes_true(3s, () => prompt(tab) == "She’s about to fold")
+  expect tab.has_text(css(".last-fold"), "The crown would depend on her secrets.")
+  expect_last_fold_in_view(tab, screen)
+}
+
+test "choosing a fold doesn't move a sheet that has been scrolled" {
+  set_time_limit(3m)
+  screen = screens[each(0..screens.size)]
+  tab = open_script(0)
+  tab.resize(screen.0, screen.1)
+  for distance in [250.0, 2000.0] {
+    tab.scroll_by(css(".turn-bar"), 0.0, distance)
+    wait(1s)
+    sheet = tab.bounding_box(css(".sheet"))
+    tab.press("right")
+    wait(1s)
+    expect tab.count(css(".fold-card")) == 1 and tab.bounding_box(css(".sheet")) == sheet
+    tab.press("escape")
+  }
 }
