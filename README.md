@@ -66,6 +66,12 @@ that its flap lifts.
   that turns up under the mouse doesn't, even if the mouse then stirs within it. Clicking an arrow
   chooses it. A page that has just loaded can't tell where the mouse was, so its first move never
   displaces a chosen fold.
+- **Without scrolling,** the screen has the whole sheet and its arrows, "Fold it!" once a fold is
+  chosen, and a last fold's warning and sentences. That holds at 360 × 640, 375 × 667, 390 × 800,
+  768 × 1024, 844 × 390 and 1366 × 768. The scenery and the title give up room on a short screen, and
+  scrolling down reaches the rest.
+- **Choosing a fold doesn't move the sheet or its arrows.** The exception is a page that's scrolled to
+  its very foot, which the browser scrolls back if a shorter preview replaces a longer one.
 
 ### The last fold
 
@@ -84,8 +90,7 @@ Its preview, yours or hers, begins with "This is the last fold!", and goes on:
   choice of moves.
 - **Otherwise, "The crown would depend on her secrets."**
 
-At 390 × 800 and at 1366 × 768, all that is on screen with "Fold it!". A screen reader hears it with
-the rest of the preview.
+A screen reader hears it with the rest of the preview.
 
 ### Thinking ahead
 
@@ -214,8 +219,9 @@ does rest on Stet's experimental model of a page.
 - The preview's remarks on what turns over, the list of dishes during a duel, and the hints.
 - That a last fold's crown is held back only when it depends on her secrets. That's compared with a
   model that deals her every hand that fits.
-- The last fold's sentences, that they're on screen, and that looking at them changes nothing. They're
-  in the preview's live region, but no screen reader has been tried.
+- The last fold's sentences, and that looking at them changes nothing. They're in the preview's live
+  region, but no screen reader has been tried.
+- What's on screen at each of the six sizes, and that choosing a fold doesn't move the sheet.
 - That a chosen fold stays on show. That's tried on random runs of pointing, keys, trials and drags.
 - A trial's maybe dishes, its face-down cards and what it would pay. That the save, the tally and her
   remarks stay as they were, and that she waits.

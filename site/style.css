@@ -34,7 +34,11 @@
   );
 }
 
-body, .page { background: var(--night); color: var(--white); }
+/* A preview makes the page longer. Neither a new scroll bar nor a scroll may then move the sheet. */
+html { scrollbar-gutter: stable; }
+body { overflow-anchor: none; }
+
+html, body, .page { background: var(--night); color: var(--white); }
 .page { min-height: 100dvh; }
 svg { display: block; shape-rendering: crispEdges; }
 h1, h2, h3, p, ul, ol { margin: 0; }
@@ -116,10 +120,18 @@ dialog::backdrop { background: rgb(27 18 48 / 0.75); }
 [role="tooltip"] { pointer-events: none; }
 .muted { color: var(--faint); }
 
+/* A narrow page keeps the primer at its foot, so that a preview doesn't make it shorter. */
+@media (min-width: 961px) {
+  .fold-card + .primer { display: none; }
+}
+
 /* On a narrow screen the wings dissolve, and their parts go above and below the griddle. */
 @media (max-width: 960px) {
   :root { --banner: 116px; }
   .stall {
+    /* The height of the orders, the turn bar, and a preview down to its last fold's sentences. */
+    --around-griddle: 274px;
+    --griddle: max(240px, 100dvh - var(--banner) - var(--around-griddle));
     display: flex;
     flex-direction: column;
     gap: 8px;
@@ -134,11 +146,24 @@ dialog::backdrop { background: rgb(27 18 48 / 0.75); }
   .trial-turns { order: 1; }
   .primer, .tools { order: 2; }
   :is(.orders, .bowls, .fold-card) h2 { position: absolute; clip-path: inset(50%); }
+  .griddle { justify-self: center; width: min(100%, var(--griddle)); }
+
+  /* There's room under the griddle for the bowls or for the preview, but not for both. */
+  .stall:has(.fold-card) :is(.bowls, .trial-controls) { order: 1; }
 }
 
-/* A phone has room under the griddle for the bowls or for the preview, but not for both. */
-@media (max-width: 600px) {
-  .stall:has(.fold-card) :is(.bowls, .trial-controls) { order: 1; }
+/* On a short screen the scenery gives up its room. */
+@media (max-width: 960px) and (max-height: 720px) {
+  .page:has(.stall) { --banner: 72px; }
+  .stall { --around-griddle: 256px; gap: 6px; }
+}
+
+/* A phone on its side keeps the griddle on the left, and all the rest scrolls beside it. */
+@media (max-width: 960px) and (max-height: 600px) and (orientation: landscape) {
+  .page:has(.stall) { --side: min(100dvh - 30px, 50vw); padding-left: var(--side); }
+  .stall { --griddle: 100%; }
+  .middle { position: fixed; top: 6px; left: 8px; width: calc(var(--side) - 16px); }
+  .toasts { --toasts-inset: 8px 8px auto 50vw; }
 }
 
 @media (max-width: 440px) {

@@ -95,11 +95,8 @@ view Stall() {
     <div class="middle"><TurnBar/><Griddle/></div>
     <div class="wing">
       <TrialControls/>
-      if aim.previewed is some(fold) {
-        <FoldCard fold={fold}/>
-      } else if duel.guest.filled.is_empty() and not shown.is_trial {
-        <Primer/>
-      }
+      if aim.previewed is some(fold) { <FoldCard fold={fold}/> }
+      if duel.guest.filled.is_empty() and not shown.is_trial { <Primer/> }
       <Dishes/>
       if shown.scratch is some(trial) { <TrialTurns trial={trial}/> }
     </div>

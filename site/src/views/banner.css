@@ -70,3 +70,11 @@ h1 {
   .bubble { padding: 5px 8px; font-size: 12px; line-height: 1.25; }
   .bubble strong { display: none; }
 }
+
+@media (max-width: 960px) and (max-height: 720px) {
+  .banner:not(.ceremonial) { grid-template-rows: minmax(0, 1fr); }
+  .banner:not(.ceremonial) h1 { position: absolute; clip-path: inset(50%); }
+  .host { grid-area: 1 / 1; width: 64px; }
+  .bubble { grid-area: 1 / 2; padding: 3px 6px; font-size: 11px; line-height: 1.15; }
+  .speech { max-height: calc(var(--banner) - 6px); overflow-y: auto; }
+}

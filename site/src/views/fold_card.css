@@ -21,3 +21,7 @@
 
 .buttons { display: flex; align-items: center; gap: 8px; min-height: 38px; color: var(--faint); }
 .buttons .primary { flex: 1; }
+
+@media (max-width: 960px) and (max-height: 720px) {
+  .box { gap: 4px; padding-block: 6px; }
+}

@@ -6,10 +6,17 @@
   gap: 8px;
   height: 28px;
 }
-.prompt { padding: 2px 8px; background: var(--panel); font-weight: 700; white-space: nowrap; }
+.prompt { padding: 2px 8px; background: var(--panel); font-weight: 700; }
 .yours { background: var(--gold); color: var(--night); }
 .on-trial { background: var(--white); color: var(--plum); }
 
 @container (max-width: 480px) {
-  .prompt { font-size: 13px; }
+  /* Two lines of it fit in the bar. */
+  .prompt {
+    align-content: center;
+    min-height: 24px;
+    padding-block: 0;
+    font-size: 13px;
+    line-height: 14px;
+  }
 }
