@@ -3,7 +3,7 @@ import test_tabs { BrowserTab, becomes_true, css, wait }
 import ./rules/board { Move }
 import ./rules/ending { endgames, last_folds }
 import ./rules/grid { Edge, Fold, Side }
-import ./visit { duel_shown, make_moves, open_duel, open_script, prompt, script }
+import ./visit { duel_shown, make_moves, open_duel, open_script, prompt, script, written }
 import ./words
 
 with test_tabs
@@ -83,7 +83,35 @@ test "a trial's last fold counts real and trial dishes, and crowns nobody" {
   tab.click("Think ahead")
   make_moves(tab, script[4..6])
   tab.click("Fold 1 column from the left")
-  expect_ending(tab, "Your dishes would pay 12 coins.")
+  expect_ending(tab, "Your dishes would pay at least 12 coins.")
+}
+
+test "a trial says at least when a face-down order might be filled too" {
+  set_time_limit(3m)
+  (made, tried) = (written("left 6, right 4, top 3, bottom 3"), written("bottom 1, right 1"))
+  tab = open_duel(made, seed: 1)
+  tab.click("Think ahead")
+  make_moves(tab, tried)
+  expect tab.texts(css(".ticket b")) == ["Sambusa", "Forodhani Sweet", "Face down"]
+  tab.click("Fold 1 row from the bottom")
+  expect_ending(tab, "Your dishes would pay at least 6 coins.")
+  tab.click("Fold it!")
+  wait(1s)
+  expect prompt(tab) == "Trial over: your dishes would pay at least 6"
+
+  real = open_duel(made + tried, seed: 1)
+  real.click("Fold 1 row from the bottom")
+  expect real.has_text(css(".last-fold"), "Your dishes would pay 9 coins.")
+}
+
+test "a card that the last fold itself leaves face down is too late to be filled" {
+  tab = open_after([(:left, 4), (:right, 2), (:bottom, 4), (:bottom, 1)])
+  tab.click("Think ahead")
+  tab.click("Fold 2 rows from the bottom")
+  expect_ending(tab, "Your dishes would pay 6 coins.")
+  tab.click("Fold it!")
+  wait(1s)
+  expect tab.is_visible("Face down") and prompt(tab) == "Trial over: your dishes would pay 6"
 }
 
 test "the crown isn't named when that would give away her price" {

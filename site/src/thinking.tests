@@ -184,7 +184,7 @@ test "a touch that she may hold is a maybe dish, whether it's hers, undealt or f
     "Pili Pili Fire maybe",
   ]
   expect tab.count(css(".flags .owned-by-nobody")) == 3 and tab.count(css(".owned-by-cook")) == 0
-  expect prompt(tab) == "Trial over: your dishes would pay 4"
+  expect prompt(tab) == "Trial over: your dishes would pay at least 4"
 }
 
 test "a trial's end adds up the guest's real and trial dishes" {
@@ -198,9 +198,9 @@ test "a trial's end adds up the guest's real and trial dishes" {
     "Pili Pili Fire yours 8",
     "Kachumbari maybe, upside down",
   ]
-  expect prompt(tab) == "Trial over: your dishes would pay 12"
+  expect prompt(tab) == "Trial over: your dishes would pay at least 12"
   expect tab.texts(css(".ending"))
-    == ["Too small to fold. Your dishes would pay 12 coins in all. Maybe dishes don’t count."]
+    == ["Too small to fold. Your dishes would pay at least 12 coins in all. Maybe dishes don’t count."]
 }
 
 // Takes up an order's offer, and gives the turns that were tried and the fold that's previewed.
