@@ -1,8 +1,9 @@
 // What a last fold's preview says of the ending.
 import test_tabs { BrowserTab, becomes_true, css, wait }
 import ./rules/board { Move }
-import ./rules/ending { endgames, last_folds }
+import ./rules/ending { endgames, feast, last_folds }
 import ./rules/grid { Edge, Fold, Side }
+import ./rules/slice { CrossSection }
 import ./visit { duel_shown, make_moves, open_duel, open_script, prompt, script, written }
 import ./words
 
@@ -112,6 +113,35 @@ test "a card that the last fold itself leaves face down is too late to be filled
   tab.click("Fold it!")
   wait(1s)
   expect tab.is_visible("Face down") and prompt(tab) == "Trial over: your dishes would pay 6"
+}
+
+// The figure that follows "would pay", and whether it's only said to be the least.
+fn promise_in(tab: BrowserTab, selector: Str) -> (Int, Bool) {
+  rest = tab.texts(css(selector))[0].cut_text("would pay ").1 else panic("no pay is promised")
+  figure = (rest.strip_prefix("at least ") else rest).cut(' ').0
+  (figure.to_int() else panic("{figure} isn't a figure"), rest.starts_with("at least "))
+}
+
+test "wherever a trial says what would be paid, the same moves made for real bear it out" {
+  set_time_limit(3m)
+  seed = each(0..6)
+  game = feast(seed)
+  moves = game.spectacle.turns.map(turn => turn.move)
+  paid = slice.takings(CrossSection(game).findings, :guest)
+  made = (moves.size - each(1, 9)) / 2 * 2
+  tab = open_duel(moves[..made].list(), seed: seed)
+  tab.click("Think ahead")
+  make_moves(tab, moves[made..moves.size - 1])
+  is_face_down = tab.is_visible("Face down")
+  some(:fold(fold)) = moves.last() else panic("a duel ends with a fold")
+  tab.click("Fold {words.fold_name(fold)}")
+  previewed = promise_in(tab, ".last-fold")
+  tab.click("Fold it!")
+  wait(1s)
+  for (coins, is_least) in [previewed, promise_in(tab, ".prompt"), promise_in(tab, ".ending")] {
+    expect if is_least { coins <= paid } else { coins == paid }
+    expect coins == previewed.0 and is_least == is_face_down
+  }
 }
 
 test "the crown isn't named when that would give away her price" {

@@ -6,7 +6,7 @@ import ./seat { Order, Seat }
 import ./slice { CrossSection }
 
 // A duel in which both players work at all the orders, which may use up the deck.
-fn feast(seed: Int) -> Game {
+pub fn feast(seed: Int) -> Game {
   var game = Game(seed), rng = random.stream(seed, 3)
   while not game.spectacle.board.is_finished() {
     wanted = game.guest.hand + game.cook.hand
