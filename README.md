@@ -77,13 +77,15 @@ that its flap lifts.
 
 Two rules always hold:
 
-1. **Whatever a preview says of the ending, the slicing bears out** if that fold is made.
+1. **Whatever a preview says of the ending, the slicing bears out** if that fold is made. What a trial
+   says of your pay, the same moves made for real bear out.
 2. **Looking at a last fold changes nothing.** The duel, its save and the tally stay as they were.
 
 Its preview, yours or hers, begins with "This is the last fold!", and goes on:
 
 - **"Your dishes would pay 12 coins."** That counts each as it would lie after the fold, including any
-  that the fold serves. A trial counts your real and trial dishes, and says nothing of the crown.
+  that the fold serves. A trial counts your real and trial dishes, and says nothing of the crown. If
+  you have a face-down card it says "at least 12 coins", since the real moves might fill that too.
 - **"You would win the crown.", "She would keep the crown." or "You would share the crown."** It says
   so when every deal that fits what you've seen would end that way. It counts her draws, and knows
   that she wasn't holding a recipe that touched without being served. It reads nothing into her
@@ -114,7 +116,8 @@ It goes like this:
   dealt beyond what the real dishes show to be left of the 18 recipes.
 - **A touch that she may hold is a "maybe" dish,** with no owner or price. Only a recipe's first is
   listed. The preview goes on warning of that recipe, since she could have drawn it in between.
-- **At four squares or fewer it stops,** and says what your real and trial dishes would pay.
+- **At four squares or fewer it stops,** and says what your real and trial dishes would pay. It says
+  "at least" if you had a face-down card before the last fold was made.
 - **"Step back"** undoes the latest turn. "Back to the duel", a reload or a new duel drops the trial.
   So does "Play my first move", which then lays that tile for real, or previews that fold.
 - **"Two folds: show"** is offered on your real turn, for an order that isn't ready but that a fold, a
@@ -167,7 +170,7 @@ or hangs, that it draws what the rules work out, and that it makes the fold that
 **The last fold** (`rules/ending`, `reckoning` and `rules/proofs/foretelling`)
 
 - In the real duel, the slicing pays you just the coins that the preview said. A trial's figure is
-  only tested, and leaves out any face-down order that the same moves would really fill.
+  only tested.
 - If the preview says who would be crowned, the slicing agrees. That it says so whenever you could
   know is only tested.
 
@@ -223,8 +226,10 @@ does rest on Stet's experimental model of a page.
   region, but no screen reader has been tried.
 - What's on screen at each of the six sizes, and that choosing a fold doesn't move the sheet.
 - That a chosen fold stays on show. That's tried on random runs of pointing, keys, trials and drags.
-- A trial's maybe dishes, its face-down cards and what it would pay. That the save, the tally and her
-  remarks stay as they were, and that she waits.
+- A trial's maybe dishes and its face-down cards. That the save, the tally and her remarks stay as
+  they were, and that she waits.
+- What a trial would pay, and when it says "at least". That's compared with the real slicing, for
+  trials from each of your turns in random duels.
 - How "Two folds" breaks ties. Its answers are compared with a model that plays every such trial.
 - The cook's guesses, and her fast copy of the rules.
 - Her strength. With a tenth of her usual thinking, she wins at least 15 of 20 set duels against a

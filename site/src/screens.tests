@@ -1,7 +1,7 @@
 // What's on screen without scrolling.
 import test_tabs { BoundingBox, BrowserTab, becomes_true, css, wait }
 import ./rules/ending { endgames, last_folds }
-import ./visit { open_duel, open_script, prompt, written }
+import ./visit { make_moves, open_duel, open_script, prompt, script, written }
 import ./words
 
 with test_tabs
@@ -80,6 +80,19 @@ test "any last fold of yours is in view, real or in a trial, and choosing it mov
 
     tab.close()
   }
+}
+
+test "the longest end of a trial fits above the griddle" {
+  set_time_limit(3m)
+  screen = screens[each(0..screens.size)]
+  tab = open_script(4)
+  tab.resize(screen.0, screen.1)
+  tab.press("t")
+  make_moves(tab, script[4..])
+  expect prompt(tab) == "Trial over: your dishes would pay at least 12"
+  expect_on_screen(tab, screen, [css(".prompt")])
+  expect tab.bounding_box(css(".prompt")).height <= tab.bounding_box(css(".turn-bar")).height
+  expect not tab.overflows_horizontally(css(".turn-bar"))
 }
 
 test "her last fold is in view too, with the longest sentence that it can have" {

@@ -199,8 +199,9 @@ test "a trial's end adds up the guest's real and trial dishes" {
     "Kachumbari maybe, upside down",
   ]
   expect prompt(tab) == "Trial over: your dishes would pay at least 12"
-  expect tab.texts(css(".ending"))
-    == ["Too small to fold. Your dishes would pay at least 12 coins in all. Maybe dishes don’t count."]
+  expect tab.texts(css(".ending")) == [
+    "Too small to fold. Your dishes would pay at least 12 coins in all. Maybe dishes don’t count.",
+  ]
 }
 
 // Takes up an order's offer, and gives the turns that were tried and the fold that's previewed.

@@ -1,6 +1,7 @@
 // How the page names things.
 import ./rules/grid { Edge, Fold, Square }
 import ./rules/sheet { Sheet }
+import ./rules/trial { Trial }
 
 // Squares are named as on a map, with a letter for the column.
 pub fn square_name(square: Square) -> Text { column_name(square.column) + row_name(square.row) }
@@ -30,6 +31,11 @@ pub fn lines_along(edge: Edge, count: Int) -> Text {
 
 pub fn fold_name(fold: Fold) -> Text {
   "{lines_along(fold.edge, fold.depth)} from the {fold.edge.name}"
+}
+
+// What the guest's dishes would pay, in this trial or in the real duel.
+pub fn pay(coins: Int, trial: Trial?) -> Text {
+  if trial is some(it) and it.may_pay_more() { "at least {coins}" } else { "{coins}" }
 }
 
 pub fn oil_name(oil: Edge?) -> Text { oil?.name else "unknown" }

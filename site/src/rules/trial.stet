@@ -113,12 +113,19 @@ pub fn Trial.step_back(edit self) {
 
 pub fn Trial.first_move(self) -> Move? { @turns.first()?.move }
 
-// How many orders would have been drawn for those that the trial filled. Anyone can count what's
+pub fn Trial.face_down(self) -> Int { @drawn_in(@turns) }
+
+// How many orders would have been drawn for those that these turns filled. Anyone can count what's
 // left to draw, since each real dish took one from the deck.
-pub fn Trial.face_down(self) -> Int {
-  tried = @turns.sum(turn => turn.served.size)
-  real = @now.spectacle.dishes().size - tried
-  min(tried, max(Recipe.all.size - 2 * hand_size - real, 0))
+fn Trial.drawn_in(self, turns: [TrialTurn]) -> Int {
+  real = @now.spectacle.dishes().size - @turns.sum(turn => turn.served.size)
+  min(turns.sum(turn => turn.served.size), max(Recipe.all.size - 2 * hand_size - real, 0))
+}
+
+// The same moves, made for real, might also fill a face-down order. One that's drawn after the last
+// fold comes too late for that.
+pub fn Trial.may_pay_more(self) -> Bool {
+  @drawn_in(if @board().is_finished() { @turns[..@turns.size - 1] } else { @turns[..] }) > 0
 }
 
 // What the guest's dishes, real and trial, would pay as they now lie.

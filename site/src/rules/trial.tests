@@ -1,4 +1,5 @@
 import ./drawn { at }
+import ./ending { feast }
 import ./game { Game, random_duel, staged }
 import ./grid { Fold }
 import ./slice { CrossSection }
@@ -101,6 +102,30 @@ test "a trial pays what the slicing would for the same orders, and misses no oth
   expect game.spectacle.dishes().all(dish => listed.has(dish.recipe))
 }
 
+test "from any turn, a trial pays just what the real moves do, or says that they may pay more" (
+  seed: u32,
+  is_feast: Bool,
+) {
+  finished = if is_feast { feast(seed) } else { random_duel(seed) }
+  moves = finished.spectacle.turns.map(turn => turn.move)
+  paid = slice.takings(CrossSection(finished).findings, :guest)
+  some(:fold(last)) = moves.last() else panic("a duel ends with a fold")
+  var game = Game(seed)
+  for made, next in moves {
+    if made % 2 == 0 {
+      var trial = Trial(game.outlook(:guest))
+      for move in moves[made..moves.size - 1] { trial.play(move) }
+      (coins, is_least) = (ending.takings(trial.outlook(), last), trial.may_pay_more())
+      expect if is_least { coins <= paid } else { coins == paid }
+      expect is_least == (trial.face_down() > 0)
+      trial.play(:fold(last))
+      expect trial.takings() == coins and trial.may_pay_more() == is_least
+    }
+
+    expect game.play(next)
+  }
+}
+
 test "a filled order gets a face-down card only while the 18 recipes last" {
   (real_dishes, expected) = each((0, 1), (11, 1), (12, 0), (14, 0))
   var game = Game(5)
@@ -113,4 +138,5 @@ test "a filled order gets a face-down card only while the 18 recipes last" {
   var trial = Trial(outlook)
   trial.play(:fold(Fold { edge: :left, depth: 4 }))
   expect trial.now.seat.hand.size == 2 and trial.face_down() == expected
+  expect trial.may_pay_more() == (expected > 0)
 }

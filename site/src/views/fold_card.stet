@@ -78,7 +78,7 @@ pub view FoldCard(fold: Fold) {
 view LastFold(fold: Fold) {
   <p class="last-fold" aria-atomic="true">
     <strong>"This is the last fold!"</strong>
-    " Your dishes would pay {ending.takings(shown.outlook(), fold)} coins."
+    " Your dishes would pay {words.pay(ending.takings(shown.outlook(), fold), shown.scratch)} coins."
     if not shown.is_trial { " {foretell(ending.crown(duel.guests_outlook(), fold))}" }
   </p>
 }

@@ -148,6 +148,7 @@ view Thinking() {
       text={"""
         At {parcel_area} squares or fewer, the trial stops and says what your dishes would pay.
         So does the last fold’s preview, but a trial crowns nobody. Maybe dishes don’t count.
+        If you had a face-down card, it says “at least”, since the real moves might fill that too.
         """}
     />
     <Rule

@@ -1,13 +1,14 @@
 // The line above the griddle, which says whose turn it is and what to do next.
 import ../aim
 import ../shown
+import ../words
 import ./oil { Forecast }
 
 fn prompt() -> Text {
   if shown.motion is :folding(_) { return "Over it goes…" }
   if shown.motion is :announcing(_) { return "She’s about to fold" }
   if shown.scratch is some(trial) and shown.board.is_finished() {
-    return "Trial over: your dishes would pay {trial.takings()}"
+    return "Trial over: your dishes would pay {words.pay(trial.takings(), trial)}"
   }
 
   if not shown.can_move { return "She’s thinking…" }
