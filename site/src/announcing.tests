@@ -1,6 +1,8 @@
 // What a screen reader is told of a preview.
 import test_tabs { BrowserTab, becomes_true, css }
-import ./visit { open_duel, open_script, prompt, written }
+import ./rules/ending { feast }
+import ./visit { open_duel, open_script, previewed, prompt, written }
+import ./words
 
 with test_tabs
 
@@ -34,4 +36,50 @@ test "her preview is announced by a region that was there while she thought" {
   [text] = announced(tab) else panic("it wasn't announced just once")
   expect text.starts_with(tab.texts(css(".fold-name"))[0])
   expect text.contains("She would keep the crown.")
+}
+
+// One region, of those that there were, has the fold's name and then each line of its preview.
+fn expect_announced(tab: BrowserTab, regions_before: Int) {
+  expect regions(tab) == regions_before
+  [text] = announced(tab) else panic("it wasn't announced just once")
+  expect text.starts_with(previewed(tab)[0]) and not text.contains("Fold it!")
+  var rest = text
+  for line in tab.texts(css(".fold-card :is(.fold-name, .outcome > p, .meeting p > *, .leaves)")) {
+    rest = rest.cut_text(line).1 else panic("{line} wasn't announced in its turn")
+  }
+
+  expect tab.texts(css(".overhang")).all(line => text.contains(line))
+}
+
+test "every preview is announced in full, real or in a trial, and not again as it's made" {
+  set_time_limit(3m)
+  seed = each(0..3)
+  turns = feast(seed).spectacle.turns
+  made = (turns.size - each(1, 6, 20)) / 2 * 2
+  tab = open_duel(turns[..made].map(turn => turn.move), seed: seed)
+  if each(false, true) { tab.press("t") }
+  before = regions(tab)
+  expect announced(tab).is_empty()
+  for fold in turns[made].before.legal_folds() {
+    tab.press_in("Fold {words.fold_name(fold)}", "enter")
+    expect_announced(tab, before)
+  }
+
+  said = announced(tab)
+  tab.press("f")
+  expect prompt(tab) == "Over it goes…" and announced(tab) == said
+}
+
+test "choosing the fold that's pointed at doesn't announce it again, but choosing it afresh does" {
+  tab = open_script(2)
+  before = regions(tab)
+  tab.hover("Fold 4 columns from the left")
+  expect_announced(tab, before)
+  said = announced(tab)
+  tab.click("Fold 4 columns from the left")
+  expect announced(tab) == said
+  tab.press("escape")
+  expect announced(tab).is_empty()
+  tab.click("Ready: show Monsoon")
+  expect announced(tab) == said
 }
