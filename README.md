@@ -72,6 +72,8 @@ that its flap lifts.
   scrolling down reaches the rest.
 - **Choosing a fold doesn't move the sheet or its arrows.** The exception is a page that's scrolled to
   its very foot, which the browser scrolls back if a shorter preview replaces a longer one.
+- **A screen reader is told of every preview once,** yours or hers: which fold it is, and then what the
+  preview says of it. That's a change in a live region that's always on the page.
 
 ### The last fold
 
@@ -91,8 +93,6 @@ Its preview, yours or hers, begins with "This is the last fold!", and goes on:
   that she wasn't holding a recipe that touched without being served. It reads nothing into her
   choice of moves.
 - **Otherwise, "The crown would depend on her secrets."**
-
-A screen reader hears it with the rest of the preview.
 
 ### Thinking ahead
 
@@ -222,8 +222,8 @@ does rest on Stet's experimental model of a page.
 - The preview's remarks on what turns over, the list of dishes during a duel, and the hints.
 - That a last fold's crown is held back only when it depends on her secrets. That's compared with a
   model that deals her every hand that fits.
-- The last fold's sentences, and that looking at them changes nothing. They're in the preview's live
-  region, but no screen reader has been tried.
+- The last fold's sentences, and that looking at them changes nothing.
+- That one live region has all of a preview's words. No screen reader has been tried.
 - What's on screen at each of the six sizes, and that choosing a fold doesn't move the sheet.
 - That a chosen fold stays on show. That's tried on random runs of pointing, keys, trials and drags.
 - A trial's maybe dishes and its face-down cards. That the save, the tally and her remarks stay as

@@ -20,7 +20,7 @@ import ./views/bowls { Bowls }
 import ./views/challenge { Challenge, NewDuelButton }
 import ./views/coronation { Coronation }
 import ./views/dishes { Dishes }
-import ./views/fold_card { FoldCard }
+import ./views/fold_card { Announcer, FoldCard }
 import ./views/griddle { Griddle }
 import ./views/help { HelpButton, Primer }
 import ./views/orders { Orders }
@@ -78,6 +78,7 @@ view Page() {
     on.keydown={keys.press(event)}
   >
     <Banner/>
+    <Announcer/>
     if duel.board.is_finished() { <Coronation/> } else { <Stall/> }
     <Challenge/>
     <tooltips.Tooltips/>

@@ -13,10 +13,10 @@ fn open_after(folds: [(Edge, Side)]) -> BrowserTab {
   open_duel(folds.map(((edge, depth)) => Move.fold(Fold { edge, depth })))
 }
 
-// This looks only in the part of the preview that a screen reader announces.
+// The card has to say just this, and a screen reader has to hear it too.
 fn expect_ending(tab: BrowserTab, sentences: Str) {
-  expect tab.texts(css(".outcome[aria-live=polite] .last-fold"))
-    == ["This is the last fold! {sentences}"]
+  expect tab.texts(css(".last-fold")) == ["This is the last fold! {sentences}"]
+  expect tab.has_text(css("[aria-live=polite]"), "This is the last fold! {sentences}")
 }
 
 fn expect_slicing(tab: BrowserTab, yours: Int, hers: Int) {

@@ -1,5 +1,5 @@
 // How the page names things.
-import ./rules/grid { Edge, Fold, Square }
+import ./rules/grid { Edge, Fold, Grid, Square }
 import ./rules/sheet { Sheet }
 import ./rules/trial { Trial }
 
@@ -31,6 +31,11 @@ pub fn lines_along(edge: Edge, count: Int) -> Text {
 
 pub fn fold_name(fold: Fold) -> Text {
   "{lines_along(fold.edge, fold.depth)} from the {fold.edge.name}"
+}
+
+pub fn overhang(grid: Grid, fold: Fold) -> Text? {
+  lines = grid.overhang(fold)
+  if lines == 0 { none } else { "Overhangs by {lines_along(fold.edge, lines)}" }
 }
 
 // What the guest's dishes would pay, in this trial or in the real duel.

@@ -3,9 +3,9 @@ import ../aim
 import ../duel
 import ../rules/board { is_too_small }
 import ../rules/ending { Crown }
-import ../rules/grid { Fold }
+import ../rules/grid { Fold, Grid }
 import ../rules/preview { PlacedDish, Verdict }
-import ../rules/sheet { Sheet }
+import ../rules/sheet { Sheet, Touch }
 import ../shown
 import ../words
 import ./dough { Dough }
@@ -41,6 +41,52 @@ table foretell(crown: Crown?) -> Str {
   none          => "The crown would depend on her secrets."
 }
 
+const last_fold_warning = "This is the last fold!"
+const no_touches = "No fillings will touch."
+
+// The card and the announcement share this, since the crown can take a while to work out.
+live foretold_ending: Text? = describe_ending(aim.previewed)
+
+// Returns none unless the fold is a last one.
+fn describe_ending(previewed: Fold?) -> Text? {
+  fold = try previewed
+  if not is_too_small(shown.board.sheet.grid.folded(fold)) { return none }
+  coins = words.pay(ending.takings(shown.outlook(), fold), shown.scratch)
+  pay = "Your dishes would pay {coins} coins."
+  if shown.is_trial { pay } else { "{pay} {foretell(ending.crown(duel.guests_outlook(), fold))}" }
+}
+
+fn describe_touch(touch: Touch) -> Text {
+  "{touch.upper.filling.name} onto {touch.lower.filling.name}"
+}
+
+fn describe_size(folded: Grid) -> Text { "Leaves {folded.width} × {folded.height}." }
+
+// The whole preview as one text, for a screen reader.
+fn announcement(fold: Fold) -> Text {
+  grid = shown.board.sheet.grid
+  var sentences: List<Text> = ["Folding {words.fold_name(fold)}."]
+  if @foretold_ending is some(it) { sentences.push("{last_fold_warning} {it}") }
+  meetings = preview.meetings(shown.outlook(), fold)
+  if meetings.is_empty() { sentences.push(no_touches) }
+  for meeting in meetings {
+    stop = if meeting.verdict is :fills(_) { "" } else { "." }
+    sentences.push("{describe_touch(meeting.touch)}: {explain(meeting.verdict)}{stop}")
+  }
+
+  sentences.extend(preview.turned_over(shown.spectacle, fold, shown.maybes).map(describe_turn))
+  if words.overhang(grid, fold) is some(it) { sentences.push("{it}.") }
+  sentences.push(describe_size(grid.folded(fold)))
+  sentences.join(" ")
+}
+
+// This has to stay on the page, since readers often skip a live region that arrives with its text.
+pub view Announcer() {
+  <p class="sr-only" aria-live="polite" aria-atomic="true">
+    {aim.previewed.map(fold => announcement(fold)) else ""}
+  </p>
+}
+
 pub view FoldCard(fold: Fold) {
   meetings = preview.meetings(shown.outlook(), fold)
   folded = shown.board.sheet.folded(fold)
@@ -50,14 +96,17 @@ pub view FoldCard(fold: Fold) {
     <div class="box">
       <p class="fold-name">"Folding {words.fold_name(fold)}"</p>
       <Buttons/>
-      <div class="outcome" aria-live="polite">
-        if is_too_small(folded.grid) { <LastFold fold={fold}/> }
-        if meetings.is_empty() { <p>"No fillings will touch."</p> }
+      <div class="outcome">
+        // This comes straight after "Fold it!", so no list of touches can push it off the screen.
+        if @foretold_ending is some(it) {
+          <p class="last-fold"><strong>{last_fold_warning}</strong>" {it}"</p>
+        }
+        if meetings.is_empty() { <p>{no_touches}</p> }
         for meeting in meetings key meeting.touch.upper.id {
           <div class="meeting" class.good={meeting.verdict is :fills(_)}>
             <Pair meeting={meeting}/>
             <p>
-              <b>"{meeting.touch.upper.filling.name} onto {meeting.touch.lower.filling.name}"</b>
+              <b>{describe_touch(meeting.touch)}</b>
               <span>{explain(meeting.verdict)}</span>
             </p>
           </div>
@@ -74,15 +123,6 @@ pub view FoldCard(fold: Fold) {
   </section>
 }
 
-// This comes straight after "Fold it!", so that no list of touches can push it off the screen.
-view LastFold(fold: Fold) {
-  <p class="last-fold" aria-atomic="true">
-    <strong>"This is the last fold!"</strong>
-    " Your dishes would pay {words.pay(ending.takings(shown.outlook(), fold), shown.scratch)} coins."
-    if not shown.is_trial { " {foretell(ending.crown(duel.guests_outlook(), fold))}" }
-  </p>
-}
-
 // A small picture of the folded sheet. It shows an overhang that wouldn't fit on the griddle.
 view Aftermath(sheet: Sheet) {
   grid = sheet.grid
@@ -96,7 +136,7 @@ view Aftermath(sheet: Sheet) {
     >
       <Dough sheet={sheet} in_flight={none}/>
     </div>
-    <p class="leaves">"Leaves {grid.width} × {grid.height}."</p>
+    <p class="leaves">{describe_size(grid)}</p>
   </div>
 }
 

@@ -21,9 +21,7 @@ pub view Marks(fold: Fold) {
   >
     <div class="flap"></div>
     <div class="landing"></div>
-    if overhang > 0 {
-      <div class="overhang"><b>"Overhangs by {words.lines_along(fold.edge, overhang)}"</b></div>
-    }
+    if words.overhang(grid, fold) is some(label) { <div class="overhang"><b>{label}</b></div> }
     for square in grid.squares() key words.square_name(square) {
       if not grid.is_lifted(fold, square) { continue }
       filling = sheet.tiles(square).last()?.filling else continue
