@@ -39,7 +39,7 @@ pub fn overhang(grid: Grid, fold: Fold) -> Text? {
 }
 
 // What the guest's dishes would pay, in this trial or in the real duel.
-pub fn pay(coins: Int, trial: Trial?) -> Text {
+pub fn pay(coins: Int, trial: read Trial?) -> Text {
   if trial is some(it) and it.may_pay_more() { "at least {coins}" } else { "{coins}" }
 }
 
