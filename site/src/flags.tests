@@ -1,6 +1,10 @@
 // Where the dishes' flags are drawn.
 import test_tabs { BoundingBox, BrowserTab, css }
-import ./visit { open_duel, written }
+import ./rules/ending { feast }
+import ./rules/game { Game }
+import ./rules/preview
+import ./visit { are_apart, open_duel, screens, written }
+import ./words
 
 with test_tabs
 
@@ -36,4 +40,39 @@ test "on a phone, five flags don't spill onto the squares below" {
   tab = open_duel(moves, seed: 44)
   tab.resize(width, height)
   expect ["A3", "A4", "A5", "A6"].map(name => flags_on(tab, name)) == [5, 0, 1, 1]
+}
+
+// The guest's turn on which a crowded duel has the most dishes on one square.
+fn most_crowded(seed: Int) -> Game {
+  var game = Game(seed), turns = List<Game>()
+  for turn in feast(seed).spectacle.turns {
+    if turn.before.mover == :guest { turns.push(game) }
+    expect game.play(turn.move)
+  }
+
+  turns.max_by(it => {
+    placed = preview.placed_dishes(it.spectacle)
+    placed.map(one => placed.count(other => other.square == one.square)).max() else 0
+  }) else panic("no turn")
+}
+
+test "on any screen, each dish has a flag wholly inside its square, and none covers another" {
+  set_time_limit(3m)
+  seed = each(0..8)
+  spectacle = most_crowded(seed).spectacle
+  placed = preview.placed_dishes(spectacle)
+  tab = open_duel(spectacle.turns.map(turn => turn.move), seed: seed)
+  for (width, height) in screens {
+    tab.resize(width, height)
+    flags = tab.bounding_boxes(css(".flags .flag"))
+    expect flags.size == placed.size
+    for square in Set.of(placed.map(dish => dish.square)) {
+      expect flags_on(tab, words.square_name(square)) == placed.count(dish => dish.square == square)
+    }
+
+    for index, flag in flags {
+      expect flags[..index].all(other => are_apart(flag, other))
+      expect flag.width >= 6.0 and (flag.width - flag.height).abs() < 0.1
+    }
+  }
 }

@@ -1,12 +1,10 @@
 // What's on screen without scrolling.
-import test_tabs { BoundingBox, BrowserTab, becomes_true, css, wait }
+import test_tabs { BrowserTab, becomes_true, css, wait }
 import ./rules/ending { endgames, last_folds }
-import ./visit { make_moves, open_duel, open_script, prompt, script, written }
+import ./visit { are_apart, make_moves, open_duel, open_script, prompt, screens, script, written }
 import ./words
 
 with test_tabs
-
-const screens = [(360, 640), (375, 667), (390, 800), (768, 1024), (844, 390), (1366, 768)]
 
 fn expect_on_screen(tab: BrowserTab, screen: (Int, Int), targets: [Text]) {
   expect tab.bounding_box(css(".page")).y == 0.0 and not tab.overflows_horizontally(css("html"))
@@ -39,10 +37,6 @@ test "a full sheet is on every screen, with its arrows and Fold it!" {
   tab.tap("Fold 4 columns from the left")
   expect tab.count(css(".square")) == 64 and tab.count(css(".arrow")) == 28
   expect_on_screen(tab, screen, [css(".square, .arrow"), "Fold it!"])
-}
-
-fn are_apart(a: BoundingBox, b: BoundingBox) -> Bool {
-  a.x + a.width <= b.x or b.x + b.width <= a.x or a.y + a.height <= b.y or b.y + b.height <= a.y
 }
 
 // What matters to a last fold is on screen, and scrolling down reaches the rest, with none covered.

@@ -1,6 +1,6 @@
 // Helpers for the page tests.
 import json
-import test_tabs { BrowserTab, css, open_tab, wait }
+import test_tabs { BoundingBox, BrowserTab, css, open_tab, wait }
 import ./logbook { Logbook }
 import ./rules/board { Move }
 import ./rules/grid { Edge, Fold, Side, Square }
@@ -82,4 +82,10 @@ pub fn make_moves(tab: BrowserTab, moves: [Move]) {
 pub fn duel_shown(tab: BrowserTab) -> List<Text> {
   squares = tab.screen().lines().filter(line => line.contains("[A1: ")).map(line => "{line}")
   squares + tab.texts(css(".ticket p, .bowl, .dish, .forecast"))
+}
+
+pub const screens = [(360, 640), (375, 667), (390, 800), (768, 1024), (844, 390), (1366, 768)]
+
+pub fn are_apart(a: BoundingBox, b: BoundingBox) -> Bool {
+  a.x + a.width <= b.x or b.x + b.width <= a.x or a.y + a.height <= b.y or b.y + b.height <= a.y
 }
