@@ -54,6 +54,9 @@ secrets." That's about three last folds in ten, in duels between her and a simpl
    their order gives nothing away. Aloud, she guesses only as the crowd could, so she may name a
    recipe that she holds herself.
 
+A flag on the sheet marks each dish. It lies wholly inside its dish's square and covers no other
+flag, so the flags on a crowded square shrink.
+
 The duel, your tally and the sound setting are kept in the browser. A fold is kept from the moment
 that its flap lifts.
 
@@ -235,9 +238,9 @@ does rest on Stet's experimental model of a page.
 - Her strength. With a tenth of her usual thinking, she wins at least 15 of 20 set duels against a
   simple computer player. On the page, she punishes a set blunder six times in six for the crown, and
   less than half the time when she's gentle. She hasn't been measured against people.
-- All that the page draws and does: the preview's marks, dragging, the keys, saving, the ceremony and
-  the phone layout. That includes when the band plays, but not how it sounds. The animations aren't
-  tested, and nor is her thinking on the page's own thread when a worker can't start.
+- All that the page draws and does: the preview's marks, the flags, dragging, the keys, saving, the
+  ceremony and the phone layout. That includes when the band plays, but not how it sounds. The
+  animations aren't tested, and nor is her thinking on the page's own thread when a worker can't start.
 
 ## What's checked as it runs
 

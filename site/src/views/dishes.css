@@ -16,6 +16,9 @@ ul { display: grid; gap: 2px; padding: 0; list-style: none; }
 .flags { pointer-events: none; }
 .flags > div { display: flex; flex-wrap: wrap; align-content: start; gap: 1px; padding: 3px; }
 
+/* Flags shrink until --across of them fit along each side of their square. */
+.flags .flag { width: min(16px, 100% / var(--across) - 1px); height: auto; aspect-ratio: 1; }
+
 /* Yours, hers and a maybe dish's flags differ in shape as well as in color. */
 .flag { display: block; flex: none; width: 16px; height: 16px; box-shadow: 0 0 0 1px var(--night); }
 .flag::after {

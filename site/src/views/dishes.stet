@@ -45,10 +45,9 @@ pub view Flags() {
 
   <div class="flags squares" style.--columns={grid.width} aria-hidden="true">
     for square in grid.squares() key words.square_name(square) {
-      <div data-flags={words.square_name(square)}>
-        for item in @placed key item.dish.recipe {
-          if item.square == square { <Flag item={item}/> }
-        }
+      here = @placed.filter(item => item.square == square)
+      <div data-flags={words.square_name(square)} style.--across={F64(here.size).sqrt().ceil()}>
+        for item in here key item.dish.recipe { <Flag item={item}/> }
       </div>
     }
   </div>
