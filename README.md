@@ -72,7 +72,8 @@ that its flap lifts.
 - **Without scrolling,** the screen has the whole sheet and its arrows, "Fold it!" once a fold is
   chosen, and a last fold's warning and sentences. That holds at 360 × 640, 375 × 667, 390 × 800,
   768 × 1024, 844 × 390 and 1366 × 768. The scenery and the title give up room on a short screen, and
-  scrolling down reaches the rest.
+  scrolling down reaches the rest. A phone on its side scrolls that beside the sheet, and goes back to
+  the top when you choose a fold.
 - **Choosing a fold doesn't move the sheet or its arrows.** The exception is a page that's scrolled to
   its very foot, which the browser scrolls back if a shorter preview replaces a longer one.
 - **A screen reader is told of every preview once,** yours or hers: which fold it is, and then what the

@@ -79,10 +79,14 @@ fn is_inside(move: PointerEvent, point: PointerEvent) -> Bool {
 
 pub fn look_away() { @glanced = none }
 
+// This matches style.css, where such a screen keeps the sheet in view while the rest scrolls.
+const phone_on_its_side = "(max-width: 960px) and (max-height: 600px) and (orientation: landscape)"
+
 pub fn choose(fold: Fold) {
   if not can_fold(fold) { return }
   clear()
   @chosen = fold
+  if Window.matches_media(phone_on_its_side) { Window.scroll("html", 0, 0) }
 }
 
 pub fn grab(pointer: Int) {

@@ -114,3 +114,16 @@ test "choosing a fold doesn't move a sheet that has been scrolled" {
     tab.press("escape")
   }
 }
+
+test "a phone on its side scrolls back to the preview, since its sheet never leaves the screen" {
+  set_time_limit(3m)
+  tab = open_script(6)
+  tab.resize(844, 390)
+  tab.scroll_by(css(".orders"), 0.0, 2000.0)
+  wait(1s)
+  expect tab.bounding_box(css(".page")).y < 0.0
+  sheet = tab.bounding_box(css(".sheet"))
+  tab.tap("Fold 1 column from the left")
+  expect tab.bounding_box(css(".sheet")) == sheet
+  expect_last_fold_in_view(tab, (844, 390))
+}
