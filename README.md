@@ -10,14 +10,6 @@ only been tried in Chromium.
     stet prove --thorough
     stet test --thorough --scripts
 
-## An open question
-
-**Should a last fold's preview name the crown even when that gives her secrets away?** The ticket asks
-for one of three sentences every time. But the winner can depend on her prices, which rule 7 keeps
-until the slicing, or on whether the fold fills an order in her hand. A guest could read those off by
-pointing at each fold in turn. So in just those cases the preview says "The crown would depend on her
-secrets." That's about three last folds in ten, in duels between her and a simple computer player.
-
 ## How to play
 
 - **Lay a tile:** pick a filling, and then a square. A green + marks a square that lines up an order.
@@ -96,7 +88,8 @@ Its preview, yours or hers, begins with "This is the last fold!", and goes on:
   so when every deal that fits what you've seen would end that way. It counts her draws, and knows
   that she wasn't holding a recipe that touched without being served. It reads nothing into her
   choice of moves.
-- **Otherwise, "The crown would depend on her secrets."**
+- **Otherwise, "The crown would depend on her secrets."** Her secrets come first, since a guest could
+  read her prices or her hand off the answers by pointing at each fold in turn.
 
 ### Thinking ahead
 
