@@ -53,7 +53,11 @@ fn describe_ending(previewed: Fold?) -> Text? {
   if not is_too_small(shown.board.sheet.grid.folded(fold)) { return none }
   coins = words.pay(ending.takings(shown.outlook(), fold), shown.scratch)
   pay = "Your dishes would pay {coins} coins."
-  if shown.is_trial { pay } else { "{pay} {foretell(ending.crown(duel.guests_outlook(), fold))}" }
+  if shown.is_trial {
+    pay
+  } else {
+    "{pay} {foretell(ending.crown(duel.guests_outlook(), fold))}"
+  }
 }
 
 fn describe_touch(touch: Touch) -> Text {
