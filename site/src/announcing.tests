@@ -1,7 +1,7 @@
 // What a screen reader is told of a preview.
 import test_tabs { BrowserTab, becomes_true, css }
 import ./rules/ending { feast }
-import ./visit { open_duel, open_script, previewed, prompt, written }
+import ./visit { make_moves, open_duel, open_script, previewed, prompt, written }
 import ./words
 
 with test_tabs
@@ -36,6 +36,24 @@ test "her preview is announced by a region that was there while she thought" {
   [text] = announced(tab) else panic("it wasn't announced just once")
   expect text.starts_with(tab.texts(css(".fold-name"))[0])
   expect text.contains("She would keep the crown.")
+}
+
+test "a preview is announced in just these words, in the duel and in a trial" {
+  tab = open_duel(written("chili on D5, banana on F1"))
+  tab.click("Fold 4 columns from the left")
+  expect announced(tab) == [
+    "Folding 4 columns from the left. chocolate onto banana: She may hold Midnight Dhow. "
+      + "chili onto banana: Your Monsoon, for 8! Leaves 4 × 8.",
+  ]
+
+  tab.click("Think ahead")
+  make_moves(tab, written("left 4, top 4"))
+  tab.click("Fold 3 columns from the right")
+  expect announced(tab) == [
+    "Folding 3 columns from the right. onion onto chili: She may hold Kachumbari. "
+      + "chili onto mince: She may hold Pili Pili Fire. "
+      + "The maybe dish Midnight Dhow turns right way up. Overhangs by 2 columns. Leaves 3 × 4.",
+  ]
 }
 
 // One region, of those that there were, has the fold's name and then each line of its preview.

@@ -2,7 +2,7 @@ import test_tabs { BrowserTab, css, wait }
 import ./logbook { Logbook }
 import ./rules/board { Move }
 import ./rules/drawn { at }
-import ./visit { open_duel, open_script, prompt, saved_log, script }
+import ./visit { open_duel, open_script, previewed, prompt, saved_log, script }
 
 with test_tabs
 
@@ -35,6 +35,18 @@ test "the arrow keys deepen a fold and take it back, and F makes it just once" {
   press_all(tab, "right right right right right left f f right f")
   wait(1s)
   expect saved_log(tab).moves == script[..3]
+}
+
+test "the arrow keys stop at the deepest fold, and drop the shallowest without a toast" {
+  tab = open_duel()
+  for _ in 0..9 { tab.press("right") }
+  expect previewed(tab) == ["Folding 7 columns from the left"]
+  expect tab.texts(css(".overhang")) == ["Overhangs by 6 columns"]
+  expect tab.texts(css(".leaves")) == ["Leaves 7 × 8."]
+  tab.press("down")
+  expect previewed(tab) == ["Folding 1 row from the top"]
+  tab.press("up")
+  expect previewed(tab).is_empty() and tab.count(css(".toast")) == 0
 }
 
 test "the guest's keys do nothing on the cook's turn" {

@@ -4,7 +4,7 @@ import ./rules/drawn { at }
 import ./rules/game { staged }
 import ./rules/menu { Recipe }
 import ./rules/seat { Order }
-import ./visit { open_script, script }
+import ./visit { make_moves, open_duel, open_script, script, written }
 
 // A call of this won't compile if `speak` reads the page's vars, where the guest's hand is.
 fn blindfolded(speak: pure fn() -> Remark uses nothing) -> Remark { speak() }
@@ -24,6 +24,20 @@ test "she praises the guest's dish, and the crowd cheers it" with test_tabs {
   expect tab.texts(css(".speech")) == ["Pili Pili Fire, under my very nose. Listen to that crowd!"]
   expect tab.attribute(css(".portrait"), "data-mood") == "impressed"
   expect tab.count(css(".cheering")) == 1
+}
+
+test "she thanks the guest for a fold that serves only her" with test_tabs {
+  tab = open_duel(written("bottom 4, right 5, banana on E4, egg on A2"))
+  make_moves(tab, written("top 2"))
+  expect tab.texts(css(".speech")) == [
+    "Asante sana! You have made my Hidden Sun and Midnight Dhow for me. Such a thoughtful guest.",
+  ]
+}
+
+test "she owns up to a fold of hers that serves only the guest" with test_tabs {
+  tab = open_duel(written("left 6, right 4, top 3, bottom 3, bottom 1, right 1"), seed: 1)
+  expect tab.texts(css(".speech"))
+    == ["Lo! I have folded your Morning Ferry for you. You hid that beautifully."]
 }
 
 test "her guess on the page is an honest one, and so can be wrong" with test_tabs {

@@ -2,7 +2,7 @@
 import random { Rng }
 import test_tabs { BoundingBox, BrowserTab, css, wait }
 import ./rules/board { Move }
-import ./visit { make_moves, open_duel, previewed, saved_log, written }
+import ./visit { make_moves, open_duel, previewed, prompt, saved_log, written }
 
 with test_tabs
 
@@ -16,6 +16,28 @@ fn open_on_laptop(moves: List<Move> = []) -> BrowserTab {
 fn expect_chosen(tab: BrowserTab, name: Str) {
   wait(200ms)
   expect previewed(tab) == ["Folding {name}"] and tab.is_visible("Fold it!")
+}
+
+test "a fold that's only pointed at is previewed without Fold it!, and F makes it" {
+  tab = open_duel()
+  tab.hover("Fold 2 rows from the top")
+  expect previewed(tab) == ["Folding 2 rows from the top"]
+  expect tab.is_visible("Click the arrow to choose it.") and not tab.is_visible("Fold it!")
+  tab.press("f")
+  expect saved_log(tab).moves == written("top 2")
+}
+
+test "a tile is held or a fold is on show, but never both" {
+  tab = open_duel()
+  tab.click("egg, 4 left")
+  tab.hover("Fold 2 rows from the top")
+  expect previewed(tab).is_empty() and prompt(tab) == "Lay the egg"
+  tab.click("Fold 2 rows from the top")
+  expect_chosen(tab, "2 rows from the top")
+  expect prompt(tab) == "Your turn: lay or fold"
+  tab.press("1")
+  expect previewed(tab).is_empty() and prompt(tab) == "Lay the egg"
+  expect saved_log(tab).moves.is_empty()
 }
 
 test "Play my first move previews the fold that was tried, wherever the mouse was left" {

@@ -4,7 +4,9 @@ import ./rules/board { Move }
 import ./rules/game { Game }
 import ./rules/grid { Edge, Fold }
 import ./rules/trial { Trial }
-import ./visit { duel_shown, make_moves, open_script, prompt, saved_log, script }
+import ./visit {
+  duel_shown, make_moves, open_duel, open_script, prompt, saved_log, script, written,
+}
 
 with test_tabs
 
@@ -202,6 +204,27 @@ test "a trial's end adds up the guest's real and trial dishes" {
   expect tab.texts(css(".ending")) == [
     "Too small to fold. Your dishes would pay at least 12 coins in all. Maybe dishes don’t count.",
   ]
+}
+
+test "a trial's note begins with advice and ends with the pay, when the oil's forecast goes" {
+  tab = open_duel(written("left 4, right 2, bottom 4, bottom 1"))
+  tab.click("Think ahead")
+  expect tab.texts(css(".notes"))
+    == ["Nothing here is real. Move for yourself, and then for her, to see where a plan leads."]
+  expect forecast(tab).size == 2
+  make_moves(tab, written("bottom 2"))
+  expect tab.texts(css(".notes > :last-child"))
+    == ["Too small to fold. Your dishes would pay 6 coins in all."]
+  expect forecast(tab).is_empty()
+}
+
+test "a trial isn't a duel under way, and outlasts a new duel that's turned down" {
+  tab = open_trial(0, 0)
+  make_moves(tab, written("top 2"))
+  tab.click("New duel")
+  expect tab.is_visible("Not now") and not tab.has_text(css("dialog"), "will go to the cats")
+  tab.click("Not now")
+  expect prompt(tab) == "Trial: move for her" and turns(tab) == ["You fold 2 rows from the top."]
 }
 
 // Takes up an order's offer, and gives the turns that were tried and the fold that's previewed.
