@@ -1,6 +1,6 @@
 // What a screen reader is told of a preview.
 import test_tabs { BrowserTab, becomes_true, css }
-import ./rules/ending { feast }
+import ./rules/duels { feast }
 import ./visit { make_moves, open_duel, open_script, previewed, prompt, written }
 import ./words
 

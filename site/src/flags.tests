@@ -1,6 +1,6 @@
 // Where the dishes' flags are drawn.
 import test_tabs { BoundingBox, BrowserTab, css }
-import ./rules/ending { feast }
+import ./rules/duels { feast }
 import ./rules/game { Game }
 import ./rules/preview
 import ./visit { are_apart, open_duel, screens, written }

@@ -1,7 +1,7 @@
 // What a last fold's preview says of the ending.
 import test_tabs { BrowserTab, becomes_true, css, wait }
 import ./rules/board { Move }
-import ./rules/ending { endgames, feast, last_folds }
+import ./rules/duels { endgames, feast, last_folds }
 import ./rules/grid { Edge, Fold, Side }
 import ./rules/slice { CrossSection }
 import ./visit { duel_shown, make_moves, open_duel, open_script, prompt, script, written }
@@ -205,7 +205,7 @@ test "the ending is still on screen when a dozen dishes have used up the deck" {
   set_time_limit(3m)
   (width, height) = each((390, 800), (1366, 768))
   game =
-    endgames(5, true).last_where(it => it.spectacle.board.mover == :guest) else panic("no turn")
+    endgames(5, :feast).last_where(it => it.spectacle.board.mover == :guest) else panic("no turn")
   expect game.spectacle.dishes().size >= 12
   tab = open_duel(game.spectacle.turns.map(turn => turn.move))
   tab.resize(width, height)

@@ -1,4 +1,5 @@
-import ./rules/game { random_duel, undealt }
+import ./rules/duels { random_duel }
+import ./rules/game { undealt }
 import ./words
 
 test "a duel that's saved at any turn comes back just as it was" (seed: Int, is_gentle: Bool) {

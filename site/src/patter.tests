@@ -1,7 +1,7 @@
 import test_tabs { css }
 import ./logbook { Logbook }
 import ./rules/drawn { at }
-import ./rules/game { staged }
+import ./rules/duels { staged }
 import ./rules/menu { Recipe }
 import ./rules/seat { Order }
 import ./visit { make_moves, open_duel, open_script, script, written }

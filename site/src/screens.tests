@@ -1,6 +1,6 @@
 // What's on screen without scrolling.
 import test_tabs { BrowserTab, becomes_true, css, wait }
-import ./rules/ending { endgames, last_folds }
+import ./rules/duels { endgames, last_folds }
 import ./visit { are_apart, make_moves, open_duel, open_script, prompt, screens, script, written }
 import ./words
 
@@ -58,7 +58,7 @@ test "any last fold of yours is in view, real or in a trial, and choosing it mov
 
   // These are crowded duels, with sheets of three shapes and orders whose names take two lines.
   for seed in [0, 2, 5] {
-    game = endgames(seed, true).last_where(it => it.spectacle.board.mover == :guest)
+    game = endgames(seed, :feast).last_where(it => it.spectacle.board.mover == :guest)
       else panic("no turn")
     tab = open_duel(game.spectacle.turns.map(turn => turn.move), seed: seed)
     tab.resize(screen.0, screen.1)

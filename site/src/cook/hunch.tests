@@ -1,5 +1,5 @@
 import ../rules/drawn { at }
-import ../rules/game { random_duel, staged }
+import ../rules/duels { random_duel, staged }
 
 test "she suspects what a tile lines up, and doubts what was passed over" {
   var game = staged(["b..c", "...m", "...."], [], [Order { recipe: :sambusa, price: 4 }])

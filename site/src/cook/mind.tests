@@ -1,7 +1,8 @@
 import ../rules/board { Player }
-import ../rules/game { Game, staged }
-import ../rules/grid { Fold }
 import ../rules/drawn { at }
+import ../rules/duels { staged }
+import ../rules/game { Game }
+import ../rules/grid { Fold }
 import ../rules/seat { Order }
 import ../rules/slice { CrossSection }
 

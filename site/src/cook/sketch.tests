@@ -1,4 +1,5 @@
-import ../rules/game { Game, random_duel, undealt }
+import ../rules/duels { random_duel }
+import ../rules/game { Game, undealt }
 import ../rules/slice { CrossSection, takings }
 
 fn true_lead(game: Game) -> Int {

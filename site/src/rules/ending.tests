@@ -1,74 +1,17 @@
-import random { Rng }
-import ./board { Board, Move, Player, is_too_small }
-import ./game { Game, random_duel, touches_of }
+import ./board { Player }
+import ./duels { DuelKind, endgames, last_folds }
+import ./game { Game, touches_of }
 import ./grid { Edge }
 import ./seat { Order, Seat }
 import ./slice { CrossSection }
-
-// A duel in which both players work at all the orders, which may use up the deck.
-pub fn feast(seed: Int) -> Game {
-  var game = Game(seed), rng = random.stream(seed, 3)
-  while not game.spectacle.board.is_finished() {
-    wanted = game.guest.hand + game.cook.hand
-    expect game.play(hungry_move(game.spectacle.board, wanted, edit rng))
-  }
-
-  game
-}
-
-// Folds one row or column if that fills an order. Otherwise it lays toward one, while tiles last.
-fn hungry_move(board: Board, wanted: [Order], edit rng: Rng) -> Move {
-  grid = board.sheet.grid
-  var folds = board.legal_folds().filter(fold => fold.depth == 1)
-  rng.shuffle(edit folds)
-  fold = folds.max_by(it => wanted.count(order => order.is_met_by(board.sheet.touches(it))))
-    else panic("there's no legal fold")
-  if wanted.any(order => order.is_met_by(board.sheet.touches(fold))) { return :fold(fold) }
-
-  var best = Move.fold(fold), best_score = 0
-  for order in wanted {
-    for edge in Edge.all {
-      for from in grid.squares().filter(square => grid.distance(edge, square) == 0) {
-        onto = grid.slide(from, edge, 1)
-        (upper, lower) = (order.recipe.upper, order.recipe.lower)
-        for (filling, square, mate, facing) in [
-          (upper, from, lower, onto),
-          (lower, onto, upper, from),
-        ] {
-          if not board.allows(:lay(filling, square)) { continue }
-          score = 1 + rng.below(100) + 100 * Int(board.sheet.tiles(facing).last()?.filling == mate)
-          if score > best_score { (best, best_score) = (Move.lay(filling, square), score) }
-        }
-      }
-    }
-  }
-
-  best
-}
-
-pub fn last_folds(board: Board) -> List<Fold> {
-  board.legal_folds().filter(fold => is_too_small(board.sheet.grid.folded(fold)))
-}
-
-// The duel as it stood, on each turn when either player could have ended it.
-pub fn endgames(seed: Int, is_feast: Bool) -> List<Game> {
-  finished = if is_feast { feast(seed) } else { random_duel(seed) }
-  var game = Game(seed), found = List<Game>()
-  for turn in finished.spectacle.turns {
-    if not last_folds(turn.before).is_empty() { found.push(game) }
-    expect game.play(turn.move)
-  }
-
-  found
-}
 
 fn sliced_after(take game: Game, fold: Fold) -> CrossSection {
   expect game.play(:fold(fold))
   CrossSection(game)
 }
 
-test "the slicing bears out what a last fold's preview says" (seed: u32, is_feast: Bool) {
-  for game in endgames(seed, is_feast) {
+test "the slicing bears out what a last fold's preview says" (seed: u32, kind: DuelKind) {
+  for game in endgames(seed, kind) {
     for fold in last_folds(game.spectacle.board) {
       section = sliced_after(game, fold)
       expect takings(game.outlook(:guest), fold) == slice.takings(section.findings, :guest)
@@ -118,7 +61,7 @@ fn dealt(seats: [Seat], drawn: [Order], guest: Seat) -> List<Seat> {
 test "the crown is named just when every deal that fits would end the same way" {
   set_time_limit(3m)
   seed = each(0..8)
-  for game in endgames(seed, each(false, true)) {
+  for game in endgames(seed, each(DuelKind.all)) {
     (outlook, seats) = (game.outlook(:guest), possible_seats(seed, game))
     for fold in last_folds(game.spectacle.board) {
       findings = sliced_after(game, fold).findings

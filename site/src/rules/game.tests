@@ -1,36 +1,21 @@
-import ./drawn { at, flat_sheet }
+import ./drawn { at }
+import ./duels { random_duel, staged }
 import ./grid { Fold }
-import ./menu { Filling }
 
-// Sets up a duel on a flat sheet, with the guest to move and the oil along the top and then the
-// bottom.
-pub fn staged(rows: [Str], guest_hand: List<Order>, cook_hand: List<Order>) -> Game {
-  supply: List<Tile> = [Tile { id: 0, filling: :egg }]
-  board = Board { sheet: flat_sheet(rows), supply, mover: :guest, oil: :top, next_oil: :bottom }
+// A duel's deck is private, so these two helpers can't be with the rest in duels.tests.
+pub fn assembled(
+  board: Board,
+  guest_hand: List<Order>,
+  cook_hand: List<Order>,
+  deck: List<Order>,
+) -> Game {
   Game {
     spectacle: Spectacle { board },
     guest: Seat { hand: guest_hand },
     cook: Seat { hand: cook_hand },
-    deck: [Order { recipe: :eclipse, price: 4 }],
+    deck,
     rng: random.new(0),
   }
-}
-
-// Plays a duel to its end at random, laying about two tiles for each fold.
-pub fn random_duel(seed: Int) -> Game {
-  var game = Game(seed), rng = random.stream(seed, 1)
-  while not game.spectacle.board.is_finished() {
-    board = copy game.spectacle.board
-    lay = Move.lay(
-      Filling.all[rng.below(6)],
-      board.sheet.grid.squares()[rng.below(board.sheet.grid.area())],
-    )
-    if rng.chance(0.9) and game.play(lay) { continue }
-    fold = rng.choice(board.legal_folds()) else panic("there's no legal fold")
-    expect game.play(:fold(fold))
-  }
-
-  game
 }
 
 pub fn undealt(game: Game) -> List<Order> { game.deck }

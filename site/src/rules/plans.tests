@@ -1,7 +1,8 @@
-import ./game { Outlook, random_duel }
+import ./duels { midway, random_duel }
+import ./game { Outlook }
 import ./grid { Edge }
 import ./seat { Order }
-import ./trial { Trial, midway }
+import ./trial { Trial }
 
 test "a tile lines up a recipe just when some fold would then make it with that tile" (
   seed: u32,

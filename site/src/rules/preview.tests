@@ -1,4 +1,4 @@
-import ./game { Game, random_duel }
+import ./duels { random_duel }
 
 test "every fold does what its preview said" (seed: u32) {
   var game = Game(seed)

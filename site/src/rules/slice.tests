@@ -1,4 +1,4 @@
-import ./game { random_duel, staged }
+import ./duels { random_duel, staged }
 import ./grid { Edge, Fold, Side }
 import ./seat { Order }
 

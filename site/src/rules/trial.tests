@@ -1,17 +1,9 @@
 import ./drawn { at }
-import ./ending { feast }
-import ./game { Game, random_duel, staged }
+import ./duels { DuelKind, finished_duel, midway, staged }
+import ./ending
+import ./game { Game }
 import ./grid { Fold }
 import ./slice { CrossSection }
-
-// A random duel on one of the guest's turns, and the moves that go on to finish it.
-pub fn midway(seed: Int, rounds: u8) -> (Game, List<Move>) {
-  moves = random_duel(seed).spectacle.turns.map(turn => turn.move)
-  made = rounds % moves.size.ceil_div(2) * 2
-  var game = Game(seed)
-  for move in moves[..made] { expect game.play(move) }
-  (game, moves[made..].list())
-}
 
 test "the oil is known for two turns, even if the second is skipped" {
   var trial = Trial(Game(5).outlook(:guest))
@@ -104,9 +96,9 @@ test "a trial pays what the slicing would for the same orders, and misses no oth
 
 test "from any turn, a trial pays just what the real moves do, or says that they may pay more" (
   seed: u32,
-  is_feast: Bool,
+  kind: DuelKind,
 ) {
-  finished = if is_feast { feast(seed) } else { random_duel(seed) }
+  finished = finished_duel(seed, kind)
   moves = finished.spectacle.turns.map(turn => turn.move)
   paid = slice.takings(CrossSection(finished).findings, :guest)
   some(:fold(last)) = moves.last() else panic("a duel ends with a fold")
