@@ -1,7 +1,8 @@
 // What a screen reader is told of a preview.
 import test_tabs { BrowserTab, becomes_true, css }
 import ./rules/duels { feast }
-import ./visit { make_moves, open_duel, open_script, previewed, prompt, written }
+import ./rules/notation { written }
+import ./visit { make_moves, open_duel, open_script, previewed, prompt }
 import ./words
 
 with test_tabs

@@ -1,5 +1,7 @@
 import test_tabs { css, open_tab, wait }
+import ./rules/board { Move }
 import ./rules/drawn { at }
+import ./rules/notation { written }
 import ./visit { open_duel, open_script, prompt, saved_log }
 
 with test_tabs
@@ -51,7 +53,8 @@ test "a reload while she's thinking keeps the duel, and she moves just once" {
 }
 
 test "a damaged save is followed while it's legal, or else replaced" {
-  tab = open_duel([:lay(:egg, at(1, 1)), :lay(:egg, at(1, 2)), :lay(:egg, at(99, -4))])
+  off_the_sheet = Move.lay(:egg, at(99, -4))
+  tab = open_duel(written("egg on B2, egg on B3") + [off_the_sheet])
   expect tab.is_visible("egg, 2 left") and prompt(tab) == "Your turn: lay or fold"
   tab.store(:local, "duel", "burnt")
   tab.reload()

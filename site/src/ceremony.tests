@@ -1,8 +1,7 @@
 import test_tabs { BrowserTab, css, wait }
 import ./art/lettering
 import ./art/sprite { Ink }
-import ./rules/drawn { at }
-import ./rules/grid { Fold }
+import ./rules/notation { written }
 import ./visit { open_duel, open_script, script }
 
 with test_tabs
@@ -95,15 +94,7 @@ test "the slice has a line between its squares, and dough between its layers" {
 test "the cook keeps her crown when she takes more" {
   // She adds Hidden Sun for 8 to her 6. The guest adds Pili Pili Fire for 8 to an overturned
   // Monsoon.
-  tab = open_duel(
-    script[..3].list() + [
-      :lay(:egg, at(0, 1)),
-      :fold(Fold { edge: :bottom, depth: 4 }),
-      :fold(Fold { edge: :right, depth: 2 }),
-      :fold(Fold { edge: :bottom, depth: 1 }),
-      :fold(Fold { edge: :bottom, depth: 1 }),
-    ]
-  )
+  tab = open_duel(script[..3].list() + written("egg on A2, bottom 4, right 2, bottom 1, bottom 1"))
   tab.click("Skip to the crown")
   expect score(tab) == ["12 coins", "14 coins"] and tab.texts(css("h2")) == ["Mama Zuhura reigns"]
   expect tab.count(css(".guest .crown")) == 0 and tab.count(css(".cook .crown")) == 1
@@ -111,12 +102,7 @@ test "the cook keeps her crown when she takes more" {
 }
 
 test "a tie crowns both" {
-  tab = open_duel([
-    :fold(Fold { edge: :left, depth: 4 }),
-    :fold(Fold { edge: :top, depth: 4 }),
-    :fold(Fold { edge: :left, depth: 2 }),
-    :fold(Fold { edge: :top, depth: 2 }),
-  ])
+  tab = open_duel(written("left 4, top 4, left 2, top 2"))
   wait(1m)
   expect score(tab) == ["0 coins", "0 coins"] and tab.count(css(".crown")) == 2
   expect heard(tab).contains("Level, to the last coin!")

@@ -2,8 +2,7 @@ import json
 import test_tabs { BrowserTab, css, open_tab, wait }
 import ./logbook { Tally }
 import ./rules/board { Move }
-import ./rules/drawn { at }
-import ./rules/grid { Edge, Fold, Side }
+import ./rules/notation { written }
 import ./visit { open_duel, open_script, prompt, saved_log, script }
 
 with test_tabs
@@ -40,14 +39,10 @@ test "a win is counted once, however often the ceremony is watched" {
   expect tally(tab) == "You have won 1, lost 0 and tied 0."
 }
 
-fn fold(edge: Edge, depth: Side) -> Move { :fold(Fold { edge, depth }) }
-
 // The last of these moves serves two of her dishes.
-const far_behind: List<Move> = [
-  fold(:bottom, 4), fold(:right, 5), :lay(:banana, at(4, 3)), fold(:top, 2),
-]
+const far_behind = written("bottom 4, right 5, banana on E4, top 2")
 
-const nearly_tied: List<Move> = [fold(:left, 4), fold(:top, 4), fold(:left, 2), fold(:top, 1)]
+const nearly_tied = written("left 4, top 4, left 2, top 1")
 
 // The three counts differ, so that none can pass for another.
 fn open_with_tally(moves: List<Move>) -> BrowserTab {
@@ -68,7 +63,7 @@ test "a win adds to the wins alone" {
 }
 
 test "a loss adds to the losses alone" {
-  tab = open_with_tally(far_behind + [fold(:right, 2), :lay(:egg, at(0, 0))])
+  tab = open_with_tally(far_behind + written("right 2, egg on A1"))
   tab.double_click("Fold 1 column from the left")
   expect ending(tab) == "Mama Zuhura reigns. You have won 10, lost 21 and tied 30."
 }
@@ -81,7 +76,7 @@ test "a tie adds to the ties alone" {
 
 test "a duel is counted when the last fold is hers" {
   // This leaves one row of five, all in the oil, so any move of hers ends the duel.
-  tab = open_with_tally(far_behind + [fold(:top, 1)])
+  tab = open_with_tally(far_behind + written("top 1"))
   expect ending(tab) == "Mama Zuhura reigns. You have won 10, lost 21 and tied 30."
 }
 
@@ -107,7 +102,7 @@ test "a duel adds its first ending alone, whoever ends it and whenever another t
   (moves, last_fold, counts) = each<(List<Move>, Text?, Text)>(
     (script[..6].list(), some("Fold 1 column from the left"), "11, lost 20 and tied 30"),
     (nearly_tied, some("Fold 1 row from the top"), "10, lost 20 and tied 31"),
-    (far_behind + [fold(:top, 1)], none, "10, lost 21 and tied 30"),
+    (far_behind + written("top 1"), none, "10, lost 21 and tied 30"),
   )
 
   // This tab has taken the same deal another way, and will win it last.

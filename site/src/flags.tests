@@ -2,8 +2,9 @@
 import test_tabs { BoundingBox, BrowserTab, css }
 import ./rules/duels { feast }
 import ./rules/game { Game }
+import ./rules/notation { written }
 import ./rules/preview
-import ./visit { are_apart, open_duel, screens, written }
+import ./visit { are_apart, open_duel, screens }
 import ./words
 
 with test_tabs

@@ -1,7 +1,6 @@
 import test_tabs { BrowserTab, becomes_true, css, wait }
-import ./rules/board { Move }
 import ./rules/grid { Edge, Fold }
-import ./rules/drawn { at }
+import ./rules/notation { written }
 import ./visit { open_duel, open_script, prompt, saved_log, script }
 import ./words
 
@@ -47,7 +46,7 @@ test "folding the same crease the other way reverses each touch" {
 }
 
 test "the preview says when a touch is no recipe at all" {
-  tab = open_duel([:lay(:egg, at(3, 4)), :lay(:chocolate, at(5, 0))])
+  tab = open_duel(written("egg on D5, chocolate on F1"))
   tab.click("Fold 4 columns from the left")
   expect touches(tab) == ["chocolate onto chocolate", "egg onto banana"]
   expect tab.texts(css(".meeting p span")) == ["Fills no order", "Fills no order"]
@@ -73,7 +72,7 @@ test "the preview tells of dishes that will turn over, and of the last fold" {
 }
 
 test "only a dish that turns in the guest's favor is marked as good news" {
-  tab = open_duel(script[..3].list() + [:lay(:egg, at(0, 1))])
+  tab = open_duel(script[..3].list() + written("egg on A2"))
   tab.click("Fold 5 rows from the top")
   expect tab.texts(css(".turning.good")) == ["Her Midnight Dhow turns upside down."]
   expect tab.texts(css(".turning:not(.good)")) == ["Your Monsoon turns upside down."]
@@ -132,7 +131,7 @@ fn expect_to_cover(tab: BrowserTab, selector: Str, first_square: Str, last_squar
 }
 
 test "on a sheet that isn't square, the flap, its landing, its arrow and the oil are all in place" {
-  tab = open_duel(script[..3].list() + [:lay(:egg, at(0, 1))])
+  tab = open_duel(script[..3].list() + written("egg on A2"))
   expect_to_cover(tab, ".strip.spitting", "A1", "A8")
   expect_to_cover(tab, ".strip.simmering", "A8", "D8")
 
@@ -148,7 +147,7 @@ test "on a sheet that isn't square, the flap, its landing, its arrow and the oil
 }
 
 test "each column has its letter and each row its number" {
-  tab = open_duel(script[..3].list() + [:lay(:egg, at(0, 1))])
+  tab = open_duel(script[..3].list() + written("egg on A2"))
   expect tab.texts(css(".letters span")).join("") == "ABCD"
   expect tab.texts(css(".numbers span")).join("") == "12345678"
   square = tab.bounding_box(css(".square[aria-label^=D7]"))

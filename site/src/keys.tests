@@ -1,7 +1,7 @@
 import test_tabs { BrowserTab, css, wait }
 import ./logbook { Logbook }
 import ./rules/board { Move }
-import ./rules/drawn { at }
+import ./rules/notation { written }
 import ./visit { open_duel, open_script, previewed, prompt, saved_log, script }
 
 with test_tabs
@@ -17,7 +17,7 @@ test "a tile can be laid from the keyboard" {
 }
 
 test "nothing can be picked from an empty bowl, by its button or its key" {
-  tab = open_duel(List.filled_by(4, i => Move.lay(:egg, at(1 + i, 1))))
+  tab = open_duel(written("egg on B2, egg on C2, egg on D2, egg on E2"))
   expect tab.is_disabled("egg, 0 left")
   press_all(tab, "1")
   expect prompt(tab) == "Your turn: lay or fold"

@@ -1,17 +1,12 @@
 // What a last fold's preview says of the ending.
 import test_tabs { BrowserTab, becomes_true, css, wait }
-import ./rules/board { Move }
 import ./rules/duels { endgames, feast, last_folds }
-import ./rules/grid { Edge, Fold, Side }
+import ./rules/notation { written }
 import ./rules/slice { CrossSection }
-import ./visit { duel_shown, make_moves, open_duel, open_script, prompt, script, written }
+import ./visit { duel_shown, make_moves, open_duel, open_script, prompt, script }
 import ./words
 
 with test_tabs
-
-fn open_after(folds: [(Edge, Side)]) -> BrowserTab {
-  open_duel(folds.map(((edge, depth)) => Move.fold(Fold { edge, depth })))
-}
 
 // The card has to say just this, and a screen reader has to hear it too.
 fn expect_ending(tab: BrowserTab, sentences: Str) {
@@ -45,7 +40,7 @@ test "a dish that the last fold turns back pays in full, by pointer or by key" {
 }
 
 test "a dish that the last fold serves is counted" {
-  tab = open_after([(:left, 4), (:right, 2), (:bottom, 4), (:bottom, 1)])
+  tab = open_duel(written("left 4, right 2, bottom 4, bottom 1"))
   tab.click("Fold 2 rows from the bottom")
   expect tab.has_text(css(".meeting.good"), "Your Spice Island, for 6!")
   expect_ending(tab, "Your dishes would pay 6 coins. You would win the crown.")
@@ -54,7 +49,7 @@ test "a dish that the last fold serves is counted" {
 }
 
 test "a last fold that turns your dish over can lose" {
-  tab = open_after([(:top, 4), (:right, 5), (:bottom, 2), (:bottom, 1)])
+  tab = open_duel(written("top 4, right 5, bottom 2, bottom 1"))
   tab.click("Fold 2 columns from the right")
   expect tab.texts(css(".turning")).has("Your Spice Island turns upside down.")
   expect_ending(tab, "Your dishes would pay 3 coins. She would keep the crown.")
@@ -63,7 +58,7 @@ test "a last fold that turns your dish over can lose" {
 }
 
 test "a last fold can tie, and a fold that isn't the last says nothing of the ending" {
-  tab = open_after([(:bottom, 6), (:bottom, 3), (:right, 4), (:top, 1)])
+  tab = open_duel(written("bottom 6, bottom 3, right 4, top 1"))
   tab.click("Fold 1 row from the bottom")
   expect_ending(tab, "Your dishes would pay 0 coins. You would share the crown.")
   tab.click("Fold 3 columns from the right")
@@ -74,7 +69,7 @@ test "a last fold can tie, and a fold that isn't the last says nothing of the en
 }
 
 test "her last fold's preview tells the guest's ending" {
-  tab = open_after([(:top, 4), (:right, 5), (:bottom, 3), (:top, 2), (:bottom, 1)])
+  tab = open_duel(written("top 4, right 5, bottom 3, top 2, bottom 1"))
   expect becomes_true(3s, () => prompt(tab) == "She’s about to fold")
   expect_ending(tab, "Your dishes would pay 0 coins. She would keep the crown.")
 }
@@ -106,7 +101,7 @@ test "a trial says at least when a face-down order might be filled too" {
 }
 
 test "a card that the last fold itself leaves face down is too late to be filled" {
-  tab = open_after([(:left, 4), (:right, 2), (:bottom, 4), (:bottom, 1)])
+  tab = open_duel(written("left 4, right 2, bottom 4, bottom 1"))
   tab.click("Think ahead")
   tab.click("Fold 2 rows from the bottom")
   expect_ending(tab, "Your dishes would pay 6 coins.")
@@ -146,7 +141,7 @@ test "wherever a trial says what would be paid, the same moves made for real bea
 
 test "the crown isn't named when that would give away her price" {
   // Her one dish ends the right way up, and may be worth 4, 6 or 8.
-  tab = open_after([(:left, 4), (:right, 3), (:bottom, 4), (:top, 2)])
+  tab = open_duel(written("left 4, right 3, bottom 4, top 2"))
   tab.click("Fold 1 row from the top")
   expect_ending(tab, "Your dishes would pay 6 coins. The crown would depend on her secrets.")
   tab.click("Fold it!")
@@ -155,7 +150,7 @@ test "the crown isn't named when that would give away her price" {
 
 test "a last fold reads the same whether or not she holds what it would make" {
   (arrow, hers) = each(("Fold 1 row from the top", 0), ("Fold 1 column from the right", 8))
-  tab = open_after([(:bottom, 4), (:right, 4), (:right, 1), (:bottom, 2)])
+  tab = open_duel(written("bottom 4, right 4, right 1, bottom 2"))
   tab.click(arrow)
   expect_ending(tab, "Your dishes would pay 0 coins. The crown would depend on her secrets.")
   tab.click("Fold it!")
@@ -163,14 +158,14 @@ test "a last fold reads the same whether or not she holds what it would make" {
 }
 
 test "nor does her own preview give her hand away" {
-  tab = open_after([(:left, 2), (:right, 2), (:bottom, 4), (:left, 2), (:bottom, 1)])
+  tab = open_duel(written("left 2, right 2, bottom 4, left 2, bottom 1"))
   expect becomes_true(3s, () => prompt(tab) == "She’s about to fold")
   expect_ending(tab, "Your dishes would pay 0 coins. The crown would depend on her secrets.")
 }
 
 test "the crown is named when counting her draws settles it" {
   // One of her two dishes turns over. Two 4s would pay just 6, but she has held only one.
-  tab = open_after([(:top, 4), (:right, 5), (:left, 4), (:bottom, 2)])
+  tab = open_duel(written("top 4, right 5, left 4, bottom 2"))
   tab.click("Fold 1 row from the bottom")
   expect_ending(tab, "Your dishes would pay 6 coins. She would keep the crown.")
   tab.click("Fold it!")

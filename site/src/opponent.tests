@@ -1,19 +1,14 @@
 // What the page hands the cook, judged by the moves that she makes.
 import test_tabs { becomes_true, css, wait }
-import ./rules/board { Move }
-import ./rules/grid { Fold, Square }
+import ./rules/notation { written, written_move }
 import ./visit { open_duel, prompt, saved_log }
 
 with test_tabs
 
 // These moves leave her one fold that fills two of her orders, and none of the guest's.
-const blunder: List<Move> = [
-  :fold(Fold { edge: :bottom, depth: 4 }),
-  :fold(Fold { edge: :right, depth: 5 }),
-  :lay(:banana, Square { column: 4, row: 3 }),
-]
+const blunder = written("bottom 4, right 5, banana on E4")
 
-const best_reply = Move.fold(Fold { edge: :top, depth: 2 })
+const best_reply = written_move("top 2")
 
 // Her search has some luck in it, so she's shown the same blunder several times.
 const tries = 6
@@ -42,16 +37,9 @@ test "asked to be gentle, she lets most blunders go" {
 
 test "she walks into a trap that only the guest's hand could have warned her of" {
   set_time_limit(3m)
-  tab = open_duel(
-    [
-      :fold(Fold { edge: :top, depth: 4 }),
-      :fold(Fold { edge: :bottom, depth: 3 }),
-      :fold(Fold { edge: :left, depth: 5 }),
-    ],
-    is_gentle: false,
-  )
+  tab = open_duel(written("top 4, bottom 3, left 5"), is_gentle: false)
   wait(6s)
-  expect saved_log(tab).moves[3] == :fold(Fold { edge: :bottom, depth: 2 })
+  expect saved_log(tab).moves[3] == written_move("bottom 2")
   expect tab.texts(css(".dish")) == ["Spice Island yours 6"]
 }
 

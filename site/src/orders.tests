@@ -1,5 +1,5 @@
 import test_tabs { BrowserTab, css, wait }
-import ./rules/drawn { at }
+import ./rules/notation { written }
 import ./visit { make_moves, open_duel, open_script, script }
 
 with test_tabs
@@ -38,7 +38,7 @@ test "an order that's one fold away offers that fold" {
 }
 
 test "an order isn't ready while its fold is in the oil" {
-  tab = open_duel(script[..2].list() + [:lay(:onion, at(6, 2)), :lay(:onion, at(6, 3))])
+  tab = open_duel(script[..2].list() + written("onion on G3, onion on G4"))
   expect tab.is_disabled("Fold 4 columns from the left") and tab.is_enabled("onion, 2 left")
   expect tab.count(css(".ready")) == 0
 }
@@ -102,7 +102,7 @@ test "a square in the oil names no order, and a green + on a thick one gives its
   expect tooltips(tab).is_empty()
 
   tab.click("Think ahead")
-  make_moves(tab, [:lay(:egg, at(3, 0))])
+  make_moves(tab, written("egg on D1"))
   tab.click("chocolate, 4 left")
   tab.hover("A1: dough over chili on banana")
   expect tooltips(tab) == ["A1: dough over chili on banana. Lines up Cocoa Custard"]

@@ -1,10 +1,10 @@
 import test_tabs { css }
 import ./logbook { Logbook }
-import ./rules/drawn { at }
 import ./rules/duels { staged }
 import ./rules/menu { Recipe }
+import ./rules/notation { written, written_move }
 import ./rules/seat { Order }
-import ./visit { make_moves, open_duel, open_script, script, written }
+import ./visit { make_moves, open_duel, open_script, script }
 
 // A call of this won't compile if `speak` reads the page's vars, where the guest's hand is.
 fn blindfolded(speak: pure fn() -> Remark uses nothing) -> Remark { speak() }
@@ -50,6 +50,6 @@ test "her guess on the page is an honest one, and so can be wrong" with test_tab
 test "her guess doesn't change when she holds the recipe that a tile lines up" {
   held = each(Recipe.sambusa, :classic)
   var game = staged(["....", "...m"], [], [Order { recipe: held, price: 4 }])
-  expect game.play(:lay(:egg, at(0, 1)))
+  expect game.play(written_move("egg on A2"))
   expect on_last_turn(game.spectacle).text.starts_with("Do I smell Zanzibar Classic?")
 }

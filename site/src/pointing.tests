@@ -2,7 +2,8 @@
 import random { Rng }
 import test_tabs { BoundingBox, BrowserTab, css, wait }
 import ./rules/board { Move }
-import ./visit { make_moves, open_duel, previewed, prompt, saved_log, written }
+import ./rules/notation { written }
+import ./visit { make_moves, open_duel, previewed, prompt, saved_log }
 
 with test_tabs
 

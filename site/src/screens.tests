@@ -1,7 +1,8 @@
 // What's on screen without scrolling.
 import test_tabs { BrowserTab, becomes_true, css, wait }
 import ./rules/duels { endgames, last_folds }
-import ./visit { are_apart, make_moves, open_duel, open_script, prompt, screens, script, written }
+import ./rules/notation { written }
+import ./visit { are_apart, make_moves, open_duel, open_script, prompt, screens, script }
 import ./words
 
 with test_tabs

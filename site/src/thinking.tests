@@ -3,10 +3,9 @@ import test_tabs { BrowserTab, css, open_tab, wait }
 import ./rules/board { Move }
 import ./rules/game { Game }
 import ./rules/grid { Edge, Fold }
+import ./rules/notation { written }
 import ./rules/trial { Trial }
-import ./visit {
-  duel_shown, make_moves, open_duel, open_script, prompt, saved_log, script, written,
-}
+import ./visit { duel_shown, make_moves, open_duel, open_script, prompt, saved_log, script }
 
 with test_tabs
 
@@ -254,7 +253,7 @@ test "an order that's two folds away offers them, and one that's farther doesn't
   expect is_real(tab) and tab.count(css(".square")) == 64 and saved_log(tab).moves.is_empty()
   expect tab.texts(css(".fold-name")) == ["Folding 3 rows from the top"]
   tab.click("Fold it!")
-  expect saved_log(tab).moves == [Move.fold(Fold { edge: :top, depth: 3 })]
+  expect saved_log(tab).moves == written("top 3")
 }
 
 test "the first of two folds keeps clear of the oil, and a ready order doesn't offer two" {

@@ -3,8 +3,7 @@ import json
 import test_tabs { BoundingBox, BrowserTab, css, open_tab, wait }
 import ./logbook { Logbook }
 import ./rules/board { Move }
-import ./rules/grid { Edge, Fold, Side, Square }
-import ./rules/menu { Filling }
+import ./rules/notation { written }
 import ./words
 
 // Opens the page on a known deal, after these moves. The sound is off, since it would move every
@@ -15,21 +14,6 @@ pub fn open_duel(moves: List<Move> = [], is_gentle: Bool = true, seed: Int = 5) 
   tab.store(:local, "sound", "false")
   tab.reload()
   tab
-}
-
-// Reads moves that are written as "chili on D5, left 4".
-pub fn written(moves: Str) -> List<Move> {
-  moves.split_text(", ").list().map(move => read_move(move) else panic("{move} isn't a move"))
-}
-
-fn read_move(text: Str) -> Move? {
-  match text.words().list() {
-    [filling, "on", name] =>
-      :lay(try Filling.from_name(filling), Square { column: name[0] - 'A', row: name[1] - '1' })
-    [edge, depth] =>
-      :fold(Fold { edge: try Edge.from_name(edge), depth: try Side.of(try depth.to_int()) })
-    else => none
-  }
 }
 
 pub fn saved_log(tab: BrowserTab) -> Logbook {
@@ -47,19 +31,10 @@ pub fn previewed(tab: BrowserTab) -> List<Text> { tab.texts(css(".fold-name")) }
 //     5 . . o . b . . .      for 4, and will draw Pili Pili Fire (chili onto mince) for 8.
 //     6 . e . . . . . .
 //     7 . . p . m . . .      The cook holds Midnight Dhow (chocolate onto banana) for 6.
-pub const script: List<Move> = [
-  :lay(:chili, Square { column: 3, row: 4 }),
-  :lay(:banana, Square { column: 5, row: 0 }),
-  // This serves Monsoon and Midnight Dhow.
-  :fold(Fold { edge: :left, depth: 4 }),
-  // This turns Midnight Dhow over.
-  :fold(Fold { edge: :top, depth: 4 }),
-  // This overhangs. It serves Pili Pili Fire, and turns Midnight Dhow back.
-  :fold(Fold { edge: :right, depth: 3 }),
-  // This turns Monsoon over.
-  :fold(Fold { edge: :top, depth: 2 }),
-  :fold(Fold { edge: :left, depth: 1 }),
-]
+//
+// Left 4 serves Monsoon and Midnight Dhow, and top 4 turns Midnight Dhow over. Right 3 overhangs,
+// serves Pili Pili Fire and turns Midnight Dhow back. Top 2 turns Monsoon over.
+pub const script = written("chili on D5, banana on F1, left 4, top 4, right 3, top 2, left 1")
 
 pub fn open_script(moves_made: Int) -> BrowserTab { open_duel(script[..moves_made].list()) }
 

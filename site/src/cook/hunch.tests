@@ -1,9 +1,9 @@
-import ../rules/drawn { at }
 import ../rules/duels { random_duel, staged }
+import ../rules/notation { written_move }
 
 test "she suspects what a tile lines up, and doubts what was passed over" {
   var game = staged(["b..c", "...m", "...."], [], [Order { recipe: :sambusa, price: 4 }])
-  expect game.play(:lay(:egg, at(0, 1)))
+  expect game.play(written_move("egg on A2"))
   guesses = hunches(game.outlook(:cook))
   expect guesses.filter(guess => guess.weight > 1.0).map(guess => guess.recipe)
     == [:classic, :hidden_sun]

@@ -1,8 +1,7 @@
 import ../rules/board { Player }
-import ../rules/drawn { at }
 import ../rules/duels { staged }
 import ../rules/game { Game }
-import ../rules/grid { Fold }
+import ../rules/notation { written_move }
 import ../rules/seat { Order }
 import ../rules/slice { CrossSection }
 
@@ -47,15 +46,15 @@ test "playing gently, she wins no more than half" {
 
 test "she takes a fold that wins the duel" {
   var game = staged(["...m", "...m"], [], [Order { recipe: :classic, price: 4 }])
-  expect game.play(:lay(:egg, at(0, 1)))
-  expect choose(game.outlook(:cook), hurried, 1) == :fold(Fold { edge: :left, depth: 2 })
+  expect game.play(written_move("egg on A2"))
+  expect choose(game.outlook(:cook), hurried, 1) == written_move("left 2")
 }
 
 test "her move is the same whatever the guest is holding" {
   moves = [Order { recipe: :classic, price: 8 }, Order { recipe: :mtori, price: 4 }].map(order => {
     var game =
       staged(["b...", "...m", "o...", "...c"], [order], [Order { recipe: :sambusa, price: 6 }])
-    expect game.play(:lay(:egg, at(0, 1)))
+    expect game.play(written_move("egg on A2"))
     choose(game.outlook(:cook), hurried, 7)
   })
 

@@ -1,7 +1,7 @@
 import ./board { Player }
 import ./duels { DuelKind, endgames, last_folds }
 import ./game { Game, touches_of }
-import ./grid { Edge }
+import ./notation { written }
 import ./seat { Order, Seat }
 import ./slice { CrossSection }
 
@@ -84,9 +84,7 @@ test "the crown is named just when every deal that fits would end the same way" 
 
 test "whichever last fold she has to choose from, its preview says that she keeps the crown" {
   var game = Game(5)
-  for (edge, depth) in [(Edge.top, 4), (:right, 5), (:bottom, 3), (:top, 2), (:bottom, 1)] {
-    expect game.play(:fold(Fold { edge, depth }))
-  }
+  for move in written("top 4, right 5, bottom 3, top 2, bottom 1") { expect game.play(move) }
 
   folds = game.spectacle.board.legal_folds()
   expect folds.size == 8 and last_folds(game.spectacle.board) == folds

@@ -1,6 +1,5 @@
-import ./drawn { at }
 import ./duels { random_duel, staged }
-import ./grid { Fold }
+import ./notation { written_move }
 
 // A duel's deck is private, so these two helpers can't be with the rest in duels.tests.
 pub fn assembled(
@@ -31,15 +30,15 @@ fn served(game: Game) -> List<(Player, Recipe)> {
 test "the direction of a fold decides which order it fills" {
   var rightward = staged(["e..m", "...."], [classic], [hidden_sun])
   var leftward = copy rightward
-  expect rightward.play(:fold(Fold { edge: :left, depth: 2 }))
-  expect leftward.play(:fold(Fold { edge: :right, depth: 2 }))
+  expect rightward.play(written_move("left 2"))
+  expect leftward.play(written_move("right 2"))
   expect served(rightward) == [(:guest, :classic)]
   expect served(leftward) == [(:cook, :hidden_sun)]
 }
 
 test "one fold can fill orders for both players, each only once, and they draw while the deck lasts" {
   var game = staged(["e..m", ".bc.", ".em."], [classic], [forodhani])
-  expect game.play(:fold(Fold { edge: :left, depth: 2 }))
+  expect game.play(written_move("left 2"))
   expect served(game) == [(:guest, :classic), (:cook, :forodhani)]
   expect game.guest.filled == [classic] and game.cook.filled == [forodhani]
   expect game.guest.hand.map(order => order.recipe) == [:eclipse] and game.cook.hand.is_empty()
@@ -50,14 +49,14 @@ test "a turn's dishes don't give away the order of either hand" {
   owner = each(Player.guest, :cook)
   rows = [".bc.", "e..m"]
   var game = if owner == :guest { staged(rows, orders, []) } else { staged(rows, [], orders) }
-  expect game.play(:fold(Fold { edge: :left, depth: 2 }))
+  expect game.play(written_move("left 2"))
   expect served(game) == [(owner, :classic), (owner, :forodhani)]
 }
 
 test "laying a tile over a buried one fills no order" {
   var game = staged(["m...", "...."], [classic], [])
-  expect game.play(:fold(Fold { edge: :left, depth: 1 }))
-  expect game.play(:lay(:egg, at(0, 0)))
+  expect game.play(written_move("left 1"))
+  expect game.play(written_move("egg on A1"))
   expect served(game).is_empty()
 }
 

@@ -1,30 +1,31 @@
 import ./drawn { at, flat_sheet, picture }
 import ./grid { Edge }
 import ./menu { Filling }
+import ./notation { written_fold }
 
 test "a flap lands upside down, so its fillings are sealed under its dough" {
-  folded = flat_sheet(["eo.m.", "b...c"]).folded(Fold { edge: :left, depth: 2 })
+  folded = flat_sheet(["eo.m.", "b...c"]).folded(written_fold("left 2"))
   expect picture(folded) == [".o. .me. .", ".. .b. .c"]
 }
 
 test "a second fold reverses the layers of the first" {
-  once = flat_sheet(["em", "..", "bc"]).folded(Fold { edge: :left, depth: 1 })
+  once = flat_sheet(["em", "..", "bc"]).folded(written_fold("left 1"))
   expect picture(once) == [".me.", "..", ".cb."]
-  expect picture(once.folded(Fold { edge: :top, depth: 1 })) == ["...em.", ".cb."]
+  expect picture(once.folded(written_fold("top 1"))) == ["...em.", ".cb."]
 }
 
 test "an overhanging filling lies face down on the griddle, until it's folded back" {
-  once = flat_sheet(["e.om"]).folded(Fold { edge: :left, depth: 3 })
+  once = flat_sheet(["e.om"]).folded(written_fold("left 3"))
   expect picture(once) == [".mo. . e."]
-  expect picture(once.folded(Fold { edge: :right, depth: 1 })) == [".mo. ..e"]
+  expect picture(once.folded(written_fold("right 1"))) == [".mo. ..e"]
 }
 
 test "an onion in the far corner is two folds from the mince" {
   start = flat_sheet(["o...", "....", "....", "...m"])
-  across = Fold { edge: :left, depth: 2 }
+  across = written_fold("left 2")
   expect start.touches(across).is_empty()
 
-  touches = start.folded(across).touches(Fold { edge: :top, depth: 2 })
+  touches = start.folded(across).touches(written_fold("top 2"))
   expect touches.map(touch => (touch.upper.filling, touch.lower.filling)) == [(:onion, :mince)]
   expect touches[0].from == at(1, 0) and touches[0].onto == at(1, 3)
 }

@@ -2,13 +2,13 @@ import ./drawn { at }
 import ./duels { DuelKind, finished_duel, midway, staged }
 import ./ending
 import ./game { Game }
-import ./grid { Fold }
+import ./notation { written_fold, written_move }
 import ./slice { CrossSection }
 
 test "the oil is known for two turns, even if the second is skipped" {
   var trial = Trial(Game(5).outlook(:guest))
   expect trial.board().oil == :right and trial.board().next_oil == :left and not trial.can_skip()
-  trial.play(:lay(:chili, at(3, 4)))
+  trial.play(written_move("chili on D5"))
   expect trial.board().oil == :left and trial.board().next_oil is none
   trial.skip()
   expect trial.board().legal_folds().size == 28 and trial.board().is_open(at(7, 2))
@@ -17,8 +17,8 @@ test "the oil is known for two turns, even if the second is skipped" {
 
 test "her trial fold fills the guest's order, and nothing is drawn in its place" {
   var trial = Trial(Game(5).outlook(:guest))
-  trial.play(:lay(:chili, at(5, 4)))
-  trial.play(:fold(Fold { edge: :right, depth: 3 }))
+  trial.play(written_move("chili on F5"))
+  trial.play(written_move("right 3"))
   expect trial.now.spectacle.dishes().map(dish => (dish.owner, dish.recipe)) == [(:guest, :monsoon)]
   expect trial.now.seat.hand.map(order => order.recipe) == [:spice_island, :cocoa_custard]
 }
@@ -63,12 +63,12 @@ test "stepping back undoes each move and skip in turn, and stops at the start" (
 
 test "a recipe that she may hold is listed once, however often it's touched, and turns over" {
   var trial = Trial(staged(["em..em", "em....", "......"], [], []).outlook(:guest))
-  trial.play(:fold(Fold { edge: :left, depth: 1 }))
+  trial.play(written_move("left 1"))
   first = copy trial.maybes
   expect first.map(dish => dish.recipe) == [:classic]
   trial.skip()
 
-  again = Fold { edge: :left, depth: 4 }
+  again = written_fold("left 4")
   expect preview.meetings(trial.now, again).map(meeting => meeting.verdict) == [:risk(:classic)]
   trial.play(:fold(again))
   expect trial.maybes == first and trial.takings() == 0 and trial.face_down() == 0
@@ -121,14 +121,14 @@ test "from any turn, a trial pays just what the real moves do, or says that they
 test "a filled order gets a face-down card only while the 18 recipes last" {
   (real_dishes, expected) = each((0, 1), (11, 1), (12, 0), (14, 0))
   var game = Game(5)
-  expect game.play(:lay(:chili, at(3, 4))) and game.play(:lay(:egg, at(1, 1)))
+  expect game.play(written_move("chili on D5")) and game.play(written_move("egg on B2"))
   var outlook = game.outlook(:guest)
   tile = outlook.spectacle.board.supply[0]
   outlook.spectacle.turns[1].served =
     List.filled(real_dishes, Dish { recipe: :eclipse, owner: :cook, upper: tile, lower: tile })
 
   var trial = Trial(outlook)
-  trial.play(:fold(Fold { edge: :left, depth: 4 }))
+  trial.play(written_move("left 4"))
   expect trial.now.seat.hand.size == 2 and trial.face_down() == expected
   expect trial.may_pay_more() == (expected > 0)
 }
