@@ -35,7 +35,7 @@ test "her preview is announced by a region that was there while she thought" {
   expect becomes_true(3s, () => prompt(tab) == "She’s about to fold")
   expect regions(tab) == before
   [text] = announced(tab) else panic("it wasn't announced just once")
-  expect text.starts_with(tab.texts(css(".fold-name"))[0])
+  expect text.starts_with(previewed(tab)[0])
   expect text.contains("She would keep the crown.")
 }
 

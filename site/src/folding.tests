@@ -1,7 +1,7 @@
 import test_tabs { BrowserTab, becomes_true, css, wait }
 import ./rules/grid { Edge, Fold }
 import ./rules/notation { written }
-import ./visit { open_duel, open_script, prompt, saved_log, script }
+import ./visit { open_duel, open_script, previewed, prompt, saved_log, script }
 import ./words
 
 with test_tabs
@@ -90,9 +90,9 @@ test "hovering previews a fold, and leaving goes back to the chosen one" {
   tab = open_script(2)
   tab.click("Fold 4 columns from the left")
   tab.hover("Fold 2 rows from the bottom")
-  expect tab.texts(css(".fold-name")) == ["Folding 2 rows from the bottom"]
+  expect previewed(tab) == ["Folding 2 rows from the bottom"]
   tab.hover(css("h1"))
-  expect tab.texts(css(".fold-name")) == ["Folding 4 columns from the left"]
+  expect previewed(tab) == ["Folding 4 columns from the left"]
   tab.click("Cancel")
   expect tab.count(css(".marks")) == 0 and saved_log(tab).moves.size == 2
 }
@@ -114,7 +114,7 @@ test "the oily edge can't be lifted" {
 test "the cook's fold is previewed before she makes it" {
   tab = open_script(5)
   expect becomes_true(3s, () => prompt(tab) == "She’s about to fold")
-  named = tab.texts(css(".fold-name"))
+  named = previewed(tab)
   expect not tab.is_visible("Fold it!")
   wait(4s)
   :fold(fold) = saved_log(tab).moves[5] else panic("she didn't fold")

@@ -28,9 +28,9 @@ test "nothing can be picked from an empty bowl, by its button or its key" {
 test "the arrow keys deepen a fold and take it back, and F makes it just once" {
   tab = open_script(2)
   press_all(tab, "f left left")
-  expect tab.texts(css(".fold-name")) == ["Folding 2 columns from the right"]
+  expect previewed(tab) == ["Folding 2 columns from the right"]
   press_all(tab, "escape f down")
-  expect tab.count(css(".fold-name")) == 0
+  expect previewed(tab).is_empty()
   expect tab.is_visible("Too hot! The top edge is spitting oil.")
   press_all(tab, "right right right right right left f f right f")
   wait(1s)
@@ -54,7 +54,7 @@ test "the guest's keys do nothing on the cook's turn" {
   wait(3s)
   press_all(tab, "f escape 1 enter")
   wait(1s)
-  expect saved_log(tab).moves.size == 5 and tab.count(css(".fold-name")) == 1
+  expect saved_log(tab).moves.size == 5 and previewed(tab).size == 1
 }
 
 // Folds the sheet in half, and then lays every tile. It ends on the guest's turn.

@@ -157,7 +157,7 @@ test "a last fold reads the same whether or not she holds what it would make" {
   expect_slicing(tab, 0, hers)
 }
 
-test "nor does her own preview give her hand away" {
+test "the preview of her own last fold doesn't give her hand away" {
   tab = open_duel(written("left 2, right 2, bottom 4, left 2, bottom 1"))
   expect becomes_true(3s, () => prompt(tab) == "She’s about to fold")
   expect_ending(tab, "Your dishes would pay 0 coins. The crown would depend on her secrets.")

@@ -1,6 +1,6 @@
 import test_tabs { BrowserTab, css, wait }
 import ./rules/notation { written }
-import ./visit { make_moves, open_duel, open_script, script }
+import ./visit { make_moves, open_duel, open_script, previewed, script }
 
 with test_tabs
 
@@ -34,7 +34,7 @@ test "an order that's one fold away offers that fold" {
   expect tab.texts(css(".ready b")) == ["Monsoon"]
   expect tab.attribute(css(".just-laid"), "aria-label") == "F1: banana"
   tab.click("Ready: show Monsoon")
-  expect tab.texts(css(".fold-name")) == ["Folding 4 columns from the left"]
+  expect previewed(tab) == ["Folding 4 columns from the left"]
 }
 
 test "an order isn't ready while its fold is in the oil" {

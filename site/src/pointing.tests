@@ -87,7 +87,7 @@ test "a drag that's let go over an arrow keeps its own fold, until the mouse mov
   expect saved_log(tab).moves == written("left 4")
 }
 
-test "nor does an arrow take over because the page was loaded under the mouse" {
+test "an arrow that the page loads under the mouse doesn't displace a chosen fold" {
   set_time_limit(3m)
   tab = open_on_laptop()
   tab.point_at("Fold 2 rows from the top", 10.0, 10.0)

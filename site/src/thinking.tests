@@ -5,7 +5,9 @@ import ./rules/game { Game }
 import ./rules/grid { Edge, Fold }
 import ./rules/notation { written }
 import ./rules/trial { Trial }
-import ./visit { duel_shown, make_moves, open_duel, open_script, prompt, saved_log, script }
+import ./visit {
+  duel_shown, make_moves, open_duel, open_script, previewed, prompt, saved_log, script,
+}
 
 with test_tabs
 
@@ -230,7 +232,7 @@ test "a trial isn't a duel under way, and outlasts a new duel that's turned down
 fn two_folds(tab: BrowserTab, title: Str) -> Text {
   tab.click("Two folds: show {title}")
   expect tab.has_text(css(".meeting.good"), title) and tab.count(css(".two-folds")) == 0
-  (turns(tab) + tab.texts(css(".fold-name"))).join(" ")
+  (turns(tab) + previewed(tab)).join(" ")
 }
 
 test "an order that's two folds away offers them, and one that's farther doesn't" {
@@ -251,7 +253,7 @@ test "an order that's two folds away offers them, and one that's farther doesn't
   tab.click("Play my first move")
   wait(1m)
   expect is_real(tab) and tab.count(css(".square")) == 64 and saved_log(tab).moves.is_empty()
-  expect tab.texts(css(".fold-name")) == ["Folding 3 rows from the top"]
+  expect previewed(tab) == ["Folding 3 rows from the top"]
   tab.click("Fold it!")
   expect saved_log(tab).moves == written("top 3")
 }
