@@ -1,6 +1,6 @@
 // What a last fold's preview says of the ending.
 import test_tabs { BrowserTab, becomes_true, css, wait }
-import ./rules/duels { endgames, feast, last_folds }
+import ./rules/duels { feast }
 import ./rules/notation { written }
 import ./rules/slice { CrossSection }
 import ./visit { duel_shown, make_moves, open_duel, open_script, prompt, script }
@@ -80,6 +80,13 @@ test "a trial's last fold counts real and trial dishes, and crowns nobody" {
   make_moves(tab, script[4..6])
   tab.click("Fold 1 column from the left")
   expect_ending(tab, "Your dishes would pay at least 12 coins.")
+}
+
+test "a trial with no face-down card gives a last fold's pay exactly" {
+  tab = open_script(6)
+  tab.press("t")
+  tab.click("Fold 1 row from the bottom")
+  expect_ending(tab, "Your dishes would pay 16 coins.")
 }
 
 test "a trial says at least when a face-down order might be filled too" {
@@ -170,45 +177,6 @@ test "the crown is named when counting her draws settles it" {
   expect_ending(tab, "Your dishes would pay 6 coins. She would keep the crown.")
   tab.click("Fold it!")
   expect_slicing(tab, 6, 10)
-}
-
-fn expect_in_reach(tab: BrowserTab, height: Int) {
-  // The banner is still at the top, so nothing has scrolled.
-  expect tab.bounding_box(css(".banner")).y == 0.0 and not tab.overflows_horizontally(css("html"))
-  for target in ["Fold it!", css(".last-fold")] {
-    box = tab.bounding_box(target)
-    expect box.y + box.height <= F64(height)
-  }
-}
-
-test "the ending is on screen with Fold it!, on a phone and on a laptop" {
-  set_time_limit(3m)
-  (width, height) = each((390, 800), (1366, 768))
-  tab = open_script(6)
-  tab.resize(width, height)
-  tab.tap("Fold 1 row from the bottom")
-  expect_ending(tab, "Your dishes would pay 16 coins. You would win the crown.")
-  expect_in_reach(tab, height)
-
-  tab.press("t")
-  tab.tap("Fold 1 row from the bottom")
-  expect_ending(tab, "Your dishes would pay 16 coins.")
-  expect_in_reach(tab, height)
-}
-
-test "the ending is still on screen when a dozen dishes have used up the deck" {
-  set_time_limit(3m)
-  (width, height) = each((390, 800), (1366, 768))
-  game =
-    endgames(5, :feast).last_where(it => it.spectacle.board.mover == :guest) else panic("no turn")
-  expect game.spectacle.dishes().size >= 12
-  tab = open_duel(game.spectacle.turns.map(turn => turn.move))
-  tab.resize(width, height)
-  for fold in last_folds(game.spectacle.board) {
-    tab.tap("Fold {words.fold_name(fold)}")
-    expect tab.has_text(css(".last-fold"), "crown")
-    expect_in_reach(tab, height)
-  }
 }
 
 test "the help says what a last fold's preview tells, in a duel and in a trial" {

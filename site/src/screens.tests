@@ -1,14 +1,17 @@
 // What's on screen without scrolling.
 import test_tabs { BrowserTab, becomes_true, css, wait }
 import ./rules/duels { endgames, last_folds }
-import ./rules/notation { written }
+import ./rules/grid { Fold }
+import ./rules/notation { written, written_fold }
 import ./visit { are_apart, make_moves, open_duel, open_script, prompt, screens, script }
 import ./words
 
 with test_tabs
 
 fn expect_on_screen(tab: BrowserTab, screen: (Int, Int), targets: [Text]) {
-  expect tab.bounding_box(css(".page")).y == 0.0 and not tab.overflows_horizontally(css("html"))
+  // The page and its banner are still at the top, so nothing has scrolled.
+  expect tab.bounding_boxes(css(".page, .banner")).map(box => box.y) == [0.0, 0.0]
+  expect not tab.overflows_horizontally(css("html"))
   for target in targets {
     for box in tab.bounding_boxes(target) {
       expect 0.0 <= box.x and box.x + box.width <= F64(screen.0)
@@ -53,6 +56,21 @@ fn expect_last_fold_in_view(tab: BrowserTab, screen: (Int, Int)) {
   }
 }
 
+// Chooses each of these last folds, in the duel and then in a trial.
+fn expect_each_in_view(tab: BrowserTab, screen: (Int, Int), folds: [Fold]) {
+  tab.resize(screen.0, screen.1)
+  for is_trial in [false, true] {
+    if is_trial { tab.press("t") }
+    sheet = tab.bounding_boxes(css(".square, .arrow"))
+    for fold in folds {
+      tab.tap("Fold {words.fold_name(fold)}")
+      expect tab.is_visible("Fold it!") and tab.bounding_boxes(css(".square, .arrow")) == sheet
+      expect tab.has_text(css(".last-fold"), "crown") == not is_trial
+      expect_last_fold_in_view(tab, screen)
+    }
+  }
+}
+
 test "any last fold of yours is in view, real or in a trial, and choosing it moves nothing" {
   set_time_limit(3m)
   screen = screens[each(0..screens.size)]
@@ -61,20 +79,15 @@ test "any last fold of yours is in view, real or in a trial, and choosing it mov
   for seed in [0, 2, 5] {
     game = endgames(seed, :feast).last_where(it => it.spectacle.board.mover == :guest)
       else panic("no turn")
-    tab = open_duel(game.spectacle.turns.map(turn => turn.move), seed: seed)
-    tab.resize(screen.0, screen.1)
-    for key in ["escape", "t"] {
-      tab.press(key)
-      sheet = tab.bounding_boxes(css(".square, .arrow"))
-      for fold in last_folds(game.spectacle.board) {
-        tab.tap("Fold {words.fold_name(fold)}")
-        expect tab.is_visible("Fold it!") and tab.bounding_boxes(css(".square, .arrow")) == sheet
-        expect_last_fold_in_view(tab, screen)
-      }
-    }
 
+    // In this one, a dozen dishes have used up the deck.
+    if seed == 5 { expect game.spectacle.dishes().size >= 12 }
+    tab = open_duel(game.spectacle.turns.map(turn => turn.move), seed: seed)
+    expect_each_in_view(tab, screen, last_folds(game.spectacle.board))
     tab.close()
   }
+
+  expect_each_in_view(open_script(6), screen, [written_fold("bottom 1")])
 }
 
 test "the longest end of a trial fits above the griddle" {
