@@ -44,7 +44,7 @@ claim never uses hunch.hunches except [mind.choose]
 
 // Nor does a preview show you hers, even when the fold is her own.
 claim before preview.meetings(given, _) { is_yours_or_a_trials(given) }
-claim before ending.takings(given, _) { is_yours_or_a_trials(given) }
+claim before ending.coins_after(given, _) { is_yours_or_a_trials(given) }
 
 // The crown is foretold from your outlook alone, so it can't hint at her prices either.
 claim before ending.crown(given, _) { is_outlook_of(:guest, given) }

@@ -1,7 +1,7 @@
 // How the page names things.
+import ./rules/ending { Pay }
 import ./rules/grid { Edge, Fold, Grid, Square }
 import ./rules/sheet { Sheet }
-import ./rules/trial { Trial }
 
 // Squares are named as on a map, with a letter for the column.
 pub fn square_name(square: Square) -> Text { column_name(square.column) + row_name(square.row) }
@@ -38,9 +38,19 @@ pub fn overhang(grid: Grid, fold: Fold) -> Text? {
   if lines == 0 { none } else { "Overhangs by {lines_along(fold.edge, lines)}" }
 }
 
-// What the guest's dishes would pay, in this trial or in the real duel.
-pub fn pay(coins: Int, trial: read Trial?) -> Text {
-  if trial is some(it) and it.may_pay_more() { "at least {coins}" } else { "{coins}" }
+pub fn oil_name(oil: Edge?) -> Text { oil?.name else "unknown" }
+
+// The guest's pay is told in three places: a last fold's preview, the turn bar and a trial's note.
+pub fn pay_in_preview(pay: Pay) -> Text { "Your dishes would pay {amount(pay)} coins." }
+pub fn pay_in_turn_bar(pay: Pay) -> Text { "Trial over: your dishes would pay {amount(pay)}" }
+
+pub fn pay_in_trial_note(pay: Pay) -> Text {
+  "Too small to fold. Your dishes would pay {amount(pay)} coins in all."
 }
 
-pub fn oil_name(oil: Edge?) -> Text { oil?.name else "unknown" }
+fn amount(pay: Pay) -> Text {
+  match pay {
+    :exactly(coins) => "{coins}"
+    :at_least(coins) => "at least {coins}"
+  }
+}

@@ -9,8 +9,11 @@ part proofs/foretelling
 
 pub type Crown = won | kept | shared
 
+// What the guest is told that their dishes would pay, in coins.
+pub type Pay = exactly(Int) | at_least(Int)
+
 // What the player's dishes would pay after this fold, including any that it serves.
-pub fn takings(outlook: Outlook, fold: Fold) -> Int {
+pub fn coins_after(outlook: Outlook, fold: Fold) -> Int {
   touches = outlook.spectacle.board.sheet.touches(fold)
   served = outlook.seat.hand.filter(order => order.is_met_by(touches))
   slice.worth(outlook.seat.filled + served, upside_down_after(outlook.spectacle, fold))
@@ -20,7 +23,7 @@ pub fn takings(outlook: Outlook, fold: Fold) -> Int {
 pub fn crown(outlook: Outlook, fold: Fold) -> Crown? {
   require outlook.player == :guest
 
-  yours = takings(outlook, fold)
+  yours = coins_after(outlook, fold)
   hers = reckoning.cooks_takings(outlook, fold, upside_down_after(outlook.spectacle, fold))
   Crown.all.first_where(it => hers.all(coins => crown_for(yours, coins) == it))
 }

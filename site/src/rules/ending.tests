@@ -14,7 +14,7 @@ test "the slicing bears out what a last fold's preview says" (seed: u32, kind: D
   for game in endgames(seed, kind) {
     for fold in last_folds(game.spectacle.board) {
       section = sliced_after(game, fold)
-      expect takings(game.outlook(:guest), fold) == slice.takings(section.findings, :guest)
+      expect coins_after(game.outlook(:guest), fold) == slice.takings(section.findings, :guest)
       expect section.winner() == match crown(game.outlook(:guest), fold) else continue {
         :won => some(Player.guest)
         :kept => some(Player.cook)
@@ -89,6 +89,7 @@ test "whichever last fold she has to choose from, its preview says that she keep
   folds = game.spectacle.board.legal_folds()
   expect folds.size == 8 and last_folds(game.spectacle.board) == folds
   for fold in folds {
-    expect takings(game.outlook(:guest), fold) == 0 and crown(game.outlook(:guest), fold) == :kept
+    expect coins_after(game.outlook(:guest), fold) == 0
+      and crown(game.outlook(:guest), fold) == :kept
   }
 }

@@ -1,7 +1,9 @@
 // Moves that the guest tries out on a copy of the duel. A trial is given an Outlook and never the
 // Game, so it can't give a secret away, or change the duel.
 import ./board { Board, Move, is_laid }
+import ./ending { Pay }
 import ./game { Dish, Outlook, Turn, dishes_from, hand_size, touches_of }
+import ./grid { Fold }
 import ./menu { Recipe }
 import ./preview { Meeting }
 import ./seat { Seat }
@@ -122,13 +124,18 @@ fn Trial.drawn_in(self, turns: [TrialTurn]) -> Int {
   min(turns.sum(turn => turn.served.size), max(Recipe.all.size - 2 * hand_size - real, 0))
 }
 
-// The same moves, made for real, might also fill a face-down order. One that's drawn after the last
-// fold comes too late for that.
-pub fn Trial.may_pay_more(self) -> Bool {
-  @drawn_in(if @board().is_finished() { @turns[..@turns.size - 1] } else { @turns[..] }) > 0
+// What the guest's dishes, real and trial, would pay as they now lie.
+pub fn Trial.pay(self) -> Pay {
+  upside_down = slice.overturned(@now.spectacle.dishes(), @board().sheet)
+  @promise(slice.worth(@now.seat.filled, upside_down))
 }
 
-// What the guest's dishes, real and trial, would pay as they now lie.
-pub fn Trial.takings(self) -> Int {
-  slice.worth(@now.seat.filled, slice.overturned(@now.spectacle.dishes(), @board().sheet))
+// What they would pay after one more fold.
+pub fn Trial.pay_after(self, fold: Fold) -> Pay { @promise(ending.coins_after(@outlook(), fold)) }
+
+// The same moves, made for real, might also fill a face-down order. One that's drawn after the last
+// fold comes too late for that.
+fn Trial.promise(self, coins: Int) -> Pay {
+  in_time = if @board().is_finished() { @turns[..@turns.size - 1] } else { @turns[..] }
+  if @drawn_in(in_time) > 0 { :at_least(coins) } else { :exactly(coins) }
 }

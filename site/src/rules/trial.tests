@@ -1,6 +1,5 @@
 import ./drawn { at }
 import ./duels { DuelKind, finished_duel, midway, staged }
-import ./ending
 import ./game { Game }
 import ./notation { written_fold, written_move }
 import ./slice { CrossSection }
@@ -71,9 +70,15 @@ test "a recipe that she may hold is listed once, however often it's touched, and
   again = written_fold("left 4")
   expect preview.meetings(trial.now, again).map(meeting => meeting.verdict) == [:risk(:classic)]
   trial.play(:fold(again))
-  expect trial.maybes == first and trial.takings() == 0 and trial.face_down() == 0
+  expect trial.maybes == first and trial.pay() == :exactly(0) and trial.face_down() == 0
   [placed] = preview.placed_dishes(trial.now.spectacle, trial.maybes) else panic("not one dish")
   expect placed.owner() is none and not placed.is_upright and placed.square == at(3, 0)
+}
+
+fn coins_in(pay: Pay) -> Int {
+  match pay {
+    :exactly(coins) | :at_least(coins) => coins
+  }
 }
 
 test "a trial pays what the slicing would for the same orders, and misses no other dish" (
@@ -88,7 +93,7 @@ test "a trial pays what the slicing would for the same orders, and misses no oth
   }
 
   known = CrossSection(game).findings.filter(it => start.guest.price_of(it.dish.recipe) is not none)
-  expect trial.takings() == slice.takings(known, :guest)
+  expect coins_in(trial.pay()) == slice.takings(known, :guest)
   listed = (trial.now.spectacle.dishes() + trial.maybes).map(dish => dish.recipe)
   expect Set.of(listed).size == listed.size
   expect game.spectacle.dishes().all(dish => listed.has(dish.recipe))
@@ -107,11 +112,12 @@ test "from any turn, a trial pays just what the real moves do, or says that they
     if made % 2 == 0 {
       var trial = Trial(game.outlook(:guest))
       for move in moves[made..moves.size - 1] { trial.play(move) }
-      (coins, is_least) = (ending.takings(trial.outlook(), last), trial.may_pay_more())
-      expect if is_least { coins <= paid } else { coins == paid }
+      pay = trial.pay_after(last)
+      is_least = pay is :at_least(_)
+      expect if is_least { coins_in(pay) <= paid } else { coins_in(pay) == paid }
       expect is_least == (trial.face_down() > 0)
       trial.play(:fold(last))
-      expect trial.takings() == coins and trial.may_pay_more() == is_least
+      expect trial.pay() == pay
     }
 
     expect game.play(next)
@@ -130,5 +136,5 @@ test "a filled order gets a face-down card only while the 18 recipes last" {
   var trial = Trial(outlook)
   trial.play(written_move("left 4"))
   expect trial.now.seat.hand.size == 2 and trial.face_down() == expected
-  expect trial.may_pay_more() == (expected > 0)
+  expect (trial.pay() is :at_least(_)) == (expected > 0)
 }

@@ -51,13 +51,10 @@ live foretold_ending: Text? = describe_ending(aim.previewed)
 fn describe_ending(previewed: Fold?) -> Text? {
   fold = try previewed
   if not is_too_small(shown.board.sheet.grid.folded(fold)) { return none }
-  coins = words.pay(ending.takings(shown.outlook(), fold), shown.scratch)
-  pay = "Your dishes would pay {coins} coins."
-  if shown.is_trial {
-    pay
-  } else {
-    "{pay} {foretell(ending.crown(duel.guests_outlook(), fold))}"
-  }
+  if shown.scratch is some(trial) { return words.pay_in_preview(trial.pay_after(fold)) }
+  outlook = duel.guests_outlook()
+  pay = words.pay_in_preview(:exactly(ending.coins_after(outlook, fold)))
+  "{pay} {foretell(ending.crown(outlook, fold))}"
 }
 
 fn describe_touch(touch: Touch) -> Text {

@@ -48,7 +48,7 @@ pub view TrialTurns(trial: Trial) {
       </ol>
       if trial.board().is_finished() {
         <p class="ending">
-          "Too small to fold. Your dishes would pay {words.pay(trial.takings(), trial)} coins in all."
+          {words.pay_in_trial_note(trial.pay())}
           if not trial.maybes.is_empty() { " Maybe dishes don’t count." }
         </p>
       }

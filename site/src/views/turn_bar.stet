@@ -8,7 +8,7 @@ fn prompt() -> Text {
   if shown.motion is :folding(_) { return "Over it goes…" }
   if shown.motion is :announcing(_) { return "She’s about to fold" }
   if shown.scratch is some(trial) and shown.board.is_finished() {
-    return "Trial over: your dishes would pay {words.pay(trial.takings(), trial)}"
+    return words.pay_in_turn_bar(trial.pay())
   }
 
   if not shown.can_move { return "She’s thinking…" }

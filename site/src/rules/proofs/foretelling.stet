@@ -11,7 +11,7 @@ pub fn the_slicing_pays_what_was_foretold(before: Game, fold: Fold) -> Bool {
   claim result
 
   after = played(before, fold) else return true
-  paid(before, fold, after, :guest) == takings(before.outlook(:guest), fold)
+  paid(before, fold, after, :guest) == coins_after(before.outlook(:guest), fold)
 }
 
 // Whatever the deal and the moves so far, a crown that's named is the one that the slicing gives.
@@ -32,7 +32,7 @@ pub fn the_slicing_crowns_as_foretold(seed: Int, moves: [Move], fold: Fold) -> B
     upside_down_after(outlook.spectacle, fold),
     hers,
   )
-  prove yours == takings(outlook, fold)
+  prove yours == coins_after(outlook, fold)
   CrossSection(after).winner() == match foretold {
     :won => some(Player.guest)
     :kept => some(Player.cook)
