@@ -2,6 +2,7 @@ import widgets/toasts
 import widgets/tooltips
 import ./aim
 import ./band
+import ./commentary
 import ./cook/hunch
 import ./cook/mind
 import ./duel
@@ -96,7 +97,7 @@ view Stall() {
     <div class="middle"><TurnBar/><Griddle/></div>
     <div class="wing">
       <TrialControls/>
-      if aim.previewed is some(fold) { <FoldCard fold={fold}/> }
+      if commentary.current is some(said) { <FoldCard said={said}/> }
       if duel.guest.filled.is_empty() and not shown.is_trial { <Primer/> }
       <Dishes/>
       if shown.scratch is some(trial) { <TrialTurns trial={trial}/> }
