@@ -33,7 +33,7 @@ fn describe(fold: Fold) -> Commentary {
   meetings = preview.meetings(shown.outlook(), fold)
   if meetings.is_empty() { lines.push(Line { text: "No fillings will touch." }) }
   lines.extend(meetings.map(describe_touch))
-  lines.extend(preview.turned_over(shown.spectacle, fold, shown.maybes).map(describe_turn))
+  lines.extend(preview.turned_over(shown.dishes, sheet.grid, fold).map(describe_turn))
   if words.overhang(sheet.grid, fold) is some(text) { lines.push(Line { text, kind: :overhang }) }
 
   leaves = "Leaves {folded.grid.width} × {folded.grid.height}."
@@ -69,14 +69,14 @@ fn explain(verdict: Verdict) -> Text {
 }
 
 fn describe_turn(placed: PlacedDish) -> Line {
-  whose = match placed.owner() {
+  whose = match placed.owner {
     some(:guest) => "Your"
     some(:cook) => "Her"
     none => "The maybe dish"
   }
 
   way = if placed.is_upright { "upside down" } else { "right way up" }
-  Line { text: "{whose} {placed.dish.recipe.title} turns {way}.", kind: :turning(placed) }
+  Line { text: "{whose} {placed.recipe.title} turns {way}.", kind: :turning(placed) }
 }
 
 // The whole preview as one text, for a screen reader.

@@ -1,19 +1,23 @@
 // What's on the griddle: the duel itself, or a trial on a scratch copy of it.
 import ./duel { Motion }
 import ./rules/board { Move }
-import ./rules/game { Dish, Outlook }
+import ./rules/game { Outlook }
 import ./rules/grid { Fold }
+import ./rules/preview
 import ./rules/trial { Trial }
 
 pub var scratch: Trial? = none
 var scratch_motion = Motion.still
 
 pub live is_trial = @scratch is not none
-pub live spectacle = if @scratch is some(it) { it.now.spectacle } else { duel.spectacle }
+live spectacle = if @scratch is some(it) { it.now.spectacle } else { duel.spectacle }
 pub live board = @spectacle.board
+pub live last_move = @spectacle.turns.last()?.move
 pub live guest = if @scratch is some(it) { it.now.seat } else { duel.guest }
-pub live maybes: List<Dish> = @scratch?.maybes else []
 pub live motion = if @is_trial { @scratch_motion } else { duel.motion }
+
+pub live dishes =
+  if @scratch is some(it) { it.placed_dishes() } else { preview.placed_dishes(duel.spectacle) }
 
 // In a trial, the guest moves for the cook too.
 pub live can_move = duel.is_guests_turn and @motion is :still and not @board.is_finished()

@@ -74,7 +74,7 @@ fn Sketch.copy_square(edit self, sheet: Sheet, square: Square, dishes: [Dish], w
   highest = tiles.last() else return
   var swing = 0
   for dish in dishes {
-    lie = slice.locate(dish, tiles) else continue
+    lie = slice.locate(dish.upper, dish.lower, tiles) else continue
     seat = if dish.owner == :cook { world.cook } else { world.guest }
     price = seat.price_of(dish.recipe) else panic("a dish was served without an order")
     coins = slice.payment(price, lie.is_upright)

@@ -1,22 +1,20 @@
 // What a fold would mean to one player, from only what that player knows.
 import ./board { Player }
-import ./game { Dish, Game, Outlook, Spectacle, servings }
-import ./grid { Fold, Square }
+import ./game { Game, Outlook, Spectacle, servings }
+import ./grid { Fold, Grid, Square }
 import ./menu { Recipe, recipe_for }
 import ./seat { Order, copies, makes }
-import ./sheet { Touch }
+import ./sheet { Sheet, Touch }
 import ./slice
+import ./stack { Tile }
 
 // A touch is a risk if the rival could be holding its recipe.
 pub type Verdict = fills(Order) | risk(Recipe) | nothing
 
 pub data Meeting { touch: Touch, verdict: Verdict }
 
-pub data PlacedDish { dish: Dish, square: Square, is_upright: Bool, is_maybe: Bool }
-
-pub fn PlacedDish.owner(self) -> Player? {
-  if @is_maybe { none } else { @dish.owner }
-}
+// A dish as it lies in the sheet. One with no owner is a trial's maybe dish.
+pub data PlacedDish { key recipe: Recipe, owner: Player?, square: Square, is_upright: Bool }
 
 pub fn meetings(outlook: Outlook, fold: Fold) -> List<Meeting> {
   claim result.map(meeting => meeting.touch) == outlook.spectacle.board.sheet.touches(fold)
@@ -79,23 +77,21 @@ fn judge(touch: Touch, touches: [Touch], outlook: Outlook) -> Verdict {
   if is_served { :nothing } else { :risk(recipe) }
 }
 
-// Finds each dish in the sheet. They're listed in the order they were served, and then come a
-// trial's maybe dishes.
-pub fn placed_dishes(spectacle: Spectacle, maybes: [Dish] = []) -> List<PlacedDish> {
+// Finds each served dish in the sheet. They're listed in the order they were served.
+pub fn placed_dishes(spectacle: Spectacle) -> List<PlacedDish> {
   sheet = spectacle.board.sheet
-  var placed = List<PlacedDish>()
-  for dish in spectacle.dishes() + maybes.list() {
-    is_maybe = maybes.has(dish)
-    for square in sheet.grid.squares() {
-      lie = slice.locate(dish, sheet.tiles(square)) else continue
-      placed.push(PlacedDish { dish, square, is_upright: lie.is_upright, is_maybe })
-    }
-  }
-
-  placed
+  spectacle.dishes().map(dish => place(dish.recipe, dish.owner, dish.upper, dish.lower, sheet))
 }
 
-pub fn turned_over(spectacle: Spectacle, fold: Fold, maybes: [Dish] = []) -> List<PlacedDish> {
-  placed_dishes(spectacle, maybes)
-    .filter(placed => spectacle.board.sheet.grid.is_lifted(fold, placed.square))
+pub fn place(recipe: Recipe, owner: Player?, upper: Tile, lower: Tile, sheet: Sheet) -> PlacedDish {
+  for square in sheet.grid.squares() {
+    lie = slice.locate(upper, lower, sheet.tiles(square)) else continue
+    return PlacedDish { recipe, owner, square, is_upright: lie.is_upright }
+  }
+
+  panic("a dish was lost")
+}
+
+pub fn turned_over(dishes: [PlacedDish], grid: Grid, fold: Fold) -> List<PlacedDish> {
+  dishes.filter(dish => grid.is_lifted(fold, dish.square))
 }

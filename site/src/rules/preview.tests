@@ -14,8 +14,10 @@ test "every fold does what its preview said" (seed: u32) {
     expect turn.served.all(dish => dish.owner == :guest or verdicts.has(:risk(dish.recipe)))
 
     after = placed_dishes(game.spectacle)
-    changed = placed_dishes(before.spectacle)
-      .filter(was => after.any(now => now.dish == was.dish and now.is_upright != was.is_upright))
-    expect turned_over(before.spectacle, fold) == changed
+    earlier = placed_dishes(before.spectacle)
+    changed = earlier.filter(
+      was => after.any(now => now.recipe == was.recipe and now.is_upright != was.is_upright)
+    )
+    expect turned_over(earlier, turn.before.sheet.grid, fold) == changed
   }
 }

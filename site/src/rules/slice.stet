@@ -20,12 +20,11 @@ pub data CrossSection { columns: Int, layers: Int, morsels: List<Morsel>, findin
 // Where a dish lies among a square's tiles. `height` is the position of the one that's underneath.
 pub data Lie { height: Int, is_upright: Bool }
 
-pub fn locate(dish: Dish, tiles: [Tile]) -> Lie? {
-  claim (result is not none) == (tiles.has(dish.upper) and tiles.has(dish.lower))
+pub fn locate(upper: Tile, lower: Tile, tiles: [Tile]) -> Lie? {
+  claim (result is not none) == (tiles.has(upper) and tiles.has(lower))
 
-  upper = try tiles.find(dish.upper)
-  lower = try tiles.find(dish.lower)
-  Lie { height: min(upper, lower), is_upright: upper > lower }
+  (upper_height, lower_height) = (try tiles.find(upper), try tiles.find(lower))
+  Lie { height: min(upper_height, lower_height), is_upright: upper_height > lower_height }
 }
 
 // A customer pays half for a dish that later folds have left upside down.
@@ -93,7 +92,7 @@ fn find(dish: Dish, game: Game, layers: Int) -> Finding? {
     }
 
     tiles = sheet.tiles(square)
-    Lie { height, is_upright } = locate(dish, tiles) else continue
+    Lie { height, is_upright } = locate(dish.upper, dish.lower, tiles) else continue
     proof lies_as_located(dish, game, square, tiles)
     return Finding { dish, column, layer: deepest(tiles, layers) - height, is_upright, price }
   }

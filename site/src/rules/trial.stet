@@ -5,17 +5,22 @@ import ./ending { Pay }
 import ./game { Dish, Outlook, Turn, dishes_from, hand_size, touches_of }
 import ./grid { Fold }
 import ./menu { Recipe }
-import ./preview { Meeting }
+import ./preview { Meeting, PlacedDish }
 import ./seat { Seat }
 import ./slice
+import ./stack { Tile }
 
 part proofs/trying
+
+// A touch in a trial that would be a dish if she held its recipe. Nobody knows whether she does, so
+// it has no owner.
+pub data MaybeDish { recipe: Recipe, upper: Tile, lower: Tile }
 
 // A turn that was skipped has no move. The fields above `move` are as the turn found them.
 pub data TrialTurn {
   before: Board,
   seat: Seat,
-  maybes: List<Dish>,
+  maybes: List<MaybeDish>,
   move: Move?,
   served: List<Dish> = [],
 }
@@ -23,8 +28,7 @@ pub data TrialTurn {
 pub type Trial {
   // What the guest would know after these turns, leaving out all that can't be foreseen.
   pub readonly now: Outlook,
-  // The dishes that these turns would serve her, if she held them.
-  pub readonly maybes: List<Dish>,
+  pub readonly maybes: List<MaybeDish>,
   pub readonly turns: List<TrialTurn>,
 }
 
@@ -65,7 +69,7 @@ pub fn Trial.play(edit self, move: Move) {
   @now.seat.fill(touches)
 }
 
-fn add_maybes(edit maybes: List<Dish>, meetings: [Meeting]) {
+fn add_maybes(edit maybes: List<MaybeDish>, meetings: [Meeting]) {
   // A recipe is added just when the preview warns of it for the first time.
   claim every recipe: Recipe {
     listings(maybes, recipe) == max(listings(old maybes, recipe), Int(warns_of(meetings, recipe)))
@@ -74,12 +78,11 @@ fn add_maybes(edit maybes: List<Dish>, meetings: [Meeting]) {
   for meeting in meetings {
     :risk(recipe) = meeting.verdict else continue
     if maybes.any(dish => dish.recipe == recipe) { continue }
-    (upper, lower) = (meeting.touch.upper, meeting.touch.lower)
-    maybes.push(Dish { recipe, owner: :cook, upper, lower })
+    maybes.push(MaybeDish { recipe, upper: meeting.touch.upper, lower: meeting.touch.lower })
   }
 }
 
-spec fn listings(dishes: [Dish], recipe: Recipe) -> Int {
+spec fn listings(dishes: [MaybeDish], recipe: Recipe) -> Int {
   dishes.count(dish => dish.recipe == recipe)
 }
 
@@ -114,6 +117,12 @@ pub fn Trial.step_back(edit self) {
 }
 
 pub fn Trial.first_move(self) -> Move? { @turns.first()?.move }
+
+// The served dishes, real and trial, and then the maybe dishes.
+pub fn Trial.placed_dishes(self) -> List<PlacedDish> {
+  preview.placed_dishes(@now.spectacle)
+    + @maybes.map(dish => preview.place(dish.recipe, none, dish.upper, dish.lower, @board().sheet))
+}
 
 pub fn Trial.face_down(self) -> Int { @drawn_in(@turns) }
 

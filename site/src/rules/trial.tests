@@ -71,8 +71,8 @@ test "a recipe that she may hold is listed once, however often it's touched, and
   expect preview.meetings(trial.now, again).map(meeting => meeting.verdict) == [:risk(:classic)]
   trial.play(:fold(again))
   expect trial.maybes == first and trial.pay() == :exactly(0) and trial.face_down() == 0
-  [placed] = preview.placed_dishes(trial.now.spectacle, trial.maybes) else panic("not one dish")
-  expect placed.owner() is none and not placed.is_upright and placed.square == at(3, 0)
+  [placed] = trial.placed_dishes() else panic("not one dish")
+  expect placed.owner is none and not placed.is_upright and placed.square == at(3, 0)
 }
 
 fn coins_in(pay: Pay) -> Int {
@@ -94,7 +94,7 @@ test "a trial pays what the slicing would for the same orders, and misses no oth
 
   known = CrossSection(game).findings.filter(it => start.guest.price_of(it.dish.recipe) is not none)
   expect coins_in(trial.pay()) == slice.takings(known, :guest)
-  listed = (trial.now.spectacle.dishes() + trial.maybes).map(dish => dish.recipe)
+  listed = trial.placed_dishes().map(dish => dish.recipe)
   expect Set.of(listed).size == listed.size
   expect game.spectacle.dishes().all(dish => listed.has(dish.recipe))
 }

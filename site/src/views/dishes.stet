@@ -4,35 +4,33 @@ import ../rules/slice
 import ../shown
 import ../words
 
-live placed = preview.placed_dishes(shown.spectacle, shown.maybes)
-
 // The cook's prices stay secret until the parcel is sliced.
-fn worth(item: PlacedDish) -> Text {
-  if item.is_maybe { return "" }
-  price = shown.guest.price_of(item.dish.recipe) else return "?"
-  "{slice.payment(price, item.is_upright)}"
+fn worth(dish: PlacedDish) -> Text {
+  if dish.owner is none { return "" }
+  price = shown.guest.price_of(dish.recipe) else return "?"
+  "{slice.payment(price, dish.is_upright)}"
 }
 
-fn condition(item: PlacedDish) -> Text {
-  whose = match item.owner() {
+fn condition(dish: PlacedDish) -> Text {
+  whose = match dish.owner {
     some(:guest) => "yours"
     some(:cook) => "hers"
     none => "maybe"
   }
 
-  if item.is_upright { "{whose}" } else { "{whose}, upside down" }
+  if dish.is_upright { "{whose}" } else { "{whose}, upside down" }
 }
 
 pub view Dishes() {
   <section class="dishes">
     <h2>"Sealed inside"</h2>
-    if @placed.is_empty() { <p class="none-yet">"No dishes yet."</p> }
+    if shown.dishes.is_empty() { <p class="none-yet">"No dishes yet."</p> }
     <ul>
-      for item in @placed key item.dish.recipe {
+      for dish in shown.dishes {
         <li class="dish">
-          <Flag item={item}/>
-          <span>"{item.dish.recipe.title} " <small>"{condition(item)} "</small></span>
-          <b>{worth(item)}</b>
+          <Flag dish={dish}/>
+          <span>"{dish.recipe.title} " <small>"{condition(dish)} "</small></span>
+          <b>{worth(dish)}</b>
         </li>
       }
     </ul>
@@ -45,17 +43,17 @@ pub view Flags() {
 
   <div class="flags squares" style.--columns={grid.width} aria-hidden="true">
     for square in grid.squares() key words.square_name(square) {
-      here = @placed.filter(item => item.square == square)
+      here = shown.dishes.filter(dish => dish.square == square)
       <div data-flags={words.square_name(square)} style.--across={F64(here.size).sqrt().ceil()}>
-        for item in here key item.dish.recipe { <Flag item={item}/> }
+        for dish in here { <Flag dish={dish}/> }
       </div>
     }
   </div>
 }
 
-view Flag(item: PlacedDish) {
+view Flag(dish: PlacedDish) {
   <i
-    class="flag owned-by-{item.owner()?.name else "nobody"}"
-    class.overturned={not item.is_upright}
+    class="flag owned-by-{dish.owner?.name else "nobody"}"
+    class.overturned={not dish.is_upright}
   ></i>
 }

@@ -34,8 +34,10 @@ view CardLine(line: Line) {
       <Pair meeting={meeting}/>
       <p><b>{line.heading}</b><span>{line.text}</span></p>
     </div>
-    :turning(placed) =>
-      <p class="turning" class.good={is_welcome(placed)} class.maybe={placed.is_maybe}>{line.text}</p>
+    :turning(dish) =>
+      <p class="turning" class.good={is_welcome(dish)} class.maybe={dish.owner is none}>
+        {line.text}
+      </p>
 
     // The griddle has this line, beside the edge that overhangs.
     :overhang => {}
@@ -43,7 +45,7 @@ view CardLine(line: Line) {
 }
 
 fn is_welcome(turning: PlacedDish) -> Bool {
-  turning.owner() is some(owner) and turning.is_upright == (owner == :cook)
+  turning.owner is some(owner) and turning.is_upright == (owner == :cook)
 }
 
 // A small picture of the folded sheet. It shows an overhang that wouldn't fit on the griddle.

@@ -31,8 +31,7 @@ fn tip(square: Square, label: Text, promise: Text?) -> Text? {
 }
 
 fn was_just_laid(square: Square) -> Bool {
-  turn = shown.spectacle.turns.last() else return false
-  turn.move is :lay(_, laid_on) and laid_on == square
+  shown.last_move is some(:lay(_, laid_on)) and laid_on == square
 }
 
 fn follow(event: PointerEvent, square: Square) {

@@ -36,7 +36,8 @@ proof fn lies_as_located(dish: Dish, game: Game, square: Square, tiles: [Tile]) 
   require game.spectacle.on_record().has(dish) and tiles == sheet.tiles_at(square)
   require tiles.has(dish.upper) and tiles.has(dish.lower)
 
-  claim locate(dish, tiles) is some(lie) and lie.is_upright == sheet.has_on(dish.upper, dish.lower)
+  claim locate(dish.upper, dish.lower, tiles) is some(lie)
+    and lie.is_upright == sheet.has_on(dish.upper, dish.lower)
 
   prove dish.is_whole_in(sheet)
   prove tiles.count_of(dish.upper) > 0
