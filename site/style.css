@@ -158,7 +158,8 @@ dialog::backdrop { background: rgb(27 18 48 / 0.75); }
   .stall { --around-griddle: 256px; gap: 6px; }
 }
 
-/* A phone on its side keeps the griddle on the left, and all the rest scrolls beside it. */
+/* A phone on its side keeps the griddle on the left, and all the rest scrolls beside it.
+   src/layout.stet knows this layout by the fixed position of .middle. */
 @media (max-width: 960px) and (max-height: 600px) and (orientation: landscape) {
   .page:has(.stall) { --side: min(100dvh - 30px, 50vw); padding-left: var(--side); }
   .stall { --griddle: 100%; }

@@ -1,11 +1,11 @@
 import widgets/toasts
 import widgets/tooltips
-import ./aim
 import ./band
 import ./commentary
 import ./cook/hunch
 import ./cook/mind
 import ./duel
+import ./hover
 import ./keys
 import ./logbook { Logbook }
 import ./patter
@@ -73,7 +73,7 @@ spec fn is_yours_or_a_trials(given: Outlook) -> Bool {
 view Page() {
   <div
     class="page dark"
-    on.pointermove={aim.follow_mouse(event)}
+    on.pointermove={hover.move_on_page(event)}
     on.pointerup={band.wake()}
     on.keyup={band.wake()}
     on.keydown={keys.press(event)}

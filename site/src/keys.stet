@@ -1,5 +1,6 @@
 // Plays the whole duel from the keyboard.
 import widgets/shortcuts { Command }
+import ./advice
 import ./ahead { Control }
 import ./aim
 import ./duel
@@ -83,5 +84,5 @@ fn push_cursor(edge: Edge) {
 
 fn push_fold(edge: Edge) {
   fold = gestures.pushed(aim.chosen, edge) else return aim.clear()
-  if fold.edge == shown.board.oil { aim.warn_of_oil() } else { aim.choose(fold) }
+  if fold.edge == shown.board.oil { advice.mind_the_oil() } else { aim.choose(fold) }
 }

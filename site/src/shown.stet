@@ -16,8 +16,11 @@ pub live last_move = @spectacle.turns.last()?.move
 pub live guest = if @scratch is some(it) { it.now.seat } else { duel.guest }
 pub live motion = if @is_trial { @scratch_motion } else { duel.motion }
 
-pub live dishes =
-  if @scratch is some(it) { it.placed_dishes() } else { preview.placed_dishes(duel.spectacle) }
+pub live dishes = if @scratch is some(it) {
+  it.placed_dishes()
+} else {
+  preview.placed_dishes(duel.spectacle)
+}
 
 // In a trial, the guest moves for the cook too.
 pub live can_move = duel.is_guests_turn and @motion is :still and not @board.is_finished()

@@ -1,5 +1,6 @@
 // An arrow at each end of every crease, for the two ways that it can be folded.
 import ../aim
+import ../hover
 import ../rules/grid { Fold, Grid }
 import ../shown
 import ../words
@@ -22,15 +23,9 @@ pub view Creases() {
         aria-label="Fold {words.fold_name(fold)}"
         aria-pressed={aim.chosen == fold}
         disabled={not aim.can_fold(fold)}
-        on.pointermove={aim.glance_at(fold, event)}
+        on.pointermove={hover.move_on_arrow(fold, event)}
         on.pointerleave={aim.look_away()}
-        on.click={
-          if aim.chosen == fold and aim.previewed == fold {
-            aim.make_fold()
-          } else {
-            aim.choose(fold)
-          }
-        }
+        on.click={aim.press_arrow(fold)}
       >
         <svg viewBox="0 0 7 7" aria-hidden="true">
           <path d="M0 2h3V0h1v1h1v1h1v1h1v1H6v1H5v1H4v1H3V5H0z" fill="currentColor"/>

@@ -9,7 +9,9 @@ import ./marks { Pair }
 
 // This has to stay on the page, since readers often skip a live region that arrives with its text.
 pub view Announcer() {
-  <p class="sr-only" aria-live="polite" aria-atomic="true">{commentary.current?.spoken() else ""}</p>
+  <p class="sr-only" aria-live="polite" aria-atomic="true">
+    {commentary.current?.spoken() else ""}
+  </p>
 }
 
 pub view FoldCard(said: Commentary) {
@@ -34,10 +36,13 @@ view CardLine(line: Line) {
       <Pair meeting={meeting}/>
       <p><b>{line.heading}</b><span>{line.text}</span></p>
     </div>
-    :turning(dish) =>
-      <p class="turning" class.good={is_welcome(dish)} class.maybe={dish.owner is none}>
-        {line.text}
-      </p>
+    :turning(dish) => <p
+      class="turning"
+      class.good={is_welcome(dish)}
+      class.maybe={dish.owner is none}
+    >
+      {line.text}
+    </p>
 
     // The griddle has this line, beside the edge that overhangs.
     :overhang => {}
@@ -66,7 +71,7 @@ view Aftermath(sheet: Sheet, caption: Str) {
 }
 
 view Buttons() {
-  if aim.chosen is not none and aim.chosen == aim.previewed {
+  if aim.is_chosen_on_show {
     <div class="buttons">
       <button class="primary" on.click={aim.make_fold()}>"Fold it!"</button>
       <button on.click={aim.clear()}>"Cancel"</button>

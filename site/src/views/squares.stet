@@ -1,5 +1,6 @@
 // A clear button over each square of the sheet.
 import ../aim
+import ../drag
 import ../keys
 import ../rules/grid { Square }
 import ../rules/plans
@@ -34,8 +35,13 @@ fn was_just_laid(square: Square) -> Bool {
   shown.last_move is some(:lay(_, laid_on)) and laid_on == square
 }
 
+fn press(event: PointerEvent, square: Square) {
+  is_by_key = event.click_count == 0
+  if is_by_key or not drag.was_pulled { aim.lay_on(square) }
+}
+
 fn follow(event: PointerEvent, square: Square) {
-  aim.pull(event.id, square, event.x / event.width - 0.5, event.y / event.height - 0.5)
+  drag.pull(event.id, square, event.x / event.width - 0.5, event.y / event.height - 0.5)
 }
 
 view SquareButton(square: Square) {
@@ -55,11 +61,11 @@ view SquareButton(square: Square) {
     data-tip={tip(square, label, promise)}
     tabindex={if square == keys.cursor { 0 } else { -1 }}
     on.focus={keys.follow_focus(square)}
-    on.click={aim.press(square, event.click_count == 0)}
-    on.pointerdown={if event.button == 0 { aim.grab(event.id) }}
-    on.pointermove={if aim.is_dragging { follow(event, square) }}
-    on.pointerup={aim.let_go()}
-    on.pointercancel={aim.let_go()}
+    on.click={press(event, square)}
+    on.pointerdown={if event.button == 0 { drag.grab(event.id) }}
+    on.pointermove={if drag.is_under_way { follow(event, square) }}
+    on.pointerup={drag.let_go()}
+    on.pointercancel={drag.let_go()}
   >
     if aim.held is some(filling) and is_open { <span class="held"><Food filling={filling}/></span> }
   </button>
