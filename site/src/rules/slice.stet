@@ -20,11 +20,24 @@ pub data CrossSection { columns: Int, layers: Int, morsels: List<Morsel>, findin
 // Where a dish lies among a square's tiles. `height` is the position of the one that's underneath.
 pub data Lie { height: Int, is_upright: Bool }
 
+// Finds the dish that was served with `upper` on `lower`, if it's among these tiles.
 pub fn locate(upper: Tile, lower: Tile, tiles: [Tile]) -> Lie? {
-  claim (result is not none) == (tiles.has(upper) and tiles.has(lower))
+  claim (result is not none) == (rests_on(tiles, upper, lower) or rests_on(tiles, lower, upper))
+  claim if result is some(lie) { lie.is_upright == rests_on(tiles, upper, lower) }
 
-  (upper_height, lower_height) = (try tiles.find(upper), try tiles.find(lower))
-  Lie { height: min(upper_height, lower_height), is_upright: upper_height > lower_height }
+  if find_pair(upper, lower, tiles) is some(height) { return Lie { height, is_upright: true } }
+  Lie { height: try find_pair(lower, upper, tiles), is_upright: false }
+}
+
+// The position of `below`, if `above` rests on it.
+fn find_pair(above: Tile, below: Tile, tiles: [Tile]) -> Int? {
+  claim (result is not none) == rests_on(tiles, above, below)
+
+  for height in 1..tiles.size {
+    if tiles[height - 1] == below and tiles[height] == above { return height - 1 }
+  }
+
+  none
 }
 
 // A customer pays half for a dish that later folds have left upside down.
@@ -87,9 +100,7 @@ fn find(dish: Dish, game: Game, layers: Int) -> Finding? {
   squares = sheet.grid.squares()
   proof is_somewhere(dish, game)
   for column, square in squares {
-    invariant every passed in squares[..column] {
-      not (sheet.tiles_at(passed).has(dish.upper) and sheet.tiles_at(passed).has(dish.lower))
-    }
+    invariant every passed in squares[..column] { not is_among(dish, sheet.tiles_at(passed)) }
 
     tiles = sheet.tiles(square)
     Lie { height, is_upright } = locate(dish.upper, dish.lower, tiles) else continue
@@ -112,25 +123,14 @@ pub fn overturned(dishes: [Dish], sheet: Sheet) -> List<Recipe> {
     }
   }
 
-  dishes.filter(dish => not lies_upright(dish, sheet)).map(dish => dish.recipe)
+  dishes.filter(dish => not is_found_upright(dish, sheet)).map(dish => dish.recipe)
 }
 
-fn lies_upright(dish: Dish, sheet: Sheet) -> Bool {
+fn is_found_upright(dish: Dish, sheet: Sheet) -> Bool {
   claim result == sheet.has_on(dish.upper, dish.lower)
 
-  squares = sheet.grid.squares()
-  for at, square in squares {
-    invariant every passed in squares[..at] {
-      not rests_on(sheet.tiles_at(passed), dish.upper, dish.lower)
-    }
-
-    tiles = sheet.tiles(square)
-    for height in 1..tiles.size {
-      if tiles[height - 1] == dish.lower and tiles[height] == dish.upper { return true }
-    }
-  }
-
-  false
+  sheet.grid.squares()
+    .any(square => locate(dish.upper, dish.lower, sheet.tiles(square))?.is_upright == true)
 }
 
 // What these filled orders would pay, if those recipes ended upside down.

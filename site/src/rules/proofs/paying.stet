@@ -10,31 +10,26 @@ proof fn has_its_price(dish: Dish, game: Game) {
   prove servings(game.spectacle.on_record(), dish.owner, dish.recipe) > 0
 }
 
+spec fn is_among(dish: Dish, tiles: [Tile]) -> Bool {
+  rests_on(tiles, dish.upper, dish.lower) or rests_on(tiles, dish.lower, dish.upper)
+}
+
 proof fn is_somewhere(dish: Dish, game: Game) {
   require game.spectacle.on_record().has(dish)
 
   spec sheet = game.spectacle.board.sheet
   claim any square: Square {
-    sheet.grid.has(square)
-      and sheet.tiles_at(square).has(dish.upper)
-      and sheet.tiles_at(square).has(dish.lower)
+    sheet.grid.has(square) and is_among(dish, sheet.tiles_at(square))
   }
 
   prove dish.is_whole_in(sheet)
-}
-
-proof fn has_one_place(tiles: [Tile], tile: Tile) {
-  require tiles.count_of(tile) <= 1
-  claim every height, held in tiles {
-    if held == tile { tiles.find(tile) == height }
-  }
 }
 
 proof fn lies_as_located(dish: Dish, game: Game, square: Square, tiles: [Tile]) {
   spec sheet = game.spectacle.board.sheet
 
   require game.spectacle.on_record().has(dish) and tiles == sheet.tiles_at(square)
-  require tiles.has(dish.upper) and tiles.has(dish.lower)
+  require is_among(dish, tiles)
 
   claim locate(dish.upper, dish.lower, tiles) is some(lie)
     and lie.is_upright == sheet.has_on(dish.upper, dish.lower)
@@ -47,10 +42,6 @@ proof fn lies_as_located(dish: Dish, game: Game, square: Square, tiles: [Tile]) 
 
   prove every other: Square { other == square or not sheet.tiles_at(other).has(dish.upper) }
   prove sheet.has_on(dish.upper, dish.lower) == rests_on(tiles, dish.upper, dish.lower)
-  spec outside = sheet.tiles_at(Square { column: -1, row: -1 })
-  prove outside.count_of(dish.upper) == 0 and outside.count_of(dish.lower) == 0
-  has_one_place(tiles, dish.upper)
-  has_one_place(tiles, dish.lower)
 }
 
 proof fn adds_up(findings: [Finding], game: Game, player: Player) {
