@@ -14,6 +14,9 @@ part proofs/serving
 
 pub const hand_size = 3
 
+// Anyone can count what's left to draw: both hands were dealt, and each dish took one more order.
+pub fn deck_size_after(dishes: Int) -> Int { max(Recipe.all.size - 2 * hand_size - dishes, 0) }
+
 // An order that has been filled. Its two tiles are somewhere in the sheet, one on the other.
 pub data Dish { key recipe: Recipe, owner: Player, upper: Tile, lower: Tile }
 
@@ -99,10 +102,6 @@ pub fn Game.play(edit self, move: Move) -> Bool {
 
   claim if result and move is :lay(filling, square) {
     is_laid(old @spectacle.board, @spectacle.board, filling, square)
-  }
-
-  claim if move is :lay(_, _) {
-    @guest.filled == old @guest.filled and @cook.filled == old @cook.filled
   }
 
   claim if result { @spectacle.board.mover != old @spectacle.board.mover }

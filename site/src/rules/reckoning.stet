@@ -2,7 +2,7 @@
 // touches she lets go by. It's given an Outlook and never the Game, so it can't give a secret away.
 import ./board { Player }
 import ./deal
-import ./game { Outlook, Turn, hand_size, touches_of }
+import ./game { Outlook, Turn, deck_size_after, hand_size, touches_of }
 import ./grid { Fold }
 import ./menu { Recipe }
 import ./seat { Order, Seat, makes }
@@ -107,15 +107,15 @@ fn reckon(turns: [Turn], upside_down: [Recipe]) -> List<Guess> {
   }
 
   var guesses: List<Guess> = [Guess { hand: draw(Recipe.all.size, hand_size, hand_size), coins: 0 }]
-  var deck_size = Recipe.all.size - 2 * hand_size
+  var dishes = 0
   for at, turn in turns {
-    invariant deck_size == left_after(turns[..at])
+    invariant dishes == turns[..at].sum(it => it.served.size)
     invariant every seats: List<Seat> {
       if explains(seats, turns) { has_the_truth(guesses, seats[at], upside_down) }
     }
 
-    guesses = guess_again(guesses, turn, deck_size, upside_down)
-    deck_size = max(deck_size - turn.served.size, 0)
+    guesses = guess_again(guesses, turn, deck_size_after(dishes), upside_down)
+    dishes += turn.served.size
   }
 
   guesses

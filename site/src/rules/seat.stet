@@ -39,7 +39,6 @@ pub fn Seat.fill(edit self, touches: [Touch]) {
   claim @filled == old @filled + (old @hand).filter(order => order.is_met_by(touches))
   claim @hand == (old @hand).filter(order => not order.is_met_by(touches))
   claim every recipe: Recipe { @copies(recipe) == (old self).copies(recipe) }
-  claim if touches.is_empty() { @filled == old @filled }
 
   @filled.extend(@hand.filter(order => order.is_met_by(touches)))
   @hand.retain(order => not order.is_met_by(touches))

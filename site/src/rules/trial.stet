@@ -2,7 +2,7 @@
 // Game, so it can't give a secret away, or change the duel.
 import ./board { Board, Move, is_laid }
 import ./ending { Pay }
-import ./game { Dish, Outlook, Turn, dishes_from, hand_size, touches_of }
+import ./game { Dish, Outlook, Turn, deck_size_after, dishes_from, touches_of }
 import ./grid { Fold }
 import ./menu { Recipe }
 import ./preview { Meeting, PlacedDish }
@@ -126,11 +126,10 @@ pub fn Trial.placed_dishes(self) -> List<PlacedDish> {
 
 pub fn Trial.face_down(self) -> Int { @drawn_in(@turns) }
 
-// How many orders would have been drawn for those that these turns filled. Anyone can count what's
-// left to draw, since each real dish took one from the deck.
+// How many orders would have been drawn for those that these turns filled.
 fn Trial.drawn_in(self, turns: [TrialTurn]) -> Int {
   real = @now.spectacle.dishes().size - @turns.sum(turn => turn.served.size)
-  min(turns.sum(turn => turn.served.size), max(Recipe.all.size - 2 * hand_size - real, 0))
+  min(turns.sum(turn => turn.served.size), deck_size_after(real))
 }
 
 // What the guest's dishes, real and trial, would pay as they now lie.

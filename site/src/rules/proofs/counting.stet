@@ -4,6 +4,12 @@ part of reckoning
 import ../game { Dish }
 import ../seat { copies }
 
+// The size of the deck: with all its recipes, once the guest has been dealt three, and once she has
+// too. They're written out, and not taken from the code, so that a slip there can't change them.
+const full_deck = 18
+pub const deck_at_her_deal = 15
+const deck_at_first_turn = 12
+
 spec fn fits(cards: [Card], orders: [Order]) -> Bool {
   cards.size == orders.size and every i in 0..cards.size {
     cards[i].price == orders[i].price and cards[i].could_be.has(orders[i].recipe)
@@ -74,7 +80,7 @@ spec fn moves_on(
 
 // These orders are priced as the top of a deck of this size.
 pub spec fn are_priced_from(orders: [Order], deck_size: Int) -> Bool {
-  orders.size <= deck_size <= 18
+  orders.size <= deck_size <= full_deck
     and every i in 0..orders.size { orders[i].price == deal.price_at(deck_size - 1 - i) }
 }
 
@@ -99,14 +105,14 @@ pub spec fn follows(before: Seat, turn: Turn, deck_size: Int, after: Seat) -> Bo
     and are_priced_from(after.hand[kept.size..], top)
 }
 
-pub spec fn left_after(turns: [Turn]) -> Int { max(12 - turns.sum(turn => turn.served.size), 0) }
+pub spec fn left_after(turns: [Turn]) -> Int { max(deck_at_first_turn - turns.sum(turn => turn.served.size), 0) }
 
 // She could have had these seats: one at the deal, and one after each turn.
 pub spec fn explains(seats: [Seat], turns: [Turn]) -> Bool {
   seats.size == turns.size + 1
     and seats[0].filled.is_empty()
     and seats[0].hand.size == 3
-    and are_priced_from(seats[0].hand, 15)
+    and are_priced_from(seats[0].hand, deck_at_her_deal)
     and every i in 0..turns.size {
       follows(seats[i], turns[i], left_after(turns[..i]), seats[i + 1])
     }

@@ -9,7 +9,7 @@ pub fn replay_with_seats(seed: Int, moves: [Move]) -> (Game, List<Seat>) {
 
   var game = Game(seed)
   var seats: List<Seat> = [game.cook]
-  prove are_priced_from(game.cook.hand, 15)
+  prove are_priced_from(game.cook.hand, reckoning.deck_at_her_deal)
   for move in moves {
     // This is why the guest can tell the price of each order that she draws.
     invariant game.is_dealt_in_turn()
