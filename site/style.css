@@ -19,12 +19,24 @@
   --dark-square: #e9c78e;
   --toast: #cf9a58;
   --hatching: #f0d9bd 0 6px, #e3c39f 0 12px;
-  --banner: 156px;
   --folding-time: 800ms;
   --radius: 0px;
   --font-size: 14px;
   --font-sans: ui-monospace, "SF Mono", Menlo, Consolas, "DejaVu Sans Mono", monospace;
   --font-heading: var(--font-sans);
+
+  /* A narrow screen's griddle is sized by these, so the other sheets take them from here. */
+  --banner: 156px;
+  --banner-rail: 8px;
+  --turn-bar: 28px;
+  --turn-bar-gap: 6px;
+  --preview-padding: 10px;
+  --preview-gap: 8px;
+  --button-height: 38px;
+
+  /* As a clip-path, this hides an element from the eye and leaves it for a screen reader. The class
+     sr-only does the same, but a media query can't turn a class on. */
+  --screen-reader-only: inset(50%);
 
   /* This cuts one big pixel from each corner of a box. */
   --notched: polygon(
@@ -75,7 +87,7 @@ h1, h2, h3, p, ul, ol { margin: 0; }
 .wing { display: flex; flex-direction: column; gap: 12px; }
 .tools { display: flex; gap: 6px; margin-top: auto; }
 .tools > button { flex: auto; padding-inline: 8px; }
-.middle { display: grid; align-content: start; gap: 6px; }
+.middle { display: grid; align-content: start; gap: var(--turn-bar-gap); }
 
 .stall h2 {
   margin-bottom: 6px;
@@ -87,7 +99,7 @@ h1, h2, h3, p, ul, ol { margin: 0; }
 }
 
 button:not(.plain) {
-  min-height: 38px;
+  min-height: var(--button-height);
   border: 0;
   background: var(--plum);
   color: var(--white);
@@ -129,15 +141,32 @@ dialog::backdrop { background: rgb(27 18 48 / 0.75); }
 @media (max-width: 960px) {
   :root { --banner: 116px; }
   .stall {
-    /* The height of the orders, the turn bar, and a preview down to its last fold's sentences. */
-    --around-griddle: 274px;
-    --griddle: max(240px, 100dvh - var(--banner) - var(--around-griddle));
+    --stall-padding: 10px;
+    --stall-gap: 8px;
+
+    /* These two are measured, as they depend on text: a ticket whose name takes two lines, and the
+       four lines of a fold's name and a last fold's sentences. src/screens.tests checks the fit. */
+    --orders-height: 64px;
+    --preview-text: 71px;
+
+    /* The griddle takes the room that's left when a preview shows down to those sentences. */
+    --above-griddle: calc(
+      var(--banner) + var(--banner-rail) + var(--stall-padding) + var(--orders-height)
+        + var(--stall-gap) + var(--turn-bar) + var(--turn-bar-gap)
+    );
+    --below-griddle: calc(
+      var(--stall-gap) + var(--preview-padding) + var(--preview-text) + var(--button-height)
+        + 2 * var(--preview-gap)
+    );
+    --spare: 7px;
+    --griddle: max(240px, 100dvh - var(--above-griddle) - var(--below-griddle) - var(--spare));
+
     display: flex;
     flex-direction: column;
-    gap: 8px;
+    gap: var(--stall-gap);
     max-width: 620px;
     margin: auto;
-    padding: 10px 8px;
+    padding: var(--stall-padding) 8px;
   }
   .toasts { --toasts-inset: 8px 8px auto 8px; }
   .wing { display: contents; }
@@ -145,17 +174,22 @@ dialog::backdrop { background: rgb(27 18 48 / 0.75); }
   .middle { order: -1; }
   .trial-turns { order: 1; }
   .primer, .tools { order: 2; }
-  :is(.orders, .bowls, .fold-card) h2 { position: absolute; clip-path: inset(50%); }
+  :is(.orders, .bowls, .fold-card) h2 { position: absolute; clip-path: var(--screen-reader-only); }
   .griddle { justify-self: center; width: min(100%, var(--griddle)); }
 
   /* There's room under the griddle for the bowls or for the preview, but not for both. */
   .stall:has(.fold-card) :is(.bowls, .trial-controls) { order: 1; }
 }
 
-/* On a short screen the scenery gives up its room. */
+/* On a short screen the scenery and the title give up their room, and the gaps close up. */
 @media (max-width: 960px) and (max-height: 720px) {
   .page:has(.stall) { --banner: 72px; }
-  .stall { --around-griddle: 256px; gap: 6px; }
+  .stall { --stall-gap: 6px; --preview-padding: 6px; --preview-gap: 4px; --spare: 5px; }
+  .banner:not(.ceremonial) { grid-template-rows: minmax(0, 1fr); }
+  .banner:not(.ceremonial) h1 { position: absolute; clip-path: var(--screen-reader-only); }
+  .banner .host { grid-area: 1 / 1; width: 64px; }
+  .banner .bubble { grid-area: 1 / 2; padding: 3px 6px; font-size: 11px; line-height: 1.15; }
+  .banner .speech { max-height: calc(var(--banner) - 6px); overflow-y: auto; }
 }
 
 /* A phone on its side keeps the griddle on the left, and all the rest scrolls beside it.

@@ -4,9 +4,9 @@
   grid-template-columns: 1fr auto 1fr;
   align-items: center;
   gap: 0 20px;
-  height: calc(var(--banner) + 8px);
+  height: calc(var(--banner) + var(--banner-rail));
   padding: 0 20px;
-  border-bottom: 8px solid var(--cocoa);
+  border-bottom: var(--banner-rail) solid var(--cocoa);
 }
 
 h1 {
@@ -50,6 +50,7 @@ h1 {
   text-transform: uppercase;
 }
 
+/* A screen that's short as well has a smaller banner still, which is in style.css. */
 @media (max-width: 960px) {
   .banner {
     grid-template: auto 1fr / auto minmax(0, 460px);
@@ -69,12 +70,4 @@ h1 {
   .host { grid-area: 1 / 1 / 3; width: 96px; }
   .bubble { padding: 5px 8px; font-size: 12px; line-height: 1.25; }
   .bubble strong { display: none; }
-}
-
-@media (max-width: 960px) and (max-height: 720px) {
-  .banner:not(.ceremonial) { grid-template-rows: minmax(0, 1fr); }
-  .banner:not(.ceremonial) h1 { position: absolute; clip-path: inset(50%); }
-  .host { grid-area: 1 / 1; width: 64px; }
-  .bubble { grid-area: 1 / 2; padding: 3px 6px; font-size: 11px; line-height: 1.15; }
-  .speech { max-height: calc(var(--banner) - 6px); overflow-y: auto; }
 }

@@ -1,5 +1,14 @@
-.box, .outcome { display: grid; gap: 8px; }
-.box { padding: 10px 12px; background: var(--panel); font-size: 13px; line-height: 1.35; }
+.box {
+  display: grid;
+  gap: var(--preview-gap);
+  padding: var(--preview-padding) 12px;
+  background: var(--panel);
+
+  /* If these change, so must --preview-text in style.css. */
+  font-size: 13px;
+  line-height: 1.35;
+}
+.outcome { display: grid; gap: 8px; }
 .fold-name { font-weight: 700; }
 
 .meeting {
@@ -19,9 +28,11 @@
 .aftermath { display: flex; align-items: center; gap: 12px; }
 .miniature { position: relative; flex: none; }
 
-.buttons { display: flex; align-items: center; gap: 8px; min-height: 38px; color: var(--faint); }
-.buttons .primary { flex: 1; }
-
-@media (max-width: 960px) and (max-height: 720px) {
-  .box { gap: 4px; padding-block: 6px; }
+.buttons {
+  display: flex;
+  align-items: center;
+  gap: 8px;
+  min-height: var(--button-height);
+  color: var(--faint);
 }
+.buttons .primary { flex: 1; }

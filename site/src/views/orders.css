@@ -61,6 +61,7 @@ ul { display: grid; gap: 8px; padding: 0; list-style: none; }
 
 @keyframes arrive { from { opacity: 0; translate: 0 -16px; } }
 
+/* If a ticket's height changes here, so must --orders-height in style.css. */
 @media (max-width: 960px) {
   ul { grid-template-columns: repeat(3, minmax(0, 1fr)); gap: 6px; }
   .ticket {
@@ -73,7 +74,7 @@ ul { display: grid; gap: 8px; padding: 0; list-style: none; }
   }
   .ticket.face-down { min-height: 50px; font-size: 11px; }
   .ticket p { flex-basis: 100%; order: 1; font-size: 11px; }
-  .ticket p span { position: absolute; clip-path: inset(50%); }
+  .ticket p span { position: absolute; clip-path: var(--screen-reader-only); }
   .recipe { --food: 24px; display: flex; align-items: center; gap: 2px; }
   .recipe::before { content: "on"; font-size: 11px; }
   .recipe > :global(:first-child) { order: -1; margin: 0; }

@@ -4,7 +4,7 @@
   align-items: center;
   justify-content: space-between;
   gap: 8px;
-  height: 28px;
+  height: var(--turn-bar);
 }
 .prompt { padding: 2px 8px; background: var(--panel); font-weight: 700; }
 .yours { background: var(--gold); color: var(--night); }
