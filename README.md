@@ -1,260 +1,239 @@
 # The Last Fold
 
-A tile duel at a Zanzibar night market. You and Mama Zuhura, the reigning cook, share one sheet of
-dough, and score by folding the right fillings onto each other. A duel takes a few minutes.
+The Last Fold is a tile duel at a Zanzibar night market. You play Mama Zuhura, the reigning cook, on
+one sheet of dough that's 8 squares by 8. On each turn, a player lays a filling or folds the sheet,
+and scores by folding the right fillings onto each other. A duel takes a few minutes.
 
-It's a web page of HTML and SVG, written in Stet. Stet's pages are experimental, and this one has
-only been tried in Chromium.
+You are her guest, so the code and the tests call you the *guest*, and call her the *cook*.
+
+## Starting it
+
+The game is a web page of HTML and SVG, written in Stet. Stet's pages are experimental, and this one
+has only been tried in Chromium.
 
     stet run --watch                  # serves it at http://127.0.0.1:8080
-    stet prove --thorough
-    stet test --thorough --scripts
+    stet prove --thorough             # proves the claims
+    stet test --thorough --scripts    # runs the tests
 
 ## How to play
 
-- **Lay a tile:** pick a filling, and then a square. A green + marks a square that lines up an order.
-  Point at it, or focus it, to see which.
-- **Or fold:** drag the dough or press an arrow, look at what will touch, and press "Fold it!". If
-  the flap overhangs, the griddle says by how much, and the small picture beside it shows the rest.
-- **The last fold's preview** says what your dishes would pay and, if you could know it, who would be
-  crowned.
-- **From the keyboard,** 1 to 6 pick a filling, the arrows move it or choose a fold, Enter lays and F
-  folds. Shift and an arrow looks at the next square, and lists its layers if it's thick.
-- **Think ahead** (T) tries out moves on a scratch sheet. There, S skips her turn, Z steps back, B goes
-  back to the duel, and P plays your first move.
-- She plays for the crown unless you choose "Gently, please" under New duel.
+You hold three secret *orders*, such as "chili onto banana". An order that's filled becomes a
+*dish*, which a flag marks on the sheet. You move first.
 
-## The rules that it keeps
+- **To lay a tile,** pick a filling and then a square. A green + marks a square that lines up one of
+  your orders. Point at it, or focus it, to see which.
+- **To fold,** drag the dough or press an arrow, read the preview, and press "Fold it!". The part
+  that lifts is the *flap*. If it overhangs, the griddle says by how much, and a small picture shows
+  the result.
+- **To try a plan,** press "Think ahead", and play a *trial* on a scratch copy of the duel.
+- **From the keyboard,** 1 to 6 pick a filling, the arrow keys move it or choose a fold, Enter lays
+  and F folds. Shift and an arrow key look at the next square, and list its layers if it's thick. T
+  starts a trial, where S skips her turn, Z steps back, B goes back to the duel and P plays your
+  first move.
+- **For an easier duel,** choose "Gently, please" under "New duel". Otherwise she plays for the
+  crown.
+
+### An example
+
+Each deal comes from a number, its *seed*. To get seed 5, run this in the browser's console. It
+replaces any duel that you have under way.
+
+    localStorage.setItem("duel", '{"seed":5}'); location.reload()
+
+1. Your first order is Monsoon, which is chili onto banana, for 8 coins. A banana lies on E5.
+2. Press "Think ahead". Pick the chili, lay it on D5, and press "Skip her turn".
+3. Press the right arrow key four times. The preview says "Folding 4 columns from the left", "chili
+   onto banana" and "Your Monsoon, for 8!".
+4. Press "Fold it!". Monsoon is listed under "Sealed inside" as yours, for 8.
+5. Press "Play my first move". The trial ends, the chili goes on D5 for real, and she starts to
+   think. Her reply differs from one try to the next, and she may well spoil the plan.
+
+## The rules that must always hold
 
 1. **A fold behaves as dough does.** Any crease can be folded from either side. The flap lands in
    mirror image with its layers reversed, and overhangs if it's more than half the sheet.
 2. **Where two squares meet, their highest fillings touch.** The dough is paper thin, so a buried
-   filling still counts. That's how an onion in the far corner can be two folds from glory.
-3. **Every fold is previewed,** hers included, and the preview shows exactly what will touch.
-4. **A touch fills the order that names it,** whoever made the fold. "Egg onto mince" needs the egg
-   on the flap. Each player holds three secret orders, and draws more while the 18 recipes last.
-   Laying a tile never fills an order, and a tile has to go on dough.
-5. **Oil puts one edge out of bounds each turn,** with a turn's warning. Nobody may lift that edge or
-   lay a tile along it, though a flap may land there.
-6. **There's always a legal move,** until the parcel is four squares or fewer and is sliced.
-7. **A dish pays its price if it ends the right way up,** and half if it doesn't. The most coins wins,
-   and a tie crowns both. Neither player sees the other's prices until the slicing. Prices go 8, 6, 4
-   through the deck, which makes the opening hands equal. So a guest who counts draws knows what her
-   orders are worth, but not which is which.
-8. **The cook never sees your hand.** She guesses at it from your moves, and then tries her own
-   in imagined duels. If a fold serves a player several dishes, they're listed as on the menu, so
-   their order gives nothing away. Aloud, she guesses only as the crowd could, so she may name a
-   recipe that she holds herself.
+   filling still counts.
+3. **A touch fills the order that names it,** whoever made the fold. "Egg onto mince" needs the egg
+   on the flap. Each player draws back up to three orders while the 18 recipes last.
+4. **A tile has to go on dough,** and laying it never fills an order.
+5. **Oil puts one edge out of bounds each turn,** with a turn's warning. Nobody may lift that edge
+   or lay a tile along it, though a flap may land there.
+6. **There's always a legal move,** until the parcel is four squares or fewer. Then it's sliced
+   open.
+7. **A dish pays its price if it ends the right way up,** and half if it doesn't. The player with
+   the most coins wins the crown, and a tie crowns both.
+8. **Neither player sees the other's hand or prices** until the slicing. She guesses at yours from
+   your moves, and tries her own moves in imagined duels.
+9. **Every fold is previewed,** hers included, and the preview shows exactly what will touch.
+   Whatever it says of the ending, the slicing bears out if that fold is made.
+10. **A trial tells the truth.** The same moves, made for real, give the same sheet and touches,
+    fill the same orders of those you held, and bear out what the trial said of your pay.
+11. **A trial gives nothing away.** Nothing in it, or in the "Two folds" hint, depends on her hand,
+    her prices, the deck or the oil after next.
+12. **Looking changes nothing.** A last fold's preview and a trial leave the duel, its save and your
+    tally of wins as they were. During a trial she neither moves nor learns what you tried, and the
+    band and the crowd ignore it.
 
-A flag on the sheet marks each dish. It lies wholly inside its dish's square and covers no other
-flag, so the flags on a crowded square shrink.
+## The other rules
 
-The duel, your tally and the sound setting are kept in the browser. A fold is kept from the moment
-that its flap lifts.
+### Secrets
+
+- Prices go 8, 6, 4 through the deck, which makes the opening hands equal. So by counting draws you
+  can tell what her orders are worth, but not which is which.
+- If a fold serves a player several dishes, they're listed as on the menu, so that their order gives
+  nothing away.
+- Aloud, she guesses only as the crowd could, so she may name a recipe that she holds herself.
 
 ### The preview
 
-**A fold that you've chosen stays on show until you do something to change it.**
-
-- **However a fold is chosen,** it's then the one on show, with "Fold it!".
-- **An arrow takes over the preview** only when the mouse moves onto it, with no drag under way. One
-  that turns up under the mouse doesn't, even if the mouse then stirs within it. Clicking an arrow
-  chooses it. A page that has just loaded can't tell where the mouse was, so its first move never
-  displaces a chosen fold.
-- **Without scrolling,** the screen has the whole sheet and its arrows, "Fold it!" once a fold is
-  chosen, and a last fold's warning and sentences. That holds at 360 × 640, 375 × 667, 390 × 800,
-  768 × 1024, 844 × 390 and 1366 × 768. The scenery and the title give up room on a short screen, and
-  scrolling down reaches the rest. A phone on its side scrolls that beside the sheet, and goes back to
-  the top when you choose a fold.
-- **Choosing a fold doesn't move the sheet or its arrows.** The exception is a page that's scrolled to
-  its very foot, which the browser scrolls back if a shorter preview replaces a longer one.
-- **A screen reader is told of every preview once,** yours or hers: which fold it is, and then what the
-  preview says of it. That's a change in a live region that's always on the page.
+- However you choose a fold, it's then on show with "Fold it!", until you do something to change
+  that.
+- An arrow takes over the preview only when the mouse moves onto it, with no drag under way. One
+  that turns up under the mouse doesn't, even if the mouse then stirs within it. A page that has
+  just loaded can't tell where the mouse was, so the mouse's first move never displaces a chosen
+  fold.
+- A screen reader is told of every preview once, yours or hers. A live region that's always on the
+  page names the fold, and then reads the preview.
 
 ### The last fold
 
-Two rules always hold:
+- Its preview, yours or hers, says "This is the last fold!" and then what your dishes would pay.
+  That counts each dish as it would lie after the fold, including any that the fold serves.
+- It says who would be crowned if every deal that fits what you've seen would end that way. For
+  that, it counts her draws, and knows that she wasn't holding a recipe that touched without being
+  served. It reads nothing into her choice of moves.
+- Otherwise it says "The crown would depend on her secrets." If it said more, you could read off her
+  hand or her prices by pointing at each fold in turn.
 
-1. **Whatever a preview says of the ending, the slicing bears out** if that fold is made. What a trial
-   says of your pay, the same moves made for real bear out.
-2. **Looking at a last fold changes nothing.** The duel, its save and the tally stay as they were.
+### Trials
 
-Its preview, yours or hers, begins with "This is the last fold!", and goes on:
+- You can start a trial on your turn. You move for both players, with the usual controls, hints and
+  rules, and the hints are always about your orders. You may skip her turn, but never your own.
+- The oil is at the present edge on the first turn, and at the foretold one on the second, even if
+  that turn is skipped. After that it's unknown, and forbids nothing.
+- An order that you fill is replaced by a face-down card, which can't be filled. None is dealt
+  beyond what the real dishes show to be left of the deck.
+- A touch that she may hold is listed as a "maybe" dish, with no owner or price. Each recipe is
+  listed only once, but the preview goes on warning of it, since she could have drawn it in between.
+- A trial stops where the duel would, and crowns nobody. There, and in its last fold's preview, it
+  says what your real and trial dishes would pay. It says "at least" if you had a face-down card
+  before that fold, since the real moves might fill that order too.
+- "Step back" undoes the latest turn. "Back to the duel", a reload or a new duel drops the trial. So
+  does "Play my first move", which then lays that tile for real, or previews that fold.
+- On your real turn, an order offers "Two folds: show" if it isn't ready, but a fold, a skip and a
+  fold would fill it. That opens the trial, with the second fold previewed. It takes the pair that
+  leaves the most squares. Ties go by the first fold and then the second, in the order top, right,
+  bottom and left, and then to the narrower flap.
 
-- **"Your dishes would pay 12 coins."** That counts each as it would lie after the fold, including any
-  that the fold serves. A trial counts your real and trial dishes, and says nothing of the crown. If
-  you have a face-down card it says "at least 12 coins", since the real moves might fill that too.
-- **"You would win the crown.", "She would keep the crown." or "You would share the crown."** It says
-  so when every deal that fits what you've seen would end that way. It counts her draws, and knows
-  that she wasn't holding a recipe that touched without being served. It reads nothing into her
-  choice of moves.
-- **Otherwise, "The crown would depend on her secrets."** Her secrets come first, since a guest could
-  read her prices or her hand off the answers by pointing at each fold in turn.
+### The screen
 
-### Thinking ahead
+- Without scrolling, you can see the whole sheet and its arrows, "Fold it!" once a fold is chosen,
+  and all that a last fold says of the ending. That holds at 360 × 640, 375 × 667, 390 × 800,
+  768 × 1024, 844 × 390 and 1366 × 768.
+- On a short screen the scenery and the title give up room, and scrolling down reaches the rest. A
+  phone on its side scrolls the rest beside the sheet, and goes back to the top when you choose a
+  fold.
+- Choosing a fold doesn't move the sheet or its arrows, with one exception under Limits.
+- A flag lies wholly inside its dish's square and covers no other, so those on a crowded square
+  shrink.
 
-On your turn you can put a scratch copy of the duel on the griddle, and play a trial on it. Three
-rules always hold:
+### Saving
 
-1. **A trial tells the truth.** The same moves, made for real, give the same sheet and touches, and
-   fill the same orders of those you held.
-2. **A trial gives nothing away.** Nothing in it, or in "Two folds", depends on her hand, her prices,
-   the deck or the oil after next.
-3. **Thinking ahead changes nothing.** The duel, its save and the tally stay as they were, and she
-   neither moves nor learns what you tried. The band and the crowd ignore a trial too.
+The browser keeps the duel, your tally and the sound setting. A fold is saved from the moment that
+its flap lifts. If several tabs finish one duel, its first ending counts.
 
-It goes like this:
+## Limits
 
-- **You move for both of you in turn,** with the usual controls, hints, previews and rules. You may
-  skip her turn, but never your own. The hints are about your orders, whoever is moving.
-- **The oil** is the present edge on the first turn, and the foretold one on the second, even if that
-  turn is skipped. After that it's unknown, and forbids nothing.
-- **Anyone's fold fills your orders.** Their replacements stay face down, and can't be filled. None is
-  dealt beyond what the real dishes show to be left of the 18 recipes.
-- **A touch that she may hold is a "maybe" dish,** with no owner or price. Only a recipe's first is
-  listed. The preview goes on warning of that recipe, since she could have drawn it in between.
-- **At four squares or fewer it stops,** and says what your real and trial dishes would pay. It says
-  "at least" if you had a face-down card before the last fold was made.
-- **"Step back"** undoes the latest turn. "Back to the duel", a reload or a new duel drops the trial.
-  So does "Play my first move", which then lays that tile for real, or previews that fold.
-- **"Two folds: show"** is offered on your real turn, for an order that isn't ready but that a fold, a
-  skip and a fold would fill. It opens that trial, with the second fold previewed. It takes the pair
-  that leaves the most squares. Ties go by the first fold and then the second: top, right, bottom,
-  left, and then the narrower flap.
-
-### Limits
-
-- **Tabs play on by themselves.** A reload picks up the duel that moved last, so a move in an old tab
-  replaces the save of one that had gone further. If several tabs finish one duel, its first ending
-  counts.
-- **The page doesn't stop a guest from cheating.** You could work out her hand from the seed that's
-  saved in your browser. And if you reload during her preview she thinks again, and may choose
-  another move.
+- Tabs play on by themselves, and a reload picks up the duel that moved last. So a move in an old
+  tab replaces the save of one that had gone further.
+- The page doesn't stop you from cheating. You could work out her hand from the saved seed, and if
+  you reload during her preview she thinks again, and may choose another move.
+- Starting a new duel during her last fold's preview leaves the old duel out of your tally.
+- "She may hold" can name a recipe that earlier touches rule out.
+- She thinks in a web worker, and waits for as long as its script takes to arrive.
+- In forced colors, such as Windows' high contrast, the flags, the oil and most green + marks
+  vanish.
+- On a page that's scrolled to its very foot, the sheet shifts if a shorter preview replaces a
+  longer.
 
 ## What's proved
 
-These hold for every deal and move. They leave three things to the tests: that the page never crashes
-or hangs, that it draws what the rules work out, and that it makes the fold that you previewed.
+These hold for every deal and move. None is about what the page draws, and those about what it does
+rest on Stet's experimental model of a page.
 
-**Moves** (`rules/grid`, `stack`, `sheet`, `board` and `game`)
-
-- A fold brings together just the squares that are mirror images in its crease. Each keeps all its
-  layers, and the lifted one's are on top and reversed. The bowls stay as they were.
-- Laying moves one tile of the chosen filling from its bowl to the top of the chosen square. It
-  changes no other square or bowl, and fills no order.
-- Until the duel is over, you may fold any edge but the oily one, along any crease. Or you may lay a
-  tile from the bowls on dough that's clear of the oil. Any other move is refused, and changes
-  nothing.
-- After a move the turn passes, and the oil goes where it was foretold.
-- An unfinished duel always has a legal fold. Every move uses up a tile or shrinks the sheet, so a
-  duel can't go on forever. The move that the cook chooses is legal (`cook/mind`).
-
-**The preview** (`rules/sheet` and `preview`)
-
-- It lists every pair of fillings that the fold will bring together, and no other.
-- It names just those orders of yours that the fold will fill, and warns of every order of hers that
-  it will.
-
-**Orders and coins** (`rules/game`, `seat` and `slice`)
-
-- A move fills exactly the orders, in either hand, that its touches make. Each player keeps the rest,
-  and draws back up to three while the deck lasts. No recipe is ordered twice.
-- Each filled order becomes one dish of its owner's. Its two tiles never come apart, and no tile is
-  ever in two places.
-- The slicing finds every dish once. A player is paid for each order that they filled, and for
-  nothing else: its price if it lies the right way up, and half if it doesn't. The most coins wins.
-
-**The last fold** (`rules/ending`, `reckoning` and `rules/proofs/foretelling`)
-
-- In the real duel, the slicing pays you just the coins that the preview said. A trial's figure is
-  only tested.
-- If the preview says who would be crowned, the slicing agrees. That it says so whenever you could
-  know is only tested.
-
-**Secrets** (`rules/proofs/secrecy` and `app`)
-
-- A player is told only their own orders and what the crowd has seen. That's called their *outlook*.
-  It leaves out the other's hand and prices, the deck, and the oil after next.
-- All that the crowd sees of the hands is which recipes each move filled, and for whom. A player can
-  still reason from that: a touch that serves nothing shows that nobody held that recipe, and
-  counting draws can settle a price.
-- The cook chooses her move from her own outlook. Her luck is drawn afresh, so it tells her nothing
-  of the deal. That the page then plays her move unchanged is only tested.
-- Every trial starts from your outlook, and every preview is worked out from your outlook or a
-  trial's. A last fold's crown is worked out from your outlook alone.
+- **Moves** keep rules 1 to 6, except that the way the folded sheet faces is only tested. A move
+  that they forbid is refused and changes nothing, and her choice is always legal. No duel goes on
+  forever.
+- **Tiles and orders** are never copied. A laid tile comes from its bowl, and changes no other
+  square. No recipe is ordered twice, and a filled order becomes one dish, whose two tiles never
+  come apart.
+- **The slicing** finds every dish once, and pays and crowns as rule 7 says.
+- **Secrets.** A player's *outlook* has only their own orders and what the crowd has seen, which
+  shows nothing of the hands but the recipes served, and to whom. She chooses from her outlook, with
+  luck that tells her nothing of the deal. Trials and foretold crowns come from your outlook, and a
+  preview's touches and pay from yours or a trial's.
+- **The preview** lists exactly the pairs that will touch. It names just those orders of yours that
+  the fold will fill, and warns of every one of hers that it will. In the real duel, the slicing
+  pays you what it said, and agrees with any crown that it named.
+- **Trials** keep rule 10, except that their pay is only tested. Any run of real moves can be tried,
+  any oil that a trial knows is the real oil, and it draws no order. A skip only passes her turn and
+  moves the oil, and stepping back undoes a turn exactly. The page starts no real move of yours
+  during a trial.
+- **"Two folds"** finds a pair just when two folds would fill the order and no one legal fold would.
+  No other pair leaves more squares.
+- **Saves.** A saved duel's moves are replayed in order, up to the first that isn't legal. She's
+  asked to play gently just when the duel is marked as gentle. Counting a duel adds its one result
+  to the tally, unless it's unfinished or its deal has been counted.
 
 The compiler also checks that her remarks are given only what the crowd has seen, and that neither
-they nor her thinking can read the page's state. Only the module `duel` holds both hands. Until the
-duel is over, it gives the views, trials and "Two folds" just your outlook. Claims about what the page
-does rest on Stet's experimental model of a page.
+they nor her thinking can read the page's state. Only the module `duel` holds both hands.
 
-**Thinking ahead** (`rules/trial`, `rules/proofs/trying`, `rules/plans`, `shown` and `app`)
-
-- Any run of moves that can be made for real can be tried. It gives the same sheet, bowls and
-  touches, and fills the same orders of those you held. Any oil that the trial knows is the real oil.
-- A trial draws no order, and foretells no more oil. A skip passes her turn and moves the oil, and
-  leaves the sheet, the bowls and your orders alone. Stepping back undoes a move or a skip exactly.
-- The page starts no real move of yours while a trial is on the griddle.
-- "Two folds" finds a pair just when no one legal fold would fill the order, but two in a row would.
-  The first is legal and doesn't end the duel, and the second ignores her turn and the oil. No other
-  such pair leaves more squares.
-
-**What's saved** (`logbook` and `app`)
-
-- A saved duel's moves are replayed in order, up to the first that isn't legal. That they're replayed
-  on the same deal is only tested.
-- The cook is asked to play gently if a duel is marked as gentle, and otherwise for the crown. That
-  the mark is the one that you chose, and that she plays as asked, are only tested.
-- Counting a finished duel adds one to the wins, the losses or the ties, as its slicing decides, and
-  leaves the others. An unfinished duel adds nothing, and nor does a deal that has been counted. That
-  the page has every duel counted is only tested.
+Three things are checked on every call instead, and the page panics if one is false: a move is still
+legal when its flap lands, the duel is over before a view gets both hands, and a skipped turn is
+hers.
 
 ## What's only tested
 
-- That the folded sheet faces the right way. Runs of folds are compared with a separate model that
-  swings each layer through space.
-- That the deal is fair, that a seed goes on dealing what it did, and that a duel reads back from its
-  saved text.
-- The layer and column at which the slice shows each filling and dish.
-- The preview's remarks on what turns over, the list of dishes during a duel, and the hints.
-- That a last fold's crown is held back only when it depends on her secrets. That's compared with a
-  model that deals her every hand that fits.
-- The last fold's sentences, and that looking at them changes nothing.
-- That one live region has all of a preview's words. No screen reader has been tried.
-- What's on screen at each of the six sizes, and that choosing a fold doesn't move the sheet.
-- That a chosen fold stays on show. That's tried on random runs of pointing, keys, trials and drags.
-- A trial's maybe dishes and its face-down cards. That the save, the tally and her remarks stay as
-  they were, and that she waits.
-- What a trial would pay, and when it says "at least". That's compared with the real slicing, for
-  trials from each of your turns in random duels.
-- How "Two folds" breaks ties. Its answers are compared with a model that plays every such trial.
-- The cook's guesses, and her fast copy of the rules.
-- Her strength. With a tenth of her usual thinking, she wins at least 15 of 20 set duels against a
-  simple computer player. On the page, she punishes a set blunder six times in six for the crown, and
-  less than half the time when she's gentle. She hasn't been measured against people.
-- All that the page draws and does: the preview's marks, the flags, dragging, the keys, saving, the
-  ceremony and the phone layout. That includes when the band plays, but not how it sounds. The
-  animations aren't tested, and nor is her thinking on the page's own thread when a worker can't start.
+- **The page** draws and says what the rules work out, makes the fold that you previewed, and
+  doesn't crash or hang. That covers its controls, the screens, the ceremony, when the band plays,
+  the rest of rule 12, and the example above.
+- **Slow models** check the way the folded sheet faces, that a crown is held back only when it
+  depends on her secrets, and how "Two folds" breaks ties.
+- **A trial's pay** and its "at least" are compared with the real slicing. Its maybe dishes and
+  face-down cards are tested too.
+- **The other hints** are tested, as are the list of dishes, which of them a fold turns over, and
+  where the slice shows each one.
+- **Deals and saves.** The deal is fair, a seed goes on dealing what it did, and a saved duel reads
+  back on the same deal. The page counts a duel that ends, and keeps the strength that you chose.
+- **The cook.** Tests cover her guesses, her fast copy of the rules, and that the page plays her
+  move unchanged. With a tenth of her usual thinking, she wins at least 15 of 20 set duels against a
+  simple computer player. She punishes a set blunder six times in six for the crown, and less than
+  half the time when she's gentle.
 
-## What's checked as it runs
-
-The page checks that a move is still legal when its flap lands, and that the duel is over before
-a view is given both hands. It also checks that a turn that's skipped is hers. It panics if not.
+Nothing tests the animations, how the band sounds, or her thinking on the page's own thread when a
+worker can't start. No screen reader has been tried, and she hasn't been measured against people.
 
 ## The code
 
-It's all in `site/src`.
+It's all in `site/src`, apart from the main style sheet, `site/style.css`.
 
 | Where | What |
 |-|-|
 | `rules/` | The game, as plain values and functions |
-| `rules/proofs/` | The proofs about secrets, trials and the last fold, and the lemmas that the rules' claims rest on |
+| `rules/proofs/` | The longer proofs, and the lemmas that the rules' claims rest on |
 | `cook/` | How she guesses and chooses |
-| `art/` | The pictures and the font, as text in eight inks |
-| `duel`, `aim`, `keys`, `ceremony` | The page's state |
-| `shown`, `ahead` | Whether the griddle has the duel or a trial, and the controls for thinking ahead |
-| `logbook`, `patter`, `band`, `speaker` | What's saved, what she says, and the sounds |
-| `views/` | The markup, with a style sheet beside each file |
+| `duel`, `ceremony`, `logbook` | The duel under way, its slicing, and what's saved |
+| `shown`, `ahead` | Whether the griddle has the duel or a trial, and the controls for trials |
+| `aim`, `hover`, `drag`, `keys` | The move that you're readying, and the ways to choose it |
+| `commentary`, `patter`, `advice`, `words` | What the preview, the cook and the toasts say |
+| `band`, `speaker` | The sounds |
+| `views/`, `layout`, `art/` | The markup with its style sheets, scrolling, and the pictures |
+
+The tests share four files of helpers. `rules/notation.tests` reads moves such as "chili on D5, left
+4", `rules/drawn.tests` writes sheets as text, `rules/duels.tests` makes duels to start from, and
+`visit.tests` opens and reads the page. The spec functions, the tests' slow models and the cook's
+`Sketch` repeat the rules on purpose. Keep them apart from the code, or one slip would change both.
 
 The page uses Stet's look, icons, dialog, tabs, toasts, tooltips and shortcuts. It leaves out
 extra/data_table, since the recipes and scores are short lists of pictures with nothing to sort or
