@@ -105,7 +105,9 @@ pub spec fn follows(before: Seat, turn: Turn, deck_size: Int, after: Seat) -> Bo
     and are_priced_from(after.hand[kept.size..], top)
 }
 
-pub spec fn left_after(turns: [Turn]) -> Int { max(deck_at_first_turn - turns.sum(turn => turn.served.size), 0) }
+pub spec fn left_after(turns: [Turn]) -> Int {
+  max(deck_at_first_turn - turns.sum(turn => turn.served.size), 0)
+}
 
 // She could have had these seats: one at the deal, and one after each turn.
 pub spec fn explains(seats: [Seat], turns: [Turn]) -> Bool {

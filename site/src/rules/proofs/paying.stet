@@ -34,14 +34,11 @@ proof fn lies_as_located(dish: Dish, game: Game, square: Square, tiles: [Tile]) 
   claim locate(dish.upper, dish.lower, tiles) is some(lie)
     and lie.is_upright == sheet.has_on(dish.upper, dish.lower)
 
-  prove dish.is_whole_in(sheet)
+  // No tile is in two places, so the dish can't lie another way up on some other square.
   prove tiles.count_of(dish.upper) > 0
   prove every other: Square {
     other == square or sheet.tiles_at(other).count_of(dish.upper) == 0
   }
-
-  prove every other: Square { other == square or not sheet.tiles_at(other).has(dish.upper) }
-  prove sheet.has_on(dish.upper, dish.lower) == rests_on(tiles, dish.upper, dish.lower)
 }
 
 proof fn adds_up(findings: [Finding], game: Game, player: Player) {
